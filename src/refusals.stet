@@ -1,0 +1,23 @@
+// The wording of each refusal: a code for programs, and then the reason for people.
+import error
+import ./loom { LoomTooSmall }
+import ./state { CatalogError, max_drafts }
+
+pub fn loom_too_small(needed: LoomTooSmall) -> Text {
+  var parts = List<Text>()
+  if needed.shafts is some(shafts) { parts.push("{shafts} shafts") }
+  if needed.pedals is some(pedals) { parts.push("{pedals} pedals") }
+  "ERR too_small: needs {parts.join(" and ")}"
+}
+
+pub fn catalog_error(reason: CatalogError) -> Text {
+  match reason {
+    :name_taken => "ERR name_taken: another draft has that name"
+    :full => "ERR full: the server holds at most {max_drafts} drafts"
+  }
+}
+
+pub fn store_failure(failure: error.Error) -> Text {
+  if failure.had_no_effect() { return "ERR not_saved: the server can't save just now" }
+  "ERR unconfirmed: the change may or may not have been saved"
+}

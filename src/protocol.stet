@@ -1,15 +1,21 @@
 // Parses the lines that weavers send.
+import ./cloth { Length, max_length }
 import ./loom { Loom, PartCount, max_parts }
 import ./name { Name, max_name_length, parse_name }
-import ./setup { Length, max_length }
 
-pub type Request = list | new(name: Name, loom: Loom, threads: Length, rows: Length)
+pub type Request =
+  | list
+  | new(name: Name, loom: Loom, threads: Length, rows: Length)
+  | open(Name)
+  | show
 
 pub type ParseError = unknown_command | usage(hint: Text)
 
 table Verb | arguments: Str {
   list     | ""
   new      | "NAME SHAFTS PEDALS THREADS ROWS"
+  open     | "NAME"
+  show     | ""
 }
 
 fn Verb.usage(self) -> Text { "{@name} {@arguments}".trim_end() }
@@ -22,6 +28,8 @@ pub fn parse(line: Str) -> Request {
     (:list, []) => :list
     (:new, [name, shafts, pedals, threads, rows]) =>
       :new(read_name(name), read_loom(shafts, pedals), read_length(threads), read_length(rows))
+    (:open, [name]) => :open(read_name(name))
+    (:show, []) => :show
     else => fail ParseError.usage(verb.usage())
   }
 }

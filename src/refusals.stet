@@ -12,6 +12,8 @@ pub fn loom_too_small(needed: LoomTooSmall) -> Text {
 
 pub fn catalog_error(reason: CatalogError) -> Text {
   match reason {
+    :missing => "ERR missing: no draft has that name"
+    :none_open => "ERR none_open: open a draft first"
     :name_taken => "ERR name_taken: another draft has that name"
     :full => "ERR full: the server holds at most {max_drafts} drafts"
   }

@@ -1,12 +1,8 @@
 // How a loom is set up. Threads, rows, shafts and pedals are numbered from 0 everywhere but in the
 // text that weavers read and type.
 import server/store
+import ./cloth { Cloth, Length, Line, max_length }
 import ./loom { Loom }
-
-pub const max_length = 1_000
-
-// A number of threads or rows.
-pub type Length = Int where 1 <= it <= max_length
 
 pub type Setup {
   pub readonly loom: Loom,
@@ -39,3 +35,24 @@ pub fn plain_weave(loom: Loom, threads: Length, rows: Length) -> Setup {
 }
 
 fn alternating(length: Length) -> List<Size> { List.filled_by(length, at => Size(at % 2)) }
+
+// The warp lies on top where the row's pedal lifts the thread's shaft.
+pub spec fn Setup.lifts(self, row: Int, thread: Int) -> Bool {
+  @tie_up[@treadling[row]][@threading[thread]]
+}
+
+pub spec fn Setup.weaves(self, cloth: Cloth) -> Bool {
+  cloth.width == @threading.size
+    and cloth.rows.size == @treadling.size
+    and every row in 0..cloth.rows.size {
+      every thread in 0..cloth.width { cloth.rows[row][thread] == @lifts(row, thread) }
+    }
+}
+
+pub fn Setup.weave(self) -> Cloth {
+  claim @weaves(result)
+
+  Cloth(@threading.size, @treadling.map(pedal => weave_row(@threading, @tie_up[pedal])))
+}
+
+fn weave_row(threading: [Size], ties: [Bool]) -> Line { threading.map(shaft => ties[shaft]) }

@@ -16,9 +16,11 @@ pub State is saved_state.Stored {
   fn rules(_before: State, _after: State, edit _tx: saved_state.Tx) {}
 }
 
-pub type CatalogError = name_taken | full
+pub type CatalogError = missing | none_open | name_taken | full
 
 pub fn State.names(self) -> List<Name> { @drafts.all().keys() }
+
+pub fn State.draft(self, name: Name) -> Draft? { @drafts.get(name) }
 
 pub fn State.add(edit self, name: Name, take draft: Draft) {
   if @drafts.has(name) { fail CatalogError.name_taken }

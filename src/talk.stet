@@ -1,29 +1,40 @@
 // Handles one weaver's connection. A change is confirmed only once it's on disk.
 import error
 import net
+import tasks
 import server/listener
 import server/rules
 import ./draft { Draft }
 import ./loom { LoomTooSmall }
+import ./name { Name }
 import ./protocol { ParseError, Request }
 import ./refusals
+import ./screen
 import ./setup
 import ./state { CatalogError, database }
 
 const max_line_size = 256
+const max_screen_memory = 4 << 20  // The largest cloth has a million crossings.
 
 pub const options: listener.Options = listener.Options {
   files_per_connection: 0,
+  memory_per_connection: max_screen_memory,
+  limits: tasks.Limits { cpu: :per_slice(10s), memory: 64 << 20 },
+  idle_timeout: 10m,
+  read_timeout: 1m,
   shutdown_timeout: 4s,
 }
 
+// The draft that a weaver has open, and the version of it that was last sent to their screen.
+data View { name: Name, shown: Draft? = none }
+
 pub fn handle_connection(edit connection: listener.Connection) {
+  var view: View? = none
   loop {
-    connection.mark_idle()  // A shutdown doesn't wait for a connection that is between requests.
-    line = connection.read_line(max_line_size).utf8_lossy()
+    line = next_line(edit connection, edit view).utf8_lossy()
     if line.is_blank() { continue }
 
-    reply = run(protocol.parse(line)) catch e {
+    reply = run(protocol.parse(line), edit view) catch e {
       match e {
         // The client may be speaking another protocol, so its later lines mustn't run as commands.
         ParseError(:unknown_command) => return connection.send("ERR unknown: not a command\n")
@@ -41,16 +52,54 @@ pub fn handle_connection(edit connection: listener.Connection) {
   }
 }
 
-fn run(request: Request) -> Text {
+fn next_line(edit connection: listener.Connection, edit view: View?) -> List<u8> {
+  if edit view is some(open) { return follow(edit connection, edit open) }
+
+  connection.mark_idle()  // A shutdown doesn't wait for a connection that is between requests.
+  connection.read_line(max_line_size)
+}
+
+// Keeps the screen up to date until the weaver sends a line. One who falls behind skips to the
+// latest version, so nothing queues up for a slow reader.
+fn follow(edit connection: listener.Connection, edit view: View) -> List<u8> {
+  connection.idle_timeout = forever  // A weaver may only watch. TCP keepalive drops a dead one.
+  loop {
+    draft = database.state().draft(view.name) else panic("drafts are never removed")
+    if view.shown != some(draft) {
+      connection.reserve_memory(max_screen_memory)
+      connection.send(screen.render(view.name, draft))
+      view.shown = draft
+    }
+
+    news = database.watch(state => state.draft(view.name) != view.shown) catch failure {
+      Log.line("can't watch a draft: {failure}")
+      fail listener.EndReason.aborted
+    }
+
+    connection.mark_idle()
+    return connection.read_line_or(max_line_size, news.key, () => news.is_due()) else continue
+  }
+}
+
+fn run(request: Request, edit view: View?) -> Text {
   match request {
-    :list => listing(database.state().names())
+    :list => return listing(database.state().names())
     :new(name, loom, threads, rows) => {
       draft = Draft(setup.plain_weave(loom, threads, rows))
       database.change(rules.no_caller(), (state, _) => state.add(name, draft))
-      "OK"
+      view = View { name }
     }
+    :open(name) => {
+      if database.state().draft(name) is none { fail CatalogError.missing }
+      view = View { name }
+    }
+    :show => view = View { name: open_name(view) }
   }
+
+  "OK"
 }
+
+fn open_name(view: View?) -> Name { view?.name else fail CatalogError.none_open }
 
 fn listing(lines: [Text]) -> Text {
   var text = "OK {lines.size}"

@@ -12,6 +12,9 @@ pub type Line = List<Bool>
 pub type Cloth { pub readonly width: Length, pub readonly rows: List<Line> }
   where 1 <= rows.size <= max_length and every row in rows { row.size == width }
 
+// An edit named a thread or a row that the cloth doesn't have.
+pub data OutsideCloth {}
+
 pub fn Cloth.new(width: Length, take rows: List<Line>) -> Cloth {
   require 1 <= rows.size <= max_length and every row in rows { row.size == width }
 

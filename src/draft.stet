@@ -1,9 +1,41 @@
-// One design for one loom.
+// One design for one loom, and the edits that weavers make to it.
 import server/store
-import ./setup { Setup }
+import ./cloth { Length, OutsideCloth }
+import ./setup { Sequence, Setup }
 
 pub type Draft { pub readonly setup: Setup }
 
 pub Draft is store.Row
 
 pub fn Draft.new(take setup: Setup) -> Draft { Draft { setup } }
+
+pub type Edit =
+  | threading(Sequence)
+  | thread(thread: Size, shaft: Size)
+  | treadling(Sequence)
+  | press(row: Size, pedal: Size)
+  | tie(pedal: Size, shafts: List<Size>)
+  | size(threads: Length, rows: Length)
+
+pub fn Draft.apply(edit self, change: Edit) {
+  claim if fails { self == old self }
+
+  @setup = @setup_after(change)
+}
+
+fn Draft.setup_after(self, change: Edit) -> Setup {
+  match change {
+    :threading(shafts) => @setup.with_threading(shafts)
+    :thread(thread, shaft) => @setup.with_threading(replaced(@setup.threading, thread, shaft))
+    :treadling(pedals) => @setup.with_treadling(pedals)
+    :press(row, pedal) => @setup.with_treadling(replaced(@setup.treadling, row, pedal))
+    :tie(pedal, shafts) => @setup.with_ties(pedal, shafts)
+    :size(threads, rows) => @setup.resized(threads, rows)
+  }
+}
+
+fn replaced(take parts: List<Size>, at: Size, part: Size) -> List<Size> {
+  if at >= parts.size { fail OutsideCloth {} }
+  parts[at] = part
+  parts
+}

@@ -1,6 +1,8 @@
 // These tests run the real main on a simulated network, disk and clock.
 import tasks
-import server/scenarios { checkpoint, power_loss, send_sigterm, start, write_bytes }
+import server/scenarios {
+  checkpoint, power_loss, send_sigterm, set_disk_fault, start, wait, write_bytes,
+}
 
 with scenarios
 
@@ -17,6 +19,34 @@ fn send(weaver: Str, line: Str) -> Text {
 fn status(weaver: Str, line: Str) -> Text {
   text = send(weaver, line)
   text.lines().filter(each => each.starts_with("OK") or each.starts_with("ERR")).join("\n")
+}
+
+// Returns what has arrived without being asked for.
+fn receive(weaver: Str) -> Text { write_bytes(weaver, "", 1s).bytes().utf8_lossy().trim_end() }
+
+// The rows of the cloth on the last screen in the text, with a space between them.
+fn cloth_in(text: Str) -> Text {
+  var rows = List<Text>()
+  for line in text.lines() {
+    if line.starts_with("draft ") { rows.clear() }
+    words = line.words().list()
+    if words is [_, row, ..] and row[0] is '#' | '.' { rows.push(row) }
+  }
+
+  rows.join(" ")
+}
+
+fn accept_all(weaver: Str, lines: [Str]) {
+  for line in lines { expect status(weaver, line) == "OK" }
+}
+
+const twill = "##..##.. .##..##. ..##..## #..##..#"
+
+// Ana makes a twill on four shafts and five pedals, and Ixchel opens it.
+fn share_twill() {
+  accept_all("ana", ["new faja 4 5 8 4", "threading 1 2 3 4 1 2 3 4", "treadling 1 2 3 4"])
+  accept_all("ana", ["tie 1 1 2", "tie 2 2 3", "tie 3 3 4", "tie 4 4 1"])
+  expect cloth_in(send("ixchel", "open faja")) == twill
 }
 
 test "drafts are listed by name, and survive a power failure" {
@@ -79,5 +109,85 @@ test "a new draft is plain weave, and looks the same to whoever opens it" {
     expect send("ixchel", "open FAJA") == expected
     expect send("ixchel", "open corte") == "ERR missing: no draft has that name"
     expect send("ixchel", "show") == expected
+  })
+}
+
+test "the cloth follows each edit of the setup, on the screens of those who have it open" {
+  with_server(() => {
+    share_twill()
+    accept_all("rosa", ["new corte 2 2 2 2"])
+    for (line, expected) in [
+      ("thread 1 3", ".#..##.. ###..##. #.##..## ...##..#"),
+      ("size 3 2", ".#. ###"),
+      ("press 2 3", ".#. #.#"),
+      ("tie 1", "... #.#"),
+      ("size 4 3", ".... #.## ...."),
+    ] {
+      expect cloth_in(send("ana", line)) == expected
+      expect cloth_in(receive("ixchel")) == expected
+    }
+
+    expect receive("rosa") == ""
+  })
+}
+
+test "an edit of the setup that doesn't fit is refused, and changes nothing" {
+  with_server(() => {
+    share_twill()
+    before = send("ana", "show")
+    expect send("ana", "threading 1 2 3 4 5") == "ERR too_small: needs 5 shafts"
+    expect send("ana", "thread 1 100") == "ERR too_small: needs 100 shafts"
+    expect send("ana", "treadling 1 7 6") == "ERR too_small: needs 7 pedals"
+    expect send("ana", "press 1 6") == "ERR too_small: needs 6 pedals"
+    expect send("ana", "tie 6 8 1") == "ERR too_small: needs 8 shafts and 6 pedals"
+    for line in ["thread 9 1", "press 5 1"] {
+      expect send("ana", line) == "ERR outside: that goes past the edge of the cloth"
+    }
+
+    expect send("ana", "show") == before
+    expect receive("ixchel") == ""
+  })
+}
+
+test "edits made at once are all kept, and every screen ends up the same" {
+  with_server(() => {
+    accept_all("ana", ["new faja 2 2 3 1"])
+    for weaver in ["ixchel", "rosa"] { accept_all(weaver, ["open faja"]) }
+    edits = [("ana", "thread 1 2"), ("ixchel", "thread 2 1"), ("rosa", "thread 3 2")]
+    screens = simulate(
+      only: [],
+      () => tasks.map(edits, ((who, line)) => send(who, line) + "\n" + receive(who)),
+    )
+    expect screens.all(screen => cloth_in(screen) == ".#.")
+  })
+}
+
+test "a weaver who only watches stays connected" {
+  with_server(() => {
+    share_twill()
+    wait(8h, jumps: 10)
+    accept_all("ana", ["size 2 1"])
+    expect cloth_in(receive("ixchel")) == "##"
+  })
+}
+
+test "an edit that can't be saved is shown to nobody" {
+  with_server(() => {
+    share_twill()
+    set_disk_fault(:full)
+    expect send("ana", "size 2 1") == "ERR not_saved: the server can't save just now"
+    expect receive("ixchel") == ""
+    set_disk_fault(:ok)
+    expect cloth_in(send("ana", "size 2 1")) == "##"
+  })
+}
+
+test "whatever fails, an edit is kept whole or not at all, and one that was shown is kept" {
+  with_server(() => {
+    accept_all("ana", ["new faja 2 2 2 1"])
+    accept_all("ixchel", ["open faja"])
+    (reply, seen) = simulate(() => (status("ana", "size 3 2"), receive("ixchel")))
+    kept = cloth_in(send("rosa", "open faja"))
+    expect kept == "#.# #.#" or (kept == "#." and reply != "OK" and seen == "")
   })
 }

@@ -1,21 +1,30 @@
 // Parses the lines that weavers send.
 import ./cloth { Length, max_length }
+import ./draft { Edit }
 import ./loom { Loom, PartCount, max_parts }
 import ./name { Name, max_name_length, parse_name }
+import ./setup { Sequence }
 
 pub type Request =
   | list
   | new(name: Name, loom: Loom, threads: Length, rows: Length)
   | open(Name)
   | show
+  | change(Edit)
 
 pub type ParseError = unknown_command | usage(hint: Text)
 
-table Verb | arguments: Str {
-  list     | ""
-  new      | "NAME SHAFTS PEDALS THREADS ROWS"
-  open     | "NAME"
-  show     | ""
+table Verb  | arguments: Str {
+  list      | ""
+  new       | "NAME SHAFTS PEDALS THREADS ROWS"
+  open      | "NAME"
+  show      | ""
+  threading | "SHAFT..."
+  thread    | "THREAD SHAFT"
+  treadling | "PEDAL..."
+  press     | "ROW PEDAL"
+  tie       | "PEDAL [SHAFT...]"
+  size      | "THREADS ROWS"
 }
 
 fn Verb.usage(self) -> Text { "{@name} {@arguments}".trim_end() }
@@ -30,6 +39,18 @@ pub fn parse(line: Str) -> Request {
       :new(read_name(name), read_loom(shafts, pedals), read_length(threads), read_length(rows))
     (:open, [name]) => :open(read_name(name))
     (:show, []) => :show
+    else => :change(read_edit(verb, words[1..]))
+  }
+}
+
+fn read_edit(verb: Verb, words: [Str]) -> Edit {
+  match (verb, words) {
+    (:threading, [_, ..]) => :threading(read_sequence(words))
+    (:thread, [thread, shaft]) => :thread(read_index(thread), read_index(shaft))
+    (:treadling, [_, ..]) => :treadling(read_sequence(words))
+    (:press, [row, pedal]) => :press(read_index(row), read_index(pedal))
+    (:tie, [pedal, ..]) => :tie(read_index(pedal), words[1..].map(read_index))
+    (:size, [threads, rows]) => :size(read_length(threads), read_length(rows))
     else => fail ParseError.usage(verb.usage())
   }
 }
@@ -43,9 +64,21 @@ fn read_number(word: Str) -> Int {
   word.to_int() else fail ParseError.usage("expected a whole number")
 }
 
-fn read_length(word: Str) -> Length {
-  Length.of(read_number(word))
-    else fail ParseError.usage("a draft has 1 to {max_length} threads and rows")
+// Weavers count from 1, and the program from 0.
+fn read_index(word: Str) -> Size {
+  number = read_number(word)
+  if number < 1 { fail ParseError.usage("numbers start at 1") }
+  Size.of(number - 1) else fail ParseError.usage("that number is too large")
+}
+
+fn to_length(count: Int) -> Length {
+  Length.of(count) else fail ParseError.usage("a draft has 1 to {max_length} threads and rows")
+}
+
+fn read_length(word: Str) -> Length { to_length(read_number(word)) }
+
+fn read_sequence(words: [Str]) -> Sequence {
+  List.filled_by(to_length(words.size), at => read_index(words[at]))
 }
 
 fn read_part_count(word: Str) -> PartCount {

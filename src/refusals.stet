@@ -3,6 +3,8 @@ import error
 import ./loom { LoomTooSmall }
 import ./state { CatalogError, max_drafts }
 
+pub const outside_cloth = "ERR outside: that goes past the edge of the cloth"
+
 pub fn loom_too_small(needed: LoomTooSmall) -> Text {
   var parts = List<Text>()
   if needed.shafts is some(shafts) { parts.push("{shafts} shafts") }

@@ -2,7 +2,10 @@
 // text that weavers read and type.
 import server/store
 import ./cloth { Cloth, Length, Line, max_length }
-import ./loom { Loom }
+import ./loom { Loom, LoomTooSmall }
+
+// A threading or a treadling, which may name more shafts or pedals than the loom has.
+pub type Sequence = List<Size> where 1 <= it.size <= max_length
 
 pub type Setup {
   pub readonly loom: Loom,
@@ -25,16 +28,16 @@ pub fn plain_weave(loom: Loom, threads: Length, rows: Length) -> Setup {
   loom.check_has(shafts: 2, pedals: 2)
   Setup {
     loom,
-    threading: alternating(threads),
+    threading: repeated([0, 1], threads),
     tie_up: List.filled_by(
       loom.pedals,
       pedal => List.filled_by(loom.shafts, shaft => shaft == pedal and pedal < 2),
     ),
-    treadling: alternating(rows),
+    treadling: repeated([0, 1], rows),
   }
 }
 
-fn alternating(length: Length) -> List<Size> { List.filled_by(length, at => Size(at % 2)) }
+// ## Weaving
 
 // The warp lies on top where the row's pedal lifts the thread's shaft.
 pub spec fn Setup.lifts(self, row: Int, thread: Int) -> Bool {
@@ -56,3 +59,51 @@ pub fn Setup.weave(self) -> Cloth {
 }
 
 fn weave_row(threading: [Size], ties: [Bool]) -> Line { threading.map(shaft => ties[shaft]) }
+
+// ## Edits
+
+pub fn Setup.with_threading(self, take threading: Sequence) -> Setup {
+  claim succeeds == every shaft in threading { shaft < @loom.shafts }
+  claim if succeeds { result == Setup { ..self, threading } }
+  claim if fails LoomTooSmall(needed) { needed.shafts == parts_needed(threading) }
+
+  @loom.check_has(shafts: parts_needed(threading))
+  Setup { ..self, threading }
+}
+
+pub fn Setup.with_treadling(self, take treadling: Sequence) -> Setup {
+  claim succeeds == every pedal in treadling { pedal < @loom.pedals }
+  claim if succeeds { result == Setup { ..self, treadling } }
+  claim if fails LoomTooSmall(needed) { needed.pedals == parts_needed(treadling) }
+
+  @loom.check_has(pedals: parts_needed(treadling))
+  Setup { ..self, treadling }
+}
+
+// Ties a pedal to these shafts, and to no others.
+pub fn Setup.with_ties(self, pedal: Size, shafts: [Size]) -> Setup {
+  claim succeeds == (pedal < @loom.pedals and every shaft in shafts { shaft < @loom.shafts })
+
+  @loom.check_has(shafts: parts_needed(shafts), pedals: pedal + 1)
+  var tie_up = @tie_up
+  tie_up[pedal] = List.filled_by(@loom.shafts, shaft => shafts.has(shaft))
+  Setup { ..self, tie_up }
+}
+
+// Repeats the pattern to fill a larger cloth, or cuts it down to a smaller one.
+pub fn Setup.resized(self, threads: Length, rows: Length) -> Setup {
+  Setup { ..self, threading: repeated(@threading, threads), treadling: repeated(@treadling, rows) }
+}
+
+fn repeated(pattern: [Size], length: Length) -> List<Size> {
+  List.filled_by(length, at => pattern[at % pattern.size])
+}
+
+// The fewest shafts or pedals that a loom can have, if it's to have all of these.
+fn parts_needed(parts: [Size]) -> Int {
+  claim every part in parts { part < result }
+  claim result == 0 or any part in parts { part == result - 1 }
+
+  highest = parts.max() else return 0
+  highest + 1
+}

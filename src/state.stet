@@ -27,3 +27,7 @@ pub fn State.add(edit self, name: Name, take draft: Draft) {
   if @drafts.size() >= max_drafts { fail CatalogError.full }
   @drafts.insert(name, draft)
 }
+
+pub fn State.update<E>(edit self, name: Name, change: fn(edit Draft) fails E) {
+  if not @drafts.update(name, change) { fail CatalogError.missing }
+}

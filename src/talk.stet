@@ -4,6 +4,7 @@ import net
 import tasks
 import server/listener
 import server/rules
+import ./cloth { OutsideCloth }
 import ./draft { Draft }
 import ./loom { LoomTooSmall }
 import ./name { Name }
@@ -13,7 +14,7 @@ import ./screen
 import ./setup
 import ./state { CatalogError, database }
 
-const max_line_size = 256
+const max_line_size = 4_096
 const max_screen_memory = 4 << 20  // The largest cloth has a million crossings.
 
 pub const options: listener.Options = listener.Options {
@@ -40,6 +41,7 @@ pub fn handle_connection(edit connection: listener.Connection) {
         ParseError(:unknown_command) => return connection.send("ERR unknown: not a command\n")
         ParseError(:usage(hint)) => "ERR usage: {hint}"
         CatalogError(reason) => refusals.catalog_error(reason)
+        OutsideCloth(_) => refusals.outside_cloth
         LoomTooSmall(needed) => refusals.loom_too_small(needed)
         error.Error(failure) => {
           Log.line("can't save a change: {failure}")
@@ -94,9 +96,15 @@ fn run(request: Request, edit view: View?) -> Text {
       view = View { name }
     }
     :show => view = View { name: open_name(view) }
+    :change(change) => update(open_name(view), draft => draft.apply(change))
   }
 
   "OK"
+}
+
+// The change is made to the latest version of the draft, which may be newer than the one shown.
+fn update<E: Copy + Owned>(name: Name, change: pure fn(edit Draft) fails E uses nothing) {
+  database.change(rules.no_caller(), (state, _) => state.update(name, change))
 }
 
 fn open_name(view: View?) -> Name { view?.name else fail CatalogError.none_open }

@@ -20,3 +20,17 @@ pub fn Cloth.new(width: Length, take rows: List<Line>) -> Cloth {
 
   Cloth { width, rows }
 }
+
+// Mirroring the threads swaps left and right, and mirroring the rows swaps top and bottom.
+pub type Direction = threads | rows
+
+pub spec fn Cloth.is_mirror_of(self, other: Cloth, direction: Direction) -> Bool {
+  @width == other.width and @rows.size == other.rows.size and every row in 0..@rows.size {
+    every thread in 0..@width {
+      @rows[row][thread] == match direction {
+        :threads => other.rows[row][@width - 1 - thread]
+        :rows => other.rows[@rows.size - 1 - row][thread]
+      }
+    }
+  }
+}

@@ -1,6 +1,6 @@
 // One design for one loom, and the edits that weavers make to it.
 import server/store
-import ./cloth { Length, OutsideCloth }
+import ./cloth { Direction, Length, OutsideCloth }
 import ./setup { Sequence, Setup }
 
 pub type Draft { pub readonly setup: Setup }
@@ -16,6 +16,7 @@ pub type Edit =
   | press(row: Size, pedal: Size)
   | tie(pedal: Size, shafts: List<Size>)
   | size(threads: Length, rows: Length)
+  | mirror(Direction)
 
 pub fn Draft.apply(edit self, change: Edit) {
   claim if fails { self == old self }
@@ -31,6 +32,7 @@ fn Draft.setup_after(self, change: Edit) -> Setup {
     :press(row, pedal) => @setup.with_treadling(replaced(@setup.treadling, row, pedal))
     :tie(pedal, shafts) => @setup.with_ties(pedal, shafts)
     :size(threads, rows) => @setup.resized(threads, rows)
+    :mirror(direction) => @setup.mirrored(direction)
   }
 }
 

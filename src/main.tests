@@ -191,3 +191,16 @@ test "whatever fails, an edit is kept whole or not at all, and one that was show
     expect kept == "#.# #.#" or (kept == "#." and reply != "OK" and seen == "")
   })
 }
+
+test "mirroring reverses the setup, and the cloth with it" {
+  with_server(() => {
+    share_twill()
+    across = send("ana", "mirror threads")
+    expect across.contains("\nthreading 4 3 2 1 4 3 2 1\n")
+    expect cloth_in(across) == "..##..## .##..##. ##..##.. #..##..#"
+
+    down = send("ana", "mirror rows")
+    expect down.contains("\ntreadling 4 3 2 1\n")
+    expect cloth_in(down) == "#..##..# ##..##.. .##..##. ..##..##"
+  })
+}

@@ -25,6 +25,7 @@ table Verb  | arguments: Str {
   press     | "ROW PEDAL"
   tie       | "PEDAL [SHAFT...]"
   size      | "THREADS ROWS"
+  mirror    | "threads|rows"
 }
 
 fn Verb.usage(self) -> Text { "{@name} {@arguments}".trim_end() }
@@ -51,6 +52,8 @@ fn read_edit(verb: Verb, words: [Str]) -> Edit {
     (:press, [row, pedal]) => :press(read_index(row), read_index(pedal))
     (:tie, [pedal, ..]) => :tie(read_index(pedal), words[1..].map(read_index))
     (:size, [threads, rows]) => :size(read_length(threads), read_length(rows))
+    (:mirror, ["threads"]) => :mirror(:threads)
+    (:mirror, ["rows"]) => :mirror(:rows)
     else => fail ParseError.usage(verb.usage())
   }
 }

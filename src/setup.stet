@@ -1,7 +1,7 @@
 // How a loom is set up. Threads, rows, shafts and pedals are numbered from 0 everywhere but in the
 // text that weavers read and type.
 import server/store
-import ./cloth { Cloth, Length, Line, max_length }
+import ./cloth { Cloth, Direction, Length, Line, max_length }
 import ./loom { Loom, LoomTooSmall }
 
 // A threading or a treadling, which may name more shafts or pedals than the loom has.
@@ -59,6 +59,18 @@ pub fn Setup.weave(self) -> Cloth {
 }
 
 fn weave_row(threading: [Size], ties: [Bool]) -> Line { threading.map(shaft => ties[shaft]) }
+
+// ## Mirroring
+
+pub fn Setup.mirrored(self, direction: Direction) -> Setup {
+  // The mirrored setup weaves exactly the mirrored cloth.
+  claim result.weave().is_mirror_of(@weave(), direction)
+
+  match direction {
+    :threads => Setup { ..self, threading: @threading.reversed() }
+    :rows => Setup { ..self, treadling: @treadling.reversed() }
+  }
+}
 
 // ## Edits
 

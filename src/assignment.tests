@@ -1,7 +1,7 @@
-type Gain = Int where 0 <= it <= 9
+type SmallGain = Int where 0 <= it <= 9
 
 // A row for each part, with a column for each pattern and a last one for being idle.
-type Gains = [[Gain; 4]; 4]
+type Gains = [[SmallGain; 4]; 4]
 
 fn total(gains: Gains, assignment: [Size?]) -> Int {
   List.filled_by(4, part => gains[part][assignment[part] else 3]).sum()
@@ -24,3 +24,4 @@ test "every pattern gets a part, and no other such assignment gains more" (gains
 
 expect part_for([0, 1, 1, 1], 1, [0, none, 9, 3, 2]) == 3
 expect part_for([0, none, 1, 1], 1, [1]) == 2
+expect best(4, 1, (_, _) => 0) == [some(0), none, none, none]

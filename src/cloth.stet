@@ -21,6 +21,11 @@ pub fn Cloth.new(width: Length, take rows: List<Line>) -> Cloth {
   Cloth { width, rows }
 }
 
+// The crossings down each thread.
+pub fn Cloth.columns(self) -> List<Line> {
+  List.filled_by(@width, thread => @rows.map(row => row[thread]))
+}
+
 // Mirroring the threads swaps left and right, and mirroring the rows swaps top and bottom.
 pub type Direction = threads | rows
 

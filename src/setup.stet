@@ -23,6 +23,26 @@ pub type Setup {
 
 pub Setup is store.Row
 
+pub fn Setup.new(
+  loom: Loom,
+  take threading: Sequence,
+  take tie_up: List<List<Bool>>,
+  take treadling: Sequence,
+) -> Setup {
+  proved require every shaft in threading { shaft < loom.shafts }
+  proved require every pedal in treadling { pedal < loom.pedals }
+  proved require tie_up.size == loom.pedals and every ties in tie_up { ties.size == loom.shafts }
+
+  Setup { loom, threading, tie_up, treadling }
+}
+
+// The same ties on another loom, as far as it has the shafts and pedals for them.
+pub fn Setup.tie_up_on(self, loom: Loom) -> List<List<Bool>> {
+  List.filled_by(loom.pedals, pedal => List.filled_by(loom.shafts, shaft => {
+    pedal < @loom.pedals and shaft < @loom.shafts and @tie_up[pedal][shaft]
+  }))
+}
+
 // Over one and under one, on the first two shafts and pedals.
 pub fn plain_weave(loom: Loom, threads: Length, rows: Length) -> Setup {
   loom.check_has(shafts: 2, pedals: 2)

@@ -1,0 +1,161 @@
+// Works back from a cloth to a setup that weaves it.
+//
+// Threads can share a shaft only if their columns are the same, and rows can share a pedal only if
+// they're the same. That settles how many shafts and pedals a cloth needs. What's left to choose
+// is which of them weaves what, and that's chosen to spare the weaver work.
+import ./assignment { part_for }
+import ./cloth { Cloth, Line, max_length }
+import ./loom { Loom, LoomTooSmall, max_parts }
+import ./setup { Setup }
+
+// ## What a cloth needs
+
+fn distinct(lines: [Line]) -> List<Line> {
+  claim result.all_distinct(line => line)
+  claim every line in lines { result.has(line) }
+  claim every line in result { lines.has(line) }
+
+  Set.of(lines).keys()
+}
+
+pub fn shafts_needed(cloth: Cloth) -> Size { distinct(cloth.columns()).size }
+
+pub fn pedals_needed(cloth: Cloth) -> Size { distinct(cloth.rows).size }
+
+// No setup at all weaves the cloth with fewer shafts or pedals than it's said to need.
+pub proof fn no_smaller_loom_will_do(setup: Setup, cloth: Cloth) {
+  require setup.weaves(cloth)
+
+  claim shafts_needed(cloth) <= setup.loom.shafts
+  claim pedals_needed(cloth) <= setup.loom.pedals
+
+  a_part_for_each_pattern(
+    distinct(cloth.columns()),
+    cloth.columns(),
+    setup.threading,
+    setup.loom.shafts,
+  )
+  a_part_for_each_pattern(distinct(cloth.rows), cloth.rows, setup.treadling, setup.loom.pedals)
+}
+
+// Whether lines that share a shaft or a pedal are always the same.
+spec fn can_share(lines: [Line], parts: [Size]) -> Bool {
+  lines.size == parts.size and every a in 0..lines.size {
+    every b in 0..lines.size {
+      if parts[a] == parts[b] { lines[a] == lines[b] }
+    }
+  }
+}
+
+proof fn a_part_for_each_pattern(patterns: [Line], lines: [Line], parts: [Size], count: Size) {
+  require patterns.all_distinct(line => line), every line in patterns { lines.has(line) }
+  require can_share(lines, parts), every part in parts { part < count }
+
+  claim patterns.size <= count
+
+  pigeonhole_in_range(patterns, line => parts.get(lines.find(line) else 0) else 0, 0, count)
+}
+
+// ## Finding a setup
+
+// Returns a setup of the loom that weaves the cloth, and is as close to `previous` as it can be.
+pub fn setup_for(cloth: Cloth, loom: Loom, previous: Setup) -> Setup {
+  claim succeeds == (shafts_needed(cloth) <= loom.shafts and pedals_needed(cloth) <= loom.pedals)
+  claim if succeeds { result.weaves(cloth) and result.loom == loom }
+  claim if fails LoomTooSmall(needed) {
+    needed.shafts
+        == (if shafts_needed(cloth) > loom.shafts { some(shafts_needed(cloth)) } else { none })
+      and needed.pedals
+        == (if pedals_needed(cloth) > loom.pedals { some(pedals_needed(cloth)) } else { none })
+  }
+
+  loom.check_has(shafts: shafts_needed(cloth), pedals: pedals_needed(cloth))
+  threading = choose_threading(cloth.columns(), loom, previous)
+  tie_and_treadle(cloth, loom, threading, previous)
+}
+
+// Each weight is more than all the lesser gains of an assignment can add up to.
+const tiebreak_weight = 1
+const staying_weight = tiebreak_weight * (max_parts + 1)
+const ties_weight = staying_weight * (max_length + 1)
+
+fn gain_if(holds: Bool, weight: Int) -> Int {
+  if holds { weight } else { 0 }
+}
+
+// Moves as few threads as it can. After that, shafts go on weaving the columns that they wove.
+fn choose_threading(columns: [Line], loom: Loom, previous: Setup) -> List<Size> {
+  claim can_share(columns, result)
+  claim every shaft in result { shaft < loom.shafts }
+
+  patterns = distinct(columns)
+  wanted = positions(columns, patterns)
+  tied = previous.tie_up_on(loom)
+  woven = List.filled_by(loom.shafts, shaft => previous.treadling.map(pedal => tied[pedal][shaft]))
+  shafts = assignment.best(loom.shafts, patterns.size, (shaft, choice) => {
+    pattern = choice else return 0
+    threads = staying(wanted, previous.threading, shaft, pattern)
+    threads * staying_weight + gain_if(woven[shaft] == patterns[pattern], tiebreak_weight)
+  })
+
+  List.filled_by(wanted.size, thread => part_for(shafts, wanted[thread], [
+    previous.threading.get(thread),
+  ]))
+}
+
+// Retying a pedal means crawling under the loom, so as few as possible are retied. After that, rows
+// stay on their pedals, and last, a free pedal is taken before one that someone has tied.
+fn tie_and_treadle(cloth: Cloth, loom: Loom, take threading: List<Size>, previous: Setup) -> Setup {
+  proved require can_share(cloth.columns(), threading)
+  proved require every shaft in threading { shaft < loom.shafts }
+
+  claim result.weaves(cloth) and result.loom == loom
+
+  patterns = distinct(cloth.rows)
+  wanted = positions(cloth.rows, patterns)
+  samples = List.filled_by(loom.shafts, shaft => threading.find(shaft))
+  tied = previous.tie_up_on(loom)
+  pedals = assignment.best(loom.pedals, patterns.size, (pedal, choice) => {
+    pattern = choice else return ties_weight + gain_if(tied[pedal].has(true), tiebreak_weight)
+    keeps_ties = retied(tied[pedal], samples, patterns[pattern]) == tied[pedal]
+    rows = staying(wanted, previous.treadling, pedal, pattern)
+    gain_if(keeps_ties, ties_weight) + rows * staying_weight
+  })
+
+  tie_up = List.filled_by(loom.pedals, pedal => match pedals[pedal] {
+    some(pattern) => retied(tied[pedal], samples, patterns[pattern])
+    none => tied[pedal]
+  })
+
+  treadling =
+    List.filled_by(wanted.size, row => part_for(pedals, wanted[row], [previous.treadling.get(row)]))
+  Setup(loom, threading, tie_up, treadling)
+}
+
+// Ties a pedal so that it weaves the row. `samples` has a thread from each shaft that carries any,
+// and the ties to the other shafts are left alone.
+fn retied(ties: [Bool], samples: [Int?], row: [Bool]) -> List<Bool> {
+  List.filled_by(ties.size, shaft => if samples[shaft] is some(thread) {
+    row[thread]
+  } else {
+    ties[shaft]
+  })
+}
+
+// Which of the patterns each line is.
+fn positions(lines: [Line], patterns: [Line]) -> List<Size> {
+  claim result.size == lines.size
+  claim every at, pattern in result { pattern < patterns.size and patterns[pattern] == lines[at] }
+
+  lines.map(line => patterns.find(line) else panic("every line is one of the patterns"))
+}
+
+// How many of a part's threads or rows could stay on it, if it wove the pattern.
+fn staying(wanted: [Size], previous: [Size], part: Size, pattern: Size) -> Int {
+  var count = 0
+  for at, each in wanted {
+    if each == pattern and previous.get(at) == some(part) { count += 1 }
+  }
+
+  count
+}

@@ -204,3 +204,37 @@ test "mirroring reverses the setup, and the cloth with it" {
     expect cloth_in(down) == "#..##..# ##..##.. .##..##. ..##..##"
   })
 }
+
+test "the setup follows a painting on every screen" {
+  with_server(() => {
+    accept_all("ana", ["new faja 4 4 4 2"])
+    accept_all("ixchel", ["open faja"])
+    reply = send("ana", "paint 2 3 #")
+    expect cloth_in(reply) == "#.#. .###"
+    expect reply.contains("\nthreading 1 2 3 2\ntie 1 1 3\ntie 2 2 3\ntreadling 1 2\n")
+    expect "OK\n" + receive("ixchel") == reply
+  })
+}
+
+test "a painting that needs a larger loom is refused, and fits on one of just the size given" {
+  with_server(() => {
+    accept_all("ana", ["new faja 2 2 4 4"])
+    diagonal = "paint 1 1 #... .#.. ..#. ...#"
+    expect send("ana", diagonal) == "ERR too_small: needs 4 shafts and 4 pedals"
+    accept_all("ana", ["loom 4 3"])
+    expect send("ana", diagonal) == "ERR too_small: needs 4 pedals"
+    accept_all("ana", ["loom 4 4", diagonal])
+    expect send("ana", "loom 3 4") == "ERR too_small: needs 4 shafts"
+  })
+}
+
+test "a painting is judged as a whole, though its first row alone wouldn't fit" {
+  with_server(() => {
+    accept_all("ana", ["new faja 2 2 4 2"])
+    expect send("ana", "paint 1 1 ##..") == "ERR too_small: needs 4 shafts"
+    expect cloth_in(send("ana", "paint 1 1 ##.. ..##")) == "##.. ..##"
+    for line in ["paint 2 1 # #", "paint 1 4 ##"] {
+      expect send("ana", line) == "ERR outside: that goes past the edge of the cloth"
+    }
+  })
+}

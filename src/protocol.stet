@@ -1,5 +1,5 @@
 // Parses the lines that weavers send.
-import ./cloth { Length, max_length }
+import ./cloth { Cloth, Length, Patch, max_length }
 import ./draft { Edit }
 import ./loom { Loom, PartCount, max_parts }
 import ./name { Name, max_name_length, parse_name }
@@ -26,6 +26,8 @@ table Verb  | arguments: Str {
   tie       | "PEDAL [SHAFT...]"
   size      | "THREADS ROWS"
   mirror    | "threads|rows"
+  paint     | "ROW THREAD PATTERN..."
+  loom      | "SHAFTS PEDALS"
 }
 
 fn Verb.usage(self) -> Text { "{@name} {@arguments}".trim_end() }
@@ -54,6 +56,12 @@ fn read_edit(verb: Verb, words: [Str]) -> Edit {
     (:size, [threads, rows]) => :size(read_length(threads), read_length(rows))
     (:mirror, ["threads"]) => :mirror(:threads)
     (:mirror, ["rows"]) => :mirror(:rows)
+    (:paint, [row, thread, _, ..]) => :paint(Patch {
+      row: read_index(row),
+      thread: read_index(thread),
+      piece: read_cloth(words[2..]),
+    })
+    (:loom, [shafts, pedals]) => :loom(read_loom(shafts, pedals))
     else => fail ParseError.usage(verb.usage())
   }
 }
@@ -91,4 +99,24 @@ fn read_part_count(word: Str) -> PartCount {
 
 fn read_loom(shafts: Str, pedals: Str) -> Loom {
   Loom { shafts: read_part_count(shafts), pedals: read_part_count(pedals) }
+}
+
+// Each word is a row.
+fn read_cloth(words: [Str]) -> Cloth {
+  height = to_length(words.size)
+  width = to_length(words[0].size)
+  rows = List.filled_by(height, at => words[at].bytes.map(read_crossing))
+  if rows.any(row => row.size != width) {
+    fail ParseError.usage("the patterns must all be the same length")
+  }
+
+  Cloth(width, rows)
+}
+
+fn read_crossing(symbol: u8) -> Bool {
+  match symbol {
+    '#' => true
+    '.' => false
+    else => fail ParseError.usage("a pattern has # for warp on top and . for weft on top")
+  }
 }

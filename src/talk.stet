@@ -14,7 +14,7 @@ import ./screen
 import ./setup
 import ./state { CatalogError, database }
 
-const max_line_size = 4_096
+const max_line_size = 1 << 20      // enough to paint all of the largest cloth at once
 const max_screen_memory = 4 << 20  // The largest cloth has a million crossings.
 
 pub const options: listener.Options = listener.Options {

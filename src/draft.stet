@@ -5,11 +5,33 @@ import ./fit
 import ./loom { Loom }
 import ./setup { Sequence, Setup }
 
-pub type Draft { pub readonly setup: Setup }
+// What is on the real loom: nothing yet, or this draft's own threading.
+pub type Stage = bare | threaded
+
+pub type Draft { pub readonly setup: Setup, pub readonly stage: Stage = :bare }
 
 pub Draft is store.Row
 
 pub fn Draft.new(take setup: Setup) -> Draft { Draft { setup } }
+
+// ## The real loom
+
+pub fn Draft.mark_threaded(edit self) { @stage = :threaded }
+
+// The threads to move, add or take out, to get from one threading to another.
+fn threads_to_change(from: [Size], to: [Size]) -> List<Size> {
+  claim every thread: Size { result.has(thread) == (from.get(thread) != to.get(thread)) }
+  claim result.all_distinct(thread => thread)
+
+  List
+    .filled_by(max(from.size, to.size), thread => Size(thread))
+    .filter(thread => from.get(thread) != to.get(thread))
+}
+
+// ## Edits
+
+// The loom is threaded, and the edit would mean rethreading this many threads.
+pub data NeedsRethreading { threads: Size }
 
 pub type Edit =
   | threading(Sequence)
@@ -24,6 +46,10 @@ pub type Edit =
 
 pub fn Draft.apply(edit self, change: Edit) {
   claim if fails { self == old self }
+
+  // Once the loom is marked as threaded, no edit alters its threading or takes the mark off.
+  claim @stage == old @stage
+  claim if @stage is :threaded { @setup.threading == (old @setup).threading }
 
   spec cloth_before = (old @setup).weave()
 
@@ -42,7 +68,12 @@ pub fn Draft.apply(edit self, change: Edit) {
   // No other edit gets around a refusal by changing the loom.
   claim if change is not :loom(_) { @setup.loom == (old @setup).loom }
 
-  @setup = @setup_after(change)
+  changed = @setup_after(change)
+  if @stage is :threaded and changed.threading != @setup.threading {
+    fail NeedsRethreading { threads: threads_to_change(@setup.threading, changed.threading).size }
+  }
+
+  @setup = changed
 }
 
 fn Draft.setup_after(self, change: Edit) -> Setup {
@@ -53,6 +84,9 @@ fn Draft.setup_after(self, change: Edit) -> Setup {
     :press(row, pedal) => @setup.with_treadling(replaced(@setup.treadling, row, pedal))
     :tie(pedal, shafts) => @setup.with_ties(pedal, shafts)
     :size(threads, rows) => @setup.resized(threads, rows)
+    // The threading can't be reversed now, but other ties may still weave the mirrored cloth.
+    :mirror(:threads) if @stage is :threaded =>
+      fit.setup_for(@setup.mirrored(:threads).weave(), @setup.loom, @setup)
     :mirror(direction) => @setup.mirrored(direction)
     :paint(patch) => fit.setup_for(@setup.weave().painted(patch), @setup.loom, @setup)
     :loom(loom) => fit.setup_for(@setup.weave(), loom, @setup)

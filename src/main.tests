@@ -238,3 +238,43 @@ test "a painting is judged as a whole, though its first row alone wouldn't fit" 
     }
   })
 }
+
+test "a threaded loom refuses every edit of its threading, even after a restart" {
+  with_server(() => {
+    share_twill()
+    accept_all("ana", ["loom 5 5", "threaded"])
+    expect receive("ixchel").contains("draft faja (threaded)\n")
+    power_loss()
+    start([])
+
+    before = send("rosa", "open faja")
+    for (line, count) in [
+      ("thread 1 2", "1 thread"),
+      ("threading 4 3 2 1 4 3 2 1", "8 threads"),
+      ("size 6 4", "2 threads"),
+      ("size 11 4", "3 threads"),
+      ("paint 1 1 .", "1 thread"),
+    ] {
+      expect send("rosa", line)
+        == "ERR threaded: the loom is threaded, and that needs {count} rethreaded"
+    }
+
+    expect send("rosa", "paint 1 1 ..") == "ERR too_small: needs 6 shafts"
+    expect send("rosa", "show") == before
+  })
+}
+
+test "an edit that races with the mark comes before it or is refused" {
+  with_server(() => {
+    accept_all("ana", ["new faja 2 2 2 1"])
+    accept_all("ixchel", ["open faja"])
+    (marked, edited) = simulate(
+      only: [],
+      () => tasks.all(() => send("ana", "threaded"), () => status("ixchel", "thread 1 2")),
+    )
+    expected = if edited == "OK" { ".." } else { "#." }
+    expect edited == "OK" or edited.starts_with("ERR threaded")
+    expect marked.count("(threaded)") == 1 and cloth_in(marked) == expected
+    expect cloth_in(send("ana", "show")) == expected
+  })
+}

@@ -10,6 +10,7 @@ pub type Request =
   | new(name: Name, loom: Loom, threads: Length, rows: Length)
   | open(Name)
   | show
+  | mark_threaded
   | change(Edit)
 
 pub type ParseError = unknown_command | usage(hint: Text)
@@ -28,6 +29,7 @@ table Verb  | arguments: Str {
   mirror    | "threads|rows"
   paint     | "ROW THREAD PATTERN..."
   loom      | "SHAFTS PEDALS"
+  threaded  | ""
 }
 
 fn Verb.usage(self) -> Text { "{@name} {@arguments}".trim_end() }
@@ -41,6 +43,7 @@ pub fn parse(line: Str) -> Request {
     (:new, [name, shafts, pedals, threads, rows]) =>
       :new(read_name(name), read_loom(shafts, pedals), read_length(threads), read_length(rows))
     (:open, [name]) => :open(read_name(name))
+    (:threaded, []) => :mark_threaded
     (:show, []) => :show
     else => :change(read_edit(verb, words[1..]))
   }

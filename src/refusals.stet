@@ -1,5 +1,6 @@
 // The wording of each refusal: a code for programs, and then the reason for people.
 import error
+import ./draft { NeedsRethreading }
 import ./loom { LoomTooSmall }
 import ./state { CatalogError, max_drafts }
 
@@ -10,6 +11,10 @@ pub fn loom_too_small(needed: LoomTooSmall) -> Text {
   if needed.shafts is some(shafts) { parts.push("{shafts} shafts") }
   if needed.pedals is some(pedals) { parts.push("{pedals} pedals") }
   "ERR too_small: needs {parts.join(" and ")}"
+}
+
+pub fn needs_rethreading(needed: NeedsRethreading) -> Text {
+  "ERR threaded: the loom is threaded, and that needs {needed.threads.with_noun("thread")} rethreaded"
 }
 
 pub fn catalog_error(reason: CatalogError) -> Text {

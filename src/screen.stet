@@ -8,7 +8,7 @@ import ./setup { Setup }
 const margin = 4  // room for the largest row number
 
 pub fn render(name: Name, draft: Draft) -> Text {
-  var screen = "draft {name}\n"
+  var screen = "draft {name}{if draft.stage is :threaded { " (threaded)" } else { "" }}\n"
   add_setup(edit screen, draft.setup)
   add_cloth(edit screen, draft.setup.weave())
   screen + "end\n"

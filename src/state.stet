@@ -13,7 +13,18 @@ pub State is store.Tables
 pub const database = saved_state.Database<State>.new()
 
 pub State is saved_state.Stored {
-  fn rules(_before: State, _after: State, edit _tx: saved_state.Tx) {}
+  fn rules(before: State, after: State, edit tx: saved_state.Tx) {
+    threading_is_kept =
+      after.drafts.all_changes(before.drafts, (_, was, now) => keeps_threading(was, now))
+    kept = tx.keeps_rule("a threaded loom keeps its mark and its threading", threading_is_kept)
+    proved require kept
+  }
+}
+
+fn keeps_threading(before: Draft?, after: Draft?) -> Bool {
+  was = before else return true
+  if was.stage is not :threaded { return true }
+  after is some(now) and now.stage is :threaded and now.setup.threading == was.setup.threading
 }
 
 pub type CatalogError = missing | none_open | name_taken | full

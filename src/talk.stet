@@ -5,7 +5,7 @@ import tasks
 import server/listener
 import server/rules
 import ./cloth { OutsideCloth }
-import ./draft { Draft }
+import ./draft { Draft, NeedsRethreading }
 import ./loom { LoomTooSmall }
 import ./name { Name }
 import ./protocol { ParseError, Request }
@@ -42,6 +42,7 @@ pub fn handle_connection(edit connection: listener.Connection) {
         ParseError(:usage(hint)) => "ERR usage: {hint}"
         CatalogError(reason) => refusals.catalog_error(reason)
         OutsideCloth(_) => refusals.outside_cloth
+        NeedsRethreading(needed) => refusals.needs_rethreading(needed)
         LoomTooSmall(needed) => refusals.loom_too_small(needed)
         error.Error(failure) => {
           Log.line("can't save a change: {failure}")
@@ -96,6 +97,7 @@ fn run(request: Request, edit view: View?) -> Text {
       view = View { name }
     }
     :show => view = View { name: open_name(view) }
+    :mark_threaded => update(open_name(view), draft => draft.mark_threaded())
     :change(change) => update(open_name(view), draft => draft.apply(change))
   }
 

@@ -1,0 +1,48 @@
+import ./samples { SmallSetup, cloth_of, fewest_moves, threading_can_weave, twill }
+
+const four_by_four = Loom { shafts: 4, pedals: 4 }
+
+fn threaded(take setup: Setup) -> Draft {
+  var draft = Draft(setup)
+  draft.mark_threaded()
+  draft
+}
+
+fn paint_all(goal: SmallSetup) -> Edit {
+  :paint(Patch { row: 0, thread: 0, piece: goal.build().weave() })
+}
+
+test "a threaded loom takes any painting that its threading can weave" (
+  before: SmallSetup,
+  other: SmallSetup,
+) {
+  goal = SmallSetup { ..other, threading: before.threading }
+  var draft = threaded(before.build())
+  draft.apply(paint_all(goal))
+  expect draft.setup.weave() == goal.build().weave()
+}
+
+test "it refuses any other, with the least rethreading that would do" (
+  before: SmallSetup,
+  goal: SmallSetup,
+) {
+  var draft = threaded(before.build())
+  cloth = goal.build().weave()
+  if threading_can_weave(draft.setup.threading, cloth) { return }
+  fewest = fewest_moves(cloth, draft.setup.threading)
+  expect draft.apply(paint_all(goal)) fails NeedsRethreading(needed) and fewest == needed.threads
+}
+
+test "a threaded loom is mirrored by its pedals, if that's possible" {
+  var straight = threaded(twill(four_by_four))
+  straight.apply(:mirror(:threads))
+  expect straight.setup.weave() == cloth_of("..##..## .##..##. ##..##.. #..##..#")
+
+  var lopsided = threaded(twill(four_by_four).with_threading([0, 0, 1]))
+  expect lopsided.apply(:mirror(:threads)) fails NeedsRethreading { threads: 1 }
+}
+
+test "a threaded loom can't give up a shaft that carries threads" {
+  var draft = threaded(twill(four_by_four).with_threading([0, 3, 3]))
+  expect draft.apply(:loom(Loom { shafts: 3, pedals: 4 })) fails NeedsRethreading { threads: 2 }
+}

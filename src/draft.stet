@@ -1,12 +1,12 @@
 // One design for one loom, and the edits that weavers make to it.
 import server/store
-import ./cloth { Direction, Length, OutsideCloth, Patch }
+import ./cloth { Cloth, Direction, Length, OutsideCloth, Patch }
 import ./fit
 import ./loom { Loom }
 import ./setup { Sequence, Setup }
 
-// What is on the real loom: nothing yet, or this draft's own threading.
-pub type Stage = bare | threaded
+// What is on the real loom: nothing yet, this draft's own threading, or an earlier draft's.
+pub type Stage = bare | threaded | to_rethread(from: Sequence)
 
 pub type Draft { pub readonly setup: Setup, pub readonly stage: Stage = :bare }
 
@@ -17,6 +17,34 @@ pub fn Draft.new(take setup: Setup) -> Draft { Draft { setup } }
 // ## The real loom
 
 pub fn Draft.mark_threaded(edit self) { @stage = :threaded }
+
+// A copy is for planning the loom's next cloth, so its threading can change.
+pub fn Draft.unmarked_copy(self) -> Draft {
+  claim result.setup == @setup and result.on_loom() == @on_loom()
+  claim result.stage is not :threaded
+
+  if @stage is not :threaded { return self }
+  Draft { ..self, stage: :to_rethread(@setup.threading) }
+}
+
+fn Draft.on_loom(self) -> [Size]? {
+  match @stage {
+    :bare => none
+    :threaded => @setup.threading
+    :to_rethread(threading) => threading
+  }
+}
+
+// The threads that aren't on the real loom as this draft has them.
+pub fn Draft.rethreading(self) -> List<Size> {
+  claim every thread: Size {
+    result.has(thread) == (@on_loom()?.get(thread) != @setup.threading.get(thread))
+  }
+
+  claim result.all_distinct(thread => thread)
+
+  threads_to_change(@on_loom() else [], @setup.threading)
+}
 
 // The threads to move, add or take out, to get from one threading to another.
 fn threads_to_change(from: [Size], to: [Size]) -> List<Size> {
@@ -86,11 +114,15 @@ fn Draft.setup_after(self, change: Edit) -> Setup {
     :size(threads, rows) => @setup.resized(threads, rows)
     // The threading can't be reversed now, but other ties may still weave the mirrored cloth.
     :mirror(:threads) if @stage is :threaded =>
-      fit.setup_for(@setup.mirrored(:threads).weave(), @setup.loom, @setup)
+      @refit(@setup.mirrored(:threads).weave(), @setup.loom)
     :mirror(direction) => @setup.mirrored(direction)
-    :paint(patch) => fit.setup_for(@setup.weave().painted(patch), @setup.loom, @setup)
-    :loom(loom) => fit.setup_for(@setup.weave(), loom, @setup)
+    :paint(patch) => @refit(@setup.weave().painted(patch), @setup.loom)
+    :loom(loom) => @refit(@setup.weave(), loom)
   }
+}
+
+fn Draft.refit(self, cloth: Cloth, loom: Loom) -> Setup {
+  fit.setup_for(cloth, loom, @setup, @on_loom())
 }
 
 fn replaced(take parts: List<Size>, at: Size, part: Size) -> List<Size> {

@@ -46,3 +46,18 @@ test "a threaded loom can't give up a shaft that carries threads" {
   var draft = threaded(twill(four_by_four).with_threading([0, 3, 3]))
   expect draft.apply(:loom(Loom { shafts: 3, pedals: 4 })) fails NeedsRethreading { threads: 2 }
 }
+
+test "however a copy has been edited, a painting leaves the least rethreading" (
+  on_loom: SmallSetup,
+  between: SmallSetup,
+  goal: SmallSetup,
+) {
+  var draft = threaded(on_loom.build()).unmarked_copy()
+  draft.apply(:threading(between.build().threading))
+  draft.apply(paint_all(goal))
+  expect fewest_moves(goal.build().weave(), on_loom.build().threading) == draft.rethreading().size
+
+  settled = copy draft
+  draft.apply(paint_all(goal))
+  expect draft == settled
+}

@@ -59,7 +59,8 @@ proof fn a_part_for_each_pattern(patterns: [Line], lines: [Line], parts: [Size],
 // ## Finding a setup
 
 // Returns a setup of the loom that weaves the cloth, and is as close to `previous` as it can be.
-pub fn setup_for(cloth: Cloth, loom: Loom, previous: Setup) -> Setup {
+// If the real loom holds another threading, `on_loom`, then staying close to that comes first.
+pub fn setup_for(cloth: Cloth, loom: Loom, previous: Setup, on_loom: [Size]? = none) -> Setup {
   claim succeeds == (shafts_needed(cloth) <= loom.shafts and pedals_needed(cloth) <= loom.pedals)
   claim if succeeds { result.weaves(cloth) and result.loom == loom }
   claim if fails LoomTooSmall(needed) {
@@ -70,7 +71,7 @@ pub fn setup_for(cloth: Cloth, loom: Loom, previous: Setup) -> Setup {
   }
 
   loom.check_has(shafts: shafts_needed(cloth), pedals: pedals_needed(cloth))
-  threading = choose_threading(cloth.columns(), loom, previous)
+  threading = choose_threading(cloth.columns(), loom, previous, on_loom else previous.threading)
   tie_and_treadle(cloth, loom, threading, previous)
 }
 
@@ -83,8 +84,9 @@ fn gain_if(holds: Bool, weight: Int) -> Int {
   if holds { weight } else { 0 }
 }
 
-// Moves as few threads as it can. After that, shafts go on weaving the columns that they wove.
-fn choose_threading(columns: [Line], loom: Loom, previous: Setup) -> List<Size> {
+// Moves as few threads as it can from their `home` shafts. After that, shafts go on weaving the
+// columns that they wove.
+fn choose_threading(columns: [Line], loom: Loom, previous: Setup, home: [Size]) -> List<Size> {
   claim can_share(columns, result)
   claim every shaft in result { shaft < loom.shafts }
 
@@ -94,13 +96,14 @@ fn choose_threading(columns: [Line], loom: Loom, previous: Setup) -> List<Size> 
   woven = List.filled_by(loom.shafts, shaft => previous.treadling.map(pedal => tied[pedal][shaft]))
   shafts = assignment.best(loom.shafts, patterns.size, (shaft, choice) => {
     pattern = choice else return 0
-    threads = staying(wanted, previous.threading, shaft, pattern)
+    threads = staying(wanted, home, shaft, pattern)
     threads * staying_weight + gain_if(woven[shaft] == patterns[pattern], tiebreak_weight)
   })
 
-  List.filled_by(wanted.size, thread => part_for(shafts, wanted[thread], [
-    previous.threading.get(thread),
-  ]))
+  List.filled_by(wanted.size, thread => {
+    preferred = [home.get(thread), previous.threading.get(thread)]
+    part_for(shafts, wanted[thread], preferred)
+  })
 }
 
 // Retying a pedal means crawling under the loom, so as few as possible are retied. After that, rows

@@ -102,6 +102,7 @@ test "a new draft is plain weave, and looks the same to whoever opens it" {
          1 #.#.#
          2 .#.#.
          3 #.#.#
+      rethread 5 (at 1-5)
       end
       """
     expect send("ana", "new faja 4 4 5 3") == expected
@@ -276,5 +277,29 @@ test "an edit that races with the mark comes before it or is refused" {
     expect edited == "OK" or edited.starts_with("ERR threaded")
     expect marked.count("(threaded)") == 1 and cloth_in(marked) == expected
     expect cloth_in(send("ana", "show")) == expected
+  })
+}
+
+test "a copy of a threaded draft shows everyone how far it is from what's on the loom" {
+  with_server(() => {
+    share_twill()
+    accept_all("ana", ["loom 5 5"])
+    expect send("ana", "threaded").contains("\nrethread 0\n")
+    expect send("ana", "copy faja") == "ERR name_taken: another draft has that name"
+    expect send("ana", "copy corte").contains("\nrethread 0\n")
+    accept_all("ixchel", ["open corte"])
+
+    for (line, expected) in [
+      ("paint 1 1 .", "1 (at 1)"),
+      ("size 10 4", "3 (at 1 9-10)"),
+      ("size 7 4", "2 (at 1 8)"),
+      ("paint 1 1 #", "1 (at 8)"),
+    ] {
+      accept_all("ana", [line])
+      expect receive("ixchel").contains("\nrethread {expected}\n")
+    }
+
+    expect send("ana", "copy tzute").contains("\nrethread 1 (at 8)\n")
+    expect cloth_in(send("ana", "open faja")) == twill
   })
 }

@@ -9,6 +9,7 @@ pub type Request =
   | list
   | new(name: Name, loom: Loom, threads: Length, rows: Length)
   | open(Name)
+  | copy(Name)
   | show
   | mark_threaded
   | change(Edit)
@@ -19,6 +20,7 @@ table Verb  | arguments: Str {
   list      | ""
   new       | "NAME SHAFTS PEDALS THREADS ROWS"
   open      | "NAME"
+  copy      | "NAME"
   show      | ""
   threading | "SHAFT..."
   thread    | "THREAD SHAFT"
@@ -44,6 +46,7 @@ pub fn parse(line: Str) -> Request {
       :new(read_name(name), read_loom(shafts, pedals), read_length(threads), read_length(rows))
     (:open, [name]) => :open(read_name(name))
     (:threaded, []) => :mark_threaded
+    (:copy, [name]) => :copy(read_name(name))
     (:show, []) => :show
     else => :change(read_edit(verb, words[1..]))
   }

@@ -11,6 +11,7 @@ pub fn render(name: Name, draft: Draft) -> Text {
   var screen = "draft {name}{if draft.stage is :threaded { " (threaded)" } else { "" }}\n"
   add_setup(edit screen, draft.setup)
   add_cloth(edit screen, draft.setup.weave())
+  add_rethreading(edit screen, draft.rethreading())
   screen + "end\n"
 }
 
@@ -53,3 +54,23 @@ fn ruler(width: Size) -> Text {
 expect ruler(9) == "1"
 expect ruler(20) == "1       10        20"
 expect ruler(1_000).size == 1_000
+
+fn add_rethreading(edit screen: Text, threads: [Size]) {
+  screen.add("rethread {threads.size}")
+  if not threads.is_empty() { screen.add(" (at {ranges(threads)})") }
+  screen.push('\n')
+}
+
+// Joins neighbors, as in "1 5-7". The indexes have to be in order.
+fn ranges(indexes: [Size]) -> Text {
+  var parts = List<Text>(), start = 0
+  for at, index in indexes {
+    if indexes.get(at + 1) is some(next) and next == index + 1 { continue }
+    parts.push(if at == start { "{index + 1}" } else { "{indexes[start] + 1}-{index + 1}" })
+    start = at + 1
+  }
+
+  parts.join(" ")
+}
+
+expect ranges([0, 4, 5, 6, 8, 9, 11]) == "1 5-7 9-10 12"

@@ -39,6 +39,11 @@ pub fn State.add(edit self, name: Name, take draft: Draft) {
   @drafts.insert(name, draft)
 }
 
+pub fn State.add_copy(edit self, from: Name, name: Name) {
+  original = @drafts.get(from) else fail CatalogError.missing
+  @add(name, original.unmarked_copy())
+}
+
 pub fn State.update<E>(edit self, name: Name, change: fn(edit Draft) fails E) {
   if not @drafts.update(name, change) { fail CatalogError.missing }
 }

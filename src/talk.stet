@@ -96,6 +96,11 @@ fn run(request: Request, edit view: View?) -> Text {
       if database.state().draft(name) is none { fail CatalogError.missing }
       view = View { name }
     }
+    :copy(name) => {
+      original = open_name(view)
+      database.change(rules.no_caller(), (state, _) => state.add_copy(original, name))
+      view = View { name }
+    }
     :show => view = View { name: open_name(view) }
     :mark_threaded => update(open_name(view), draft => draft.mark_threaded())
     :change(change) => update(open_name(view), draft => draft.apply(change))

@@ -8,7 +8,11 @@ import ./setup { Sequence, Setup }
 // What is on the real loom: nothing yet, this draft's own threading, or an earlier draft's.
 pub type Stage = bare | threaded | to_rethread(from: Sequence)
 
-pub type Draft { pub readonly setup: Setup, pub readonly stage: Stage = :bare }
+pub type Draft {
+  pub readonly setup: Setup,
+  pub readonly stage: Stage = :bare,
+  pub float_limit: Length = 5,  // the most crossings that a thread may lie loose for
+}
 
 pub Draft is store.Row
 

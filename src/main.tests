@@ -102,6 +102,7 @@ test "a new draft is plain weave, and looks the same to whoever opens it" {
          1 #.#.#
          2 .#.#.
          3 #.#.#
+      loose 0 (limit 5)
       rethread 5 (at 1-5)
       end
       """
@@ -301,5 +302,20 @@ test "a copy of a threaded draft shows everyone how far it is from what's on the
 
     expect send("ana", "copy tzute").contains("\nrethread 1 (at 8)\n")
     expect cloth_in(send("ana", "open faja")) == twill
+  })
+}
+
+test "everyone sees a thread become overlong, by the draft's own limit" {
+  with_server(() => {
+    accept_all("ana", ["new faja 4 4 7 1"])
+    accept_all("ixchel", ["open faja"])
+    for (line, expected) in [
+      ("paint 1 1 #####..", "0 (limit 5)"),
+      ("paint 1 6 #", "1 (limit 5)"),
+      ("limit 6", "0 (limit 6)"),
+    ] {
+      accept_all("ana", [line])
+      expect receive("ixchel").contains("\nloose {expected}\n")
+    }
   })
 }

@@ -12,6 +12,7 @@ pub type Request =
   | copy(Name)
   | show
   | mark_threaded
+  | set_float_limit(Length)
   | change(Edit)
 
 pub type ParseError = unknown_command | usage(hint: Text)
@@ -32,6 +33,7 @@ table Verb  | arguments: Str {
   paint     | "ROW THREAD PATTERN..."
   loom      | "SHAFTS PEDALS"
   threaded  | ""
+  limit     | "CROSSINGS"
 }
 
 fn Verb.usage(self) -> Text { "{@name} {@arguments}".trim_end() }
@@ -47,6 +49,7 @@ pub fn parse(line: Str) -> Request {
     (:open, [name]) => :open(read_name(name))
     (:threaded, []) => :mark_threaded
     (:copy, [name]) => :copy(read_name(name))
+    (:limit, [crossings]) => :set_float_limit(read_float_limit(crossings))
     (:show, []) => :show
     else => :change(read_edit(verb, words[1..]))
   }
@@ -93,6 +96,10 @@ fn to_length(count: Int) -> Length {
 }
 
 fn read_length(word: Str) -> Length { to_length(read_number(word)) }
+
+fn read_float_limit(word: Str) -> Length {
+  Length.of(read_number(word)) else fail ParseError.usage("the limit is 1 to {max_length}")
+}
 
 fn read_sequence(words: [Str]) -> Sequence {
   List.filled_by(to_length(words.size), at => read_index(words[at]))

@@ -2,15 +2,26 @@
 // that would make them.
 import ./cloth { Cloth }
 import ./draft { Draft }
+import ./floats { Loose, find_loose }
 import ./name { Name }
 import ./setup { Setup }
 
-const margin = 4  // room for the largest row number
+const margin = 4             // room for the largest row number
+const max_floats_listed = 5  // in each direction, so that the cloth stays in view
+
+data LooseThreads { warp: List<Loose>, weft: List<Loose> }
 
 pub fn render(name: Name, draft: Draft) -> Text {
+  cloth = draft.setup.weave()
+  loose = LooseThreads {
+    warp: find_loose(cloth.columns(), draft.float_limit),
+    weft: find_loose(cloth.rows, draft.float_limit),
+  }
+
   var screen = "draft {name}{if draft.stage is :threaded { " (threaded)" } else { "" }}\n"
   add_setup(edit screen, draft.setup)
-  add_cloth(edit screen, draft.setup.weave())
+  add_cloth(edit screen, cloth, loose)
+  add_loose(edit screen, cloth, loose, draft.float_limit)
   add_rethreading(edit screen, draft.rethreading())
   screen + "end\n"
 }
@@ -32,16 +43,29 @@ fn add_setup(edit screen: Text, setup: Setup) {
 
 fn numbers(indexes: [Size]) -> Text { indexes.map(index => "{index + 1}").join(" ") }
 
-fn add_cloth(edit screen: Text, cloth: Cloth) {
-  screen.add("{"".pad_start(margin)} {ruler(cloth.width)}\n")
+// A ! stands after each loose row, and under each loose thread.
+fn add_cloth(edit screen: Text, cloth: Cloth, loose: LooseThreads) {
+  indent = " ".repeat(margin + 1)
+  screen.add("{indent}{ruler(cloth.width)}\n")
+  row_marks = marks(loose.weft, cloth.rows.size)
   for at, row in cloth.rows {
-    screen.add("{"{at + 1}".pad_start(margin)} ")
+    screen.add("{at + 1} ".pad_start(margin + 1))
     for is_warp_on_top in row {
       screen.push(if is_warp_on_top { '#' } else { '.' })
     }
 
-    screen.push('\n')
+    screen.add(if row_marks[at] { " !\n" } else { "\n" })
   }
+
+  if loose.warp.is_empty() { return }
+  thread_marks = marks(loose.warp, cloth.width).map(is_loose => if is_loose { "!" } else { " " })
+  screen.add("{indent}{thread_marks.join("").trim_end()}\n")
+}
+
+fn marks(loose: [Loose], lines: Size) -> List<Bool> {
+  var is_loose = List.filled(lines, false)
+  for each in loose { is_loose[each.line] = true }
+  is_loose
 }
 
 // Numbers the first thread and every tenth. A number's last digit stands over its thread.
@@ -54,6 +78,39 @@ fn ruler(width: Size) -> Text {
 expect ruler(9) == "1"
 expect ruler(20) == "1       10        20"
 expect ruler(1_000).size == 1_000
+
+fn add_loose(edit screen: Text, cloth: Cloth, loose: LooseThreads, limit: Size) {
+  screen.add("loose {loose.warp.size + loose.weft.size} (limit {limit})\n")
+  add_floats(edit screen, loose.warp, "thread", "rows", (thread, row) => cloth.rows[row][thread])
+  add_floats(
+    edit screen,
+    loose.weft,
+    "row",
+    "threads",
+    (row, thread) => not cloth.rows[row][thread],
+  )
+}
+
+// Lists the longest floats of one direction.
+fn add_floats(
+  edit screen: Text,
+  loose: [Loose],
+  noun: Str,
+  crossed: Str,
+  is_on_face: fn(Size, Size) -> Bool,
+) {
+  longest_first = loose.sorted_by(each => -each.float.length)
+  for Loose { line, float } in longest_first.first_items(max_floats_listed) {
+    side = if is_on_face(line, float.start) { "face" } else { "back" }
+    span = "{float.start + 1}-{float.start + float.length}"
+    screen.add("  {noun} {line + 1} lies loose on the {side} across {crossed} {span}\n")
+  }
+
+  unlisted = loose.size - max_floats_listed
+  if unlisted > 0 {
+    screen.add("  and {unlisted.with_noun("more {noun}")}, marked with !\n")
+  }
+}
 
 fn add_rethreading(edit screen: Text, threads: [Size]) {
   screen.add("rethread {threads.size}")

@@ -103,6 +103,7 @@ fn run(request: Request, edit view: View?) -> Text {
     }
     :show => view = View { name: open_name(view) }
     :mark_threaded => update(open_name(view), draft => draft.mark_threaded())
+    :set_float_limit(limit) => update(open_name(view), draft => { draft.float_limit = limit })
     :change(change) => update(open_name(view), draft => draft.apply(change))
   }
 

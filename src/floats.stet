@@ -1,0 +1,61 @@
+// Finds overlong loose threads. A float is a stretch where a thread stays on one side of the cloth,
+// with nothing to hold it down. A long one snags, whether it's on the face or on the back.
+import ./cloth { Line }
+
+pub data Float { start: Size, length: Size }
+
+// A row or a thread with an overlong float, and its longest.
+pub data Loose { line: Size, float: Float }
+
+spec fn is_float(line: [Bool], start: Int, end: Int) -> Bool {
+  0 <= start <= end <= line.size and every at in start..end { line[at] == line[start] }
+}
+
+// If several are equally long, this is the first.
+fn longest_float(line: [Bool]) -> Float {
+  claim is_float(line, result.start, result.start + result.length)
+  claim every start: Int {
+    every end: Int {
+      if is_float(line, start, end) { end - start <= result.length }
+    }
+  }
+
+  var longest = Float { start: 0, length: 0 }, run_start = 0
+  for at in 0..line.size {
+    invariant is_float(line, run_start, at) and (run_start < at or at == 0)
+    invariant run_start == 0 or line[run_start - 1] != line[run_start]
+    invariant is_float(line, longest.start, longest.start + longest.length)
+    invariant every start: Int {
+      every end: Int {
+        if end <= at and is_float(line, start, end) { end - start <= longest.length }
+      }
+    }
+
+    if line[at] != line[run_start] { run_start = at }
+    length = at + 1 - run_start
+    if length > longest.length { longest = Float { start: run_start, length } }
+  }
+
+  longest
+}
+
+pub fn find_loose(lines: [Line], limit: Size) -> List<Loose> {
+  // Whatever is reported is an overlong float, and no line that has one is missed.
+  claim every loose in result {
+    loose.line < lines.size
+      and loose.float.length > limit
+      and is_float(lines[loose.line], loose.float.start, loose.float.start + loose.float.length)
+  }
+
+  claim every at, line in lines {
+    every start: Int {
+      if is_float(line, start, start + limit + 1) { result.any(loose => loose.line == at) }
+    }
+  }
+
+  longest = List.filled_by(lines.size, at => Loose { line: at, float: longest_float(lines[at]) })
+  longest.filter(each => each.float.length > limit)
+}
+
+expect longest_float([true, false, false, true, true]) == Float { start: 1, length: 2 }
+expect longest_float([true, false, true, true, true]) == Float { start: 2, length: 3 }

@@ -319,3 +319,15 @@ test "everyone sees a thread become overlong, by the draft's own limit" {
     }
   })
 }
+
+test "those who have a draft open are told when it's deleted, and a threaded one can't be" {
+  with_server(() => {
+    share_twill()
+    accept_all("ana", ["copy corte", "threaded", "delete faja"])
+    expect receive("ixchel") == "deleted faja"
+    expect send("ixchel", "tie 1") == "ERR none_open: open a draft first"
+    expect send("ana", "delete faja") == "ERR missing: no draft has that name"
+    expect send("ana", "delete corte") == "ERR threaded: a threaded draft can't be deleted"
+    expect send("ana", "list") == "OK 1\ncorte"
+  })
+}

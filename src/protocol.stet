@@ -10,6 +10,7 @@ pub type Request =
   | new(name: Name, loom: Loom, threads: Length, rows: Length)
   | open(Name)
   | copy(Name)
+  | delete(Name)
   | show
   | mark_threaded
   | set_float_limit(Length)
@@ -22,6 +23,7 @@ table Verb  | arguments: Str {
   new       | "NAME SHAFTS PEDALS THREADS ROWS"
   open      | "NAME"
   copy      | "NAME"
+  delete    | "NAME"
   show      | ""
   threading | "SHAFT..."
   thread    | "THREAD SHAFT"
@@ -50,6 +52,7 @@ pub fn parse(line: Str) -> Request {
     (:threaded, []) => :mark_threaded
     (:copy, [name]) => :copy(read_name(name))
     (:limit, [crossings]) => :set_float_limit(read_float_limit(crossings))
+    (:delete, [name]) => :delete(read_name(name))
     (:show, []) => :show
     else => :change(read_edit(verb, words[1..]))
   }

@@ -27,7 +27,7 @@ fn keeps_threading(before: Draft?, after: Draft?) -> Bool {
   after is some(now) and now.stage is :threaded and now.setup.threading == was.setup.threading
 }
 
-pub type CatalogError = missing | none_open | name_taken | full
+pub type CatalogError = missing | none_open | name_taken | full | threaded
 
 pub fn State.names(self) -> List<Name> { @drafts.all().keys() }
 
@@ -42,6 +42,13 @@ pub fn State.add(edit self, name: Name, take draft: Draft) {
 pub fn State.add_copy(edit self, from: Name, name: Name) {
   original = @drafts.get(from) else fail CatalogError.missing
   @add(name, original.unmarked_copy())
+}
+
+// A threaded draft stays, or another threading could be saved under its name.
+pub fn State.delete(edit self, name: Name) {
+  draft = @drafts.get(name) else fail CatalogError.missing
+  if draft.stage is :threaded { fail CatalogError.threaded }
+  @drafts.remove(name)
 }
 
 pub fn State.update<E>(edit self, name: Name, change: fn(edit Draft) fails E) {

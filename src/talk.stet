@@ -56,18 +56,22 @@ pub fn handle_connection(edit connection: listener.Connection) {
 }
 
 fn next_line(edit connection: listener.Connection, edit view: View?) -> List<u8> {
-  if edit view is some(open) { return follow(edit connection, edit open) }
+  if edit view is some(open) {
+    if follow(edit connection, edit open) is some(line) { return line }
+    connection.send("deleted {open.name}\n")
+    view = none
+  }
 
   connection.mark_idle()  // A shutdown doesn't wait for a connection that is between requests.
   connection.read_line(max_line_size)
 }
 
 // Keeps the screen up to date until the weaver sends a line. One who falls behind skips to the
-// latest version, so nothing queues up for a slow reader.
-fn follow(edit connection: listener.Connection, edit view: View) -> List<u8> {
+// latest version, so nothing queues up for a slow reader. Returns none if the draft is deleted.
+fn follow(edit connection: listener.Connection, edit view: View) -> List<u8>? {
   connection.idle_timeout = forever  // A weaver may only watch. TCP keepalive drops a dead one.
   loop {
-    draft = database.state().draft(view.name) else panic("drafts are never removed")
+    draft = try database.state().draft(view.name)
     if view.shown != some(draft) {
       connection.reserve_memory(max_screen_memory)
       connection.send(screen.render(view.name, draft))
@@ -80,7 +84,8 @@ fn follow(edit connection: listener.Connection, edit view: View) -> List<u8> {
     }
 
     connection.mark_idle()
-    return connection.read_line_or(max_line_size, news.key, () => news.is_due()) else continue
+    line = connection.read_line_or(max_line_size, news.key, () => news.is_due()) else continue
+    return line
   }
 }
 
@@ -101,6 +106,7 @@ fn run(request: Request, edit view: View?) -> Text {
       database.change(rules.no_caller(), (state, _) => state.add_copy(original, name))
       view = View { name }
     }
+    :delete(name) => database.change(rules.no_caller(), (state, _) => state.delete(name))
     :show => view = View { name: open_name(view) }
     :mark_threaded => update(open_name(view), draft => draft.mark_threaded())
     :set_float_limit(limit) => update(open_name(view), draft => { draft.float_limit = limit })

@@ -92,7 +92,7 @@ fn choose_threading(columns: [Line], loom: Loom, previous: Setup, home: [Size]) 
 
   patterns = distinct(columns)
   wanted = positions(columns, patterns)
-  tied = previous.tie_up_on(loom)
+  tied = previous.tie_up_on(Loom { ..previous.loom, shafts: loom.shafts })
   woven = List.filled_by(loom.shafts, shaft => previous.treadling.map(pedal => tied[pedal][shaft]))
   shafts = assignment.best(loom.shafts, patterns.size, (shaft, choice) => {
     pattern = choice else return 0

@@ -57,3 +57,9 @@ test "with that threading, no tie-up reties fewer pedals" (before: SmallSetup, g
   new_rows = Set.of(cloth.rows).count(row => not woven_before.has(row))
   expect differences(found.tie_up, previous.tie_up) == new_rows
 }
+
+test "a cloth moves to a loom that lacks the shafts and pedals it was using" {
+  before = twill(roomy).with_threading([3])
+  found = setup_for(before.weave(), Loom { shafts: 1, pedals: 2 }, before)
+  expect found.weave() == cloth_of(". . # #")
+}

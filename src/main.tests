@@ -64,7 +64,7 @@ test "a mistake in a command is explained, but a line that isn't one closes the 
   with_server(() => {
     expect send("ana", "\nnew faja") == "ERR usage: new NAME SHAFTS PEDALS THREADS ROWS"
     reply = write_bytes("ana", "HELO\nnew faja 4 4 8 4\n", 1s)
-    expect reply.bytes() == "ERR unknown: not a command\n"
+    expect reply.bytes() == "ERR unknown: not a command; see help\n"
     expect reply.is_closed()
     expect send("ixchel", "list") == "OK 0"
   })
@@ -329,5 +329,17 @@ test "those who have a draft open are told when it's deleted, and a threaded one
     expect send("ana", "delete faja") == "ERR missing: no draft has that name"
     expect send("ana", "delete corte") == "ERR threaded: a threaded draft can't be deleted"
     expect send("ana", "list") == "OK 1\ncorte"
+  })
+}
+
+test "help lists the commands, and quit ends the connection" {
+  with_server(() => {
+    lines = send("ana", "HELP\r").lines().map(line => "{line}")
+    expect lines[0] == "OK {lines.size - 1}"
+    expect lines.any(line => line.starts_with("paint ROW THREAD PATTERN..."))
+
+    reply = write_bytes("ana", "quit\nlist\n", 1s)
+    expect reply.bytes() == "OK\n"
+    expect reply.is_closed()
   })
 }

@@ -15,30 +15,38 @@ pub type Request =
   | mark_threaded
   | set_float_limit(Length)
   | change(Edit)
+  | help
+  | quit
 
 pub type ParseError = unknown_command | usage(hint: Text)
 
-table Verb  | arguments: Str {
-  list      | ""
-  new       | "NAME SHAFTS PEDALS THREADS ROWS"
-  open      | "NAME"
-  copy      | "NAME"
-  delete    | "NAME"
-  show      | ""
-  threading | "SHAFT..."
-  thread    | "THREAD SHAFT"
-  treadling | "PEDAL..."
-  press     | "ROW PEDAL"
-  tie       | "PEDAL [SHAFT...]"
-  size      | "THREADS ROWS"
-  mirror    | "threads|rows"
-  paint     | "ROW THREAD PATTERN..."
-  loom      | "SHAFTS PEDALS"
-  threaded  | ""
-  limit     | "CROSSINGS"
+table Verb  | arguments: Str                    | summary: Str {
+  list      | ""                                | "list the drafts"
+  new       | "NAME SHAFTS PEDALS THREADS ROWS" | "start a draft in plain weave"
+  open      | "NAME"                            | "see a draft, and follow its changes"
+  copy      | "NAME"                            | "copy the open draft, and open the copy"
+  delete    | "NAME"                            | "delete a draft that isn't threaded"
+  show      | ""                                | "draw the screen again"
+  threading | "SHAFT..."                        | "give the shaft of every thread"
+  thread    | "THREAD SHAFT"                    | "move one thread to another shaft"
+  treadling | "PEDAL..."                        | "give the pedal of every row"
+  press     | "ROW PEDAL"                       | "weave one row with another pedal"
+  tie       | "PEDAL [SHAFT...]"                | "say which shafts a pedal lifts"
+  size      | "THREADS ROWS"                    | "repeat the pattern, or cut it down"
+  mirror    | "threads|rows"                    | "swap left and right, or top and bottom"
+  paint     | "ROW THREAD PATTERN..."           | "paint rows: # warp on top, . weft"
+  loom      | "SHAFTS PEDALS"                   | "weave the same cloth on another loom"
+  threaded  | ""                                | "mark the loom as threaded, for good"
+  limit     | "CROSSINGS"                       | "say how far a thread may lie loose"
+  help      | ""                                | "list the commands"
+  quit      | ""                                | "close the connection"
 }
 
 fn Verb.usage(self) -> Text { "{@name} {@arguments}".trim_end() }
+
+pub fn help() -> List<Text> {
+  Verb.all.map(verb => "{verb.usage().pad_end(36)} {verb.summary}")
+}
 
 pub fn parse(line: Str) -> Request {
   words = line.words().list()
@@ -54,6 +62,8 @@ pub fn parse(line: Str) -> Request {
     (:limit, [crossings]) => :set_float_limit(read_float_limit(crossings))
     (:delete, [name]) => :delete(read_name(name))
     (:show, []) => :show
+    (:help, _) => :help
+    (:quit, []) => :quit
     else => :change(read_edit(verb, words[1..]))
   }
 }

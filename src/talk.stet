@@ -30,15 +30,20 @@ pub const options: listener.Options = listener.Options {
 data View { name: Name, shown: Draft? = none }
 
 pub fn handle_connection(edit connection: listener.Connection) {
-  var view: View? = none
-  loop {
+  var view: View? = none, is_done = false
+  while not is_done {
     line = next_line(edit connection, edit view).utf8_lossy()
     if line.is_blank() { continue }
 
-    reply = run(protocol.parse(line), edit view) catch e {
+    reply = {
+      request = protocol.parse(line)
+      is_done = request is :quit
+      run(request, edit view)
+    } catch e {
       match e {
         // The client may be speaking another protocol, so its later lines mustn't run as commands.
-        ParseError(:unknown_command) => return connection.send("ERR unknown: not a command\n")
+        ParseError(:unknown_command) =>
+          return connection.send("ERR unknown: not a command; see help\n")
         ParseError(:usage(hint)) => "ERR usage: {hint}"
         CatalogError(reason) => refusals.catalog_error(reason)
         OutsideCloth(_) => refusals.outside_cloth
@@ -91,6 +96,8 @@ fn follow(edit connection: listener.Connection, edit view: View) -> List<u8>? {
 
 fn run(request: Request, edit view: View?) -> Text {
   match request {
+    :quit => {}
+    :help => return listing(protocol.help())
     :list => return listing(database.state().names())
     :new(name, loom, threads, rows) => {
       draft = Draft(setup.plain_weave(loom, threads, rows))

@@ -1,0 +1,45 @@
+import ./draft { Draft }
+import ./samples { twill }
+import ./screen
+
+test "each kind of mistake is explained" {
+  for (line, expected) in [
+    ("mirror sideways", "mirror threads|rows"),
+    ("threading", "threading SHAFT..."),
+    ("threaded now", "threaded"),
+    ("thread one 2", "expected a whole number"),
+    ("tie 0", "numbers start at 1"),
+    ("tie 1 {Int.min_value()}", "numbers start at 1"),
+    ("tie 1 {Int.max_value()}", "that number is too large"),
+    ("size 1001 1", "a draft has 1 to 1000 threads and rows"),
+    ("treadling{" 1".repeat(1_001)}", "a draft has 1 to 1000 threads and rows"),
+    ("paint 1 1 {"#".repeat(1_001)}", "a draft has 1 to 1000 threads and rows"),
+    ("loom 4 65", "a loom has 1 to 64 shafts and pedals"),
+    ("limit 0", "the limit is 1 to 1000"),
+    ("paint 1 1 ## #", "the patterns must all be the same length"),
+    ("paint 1 1 #ñ", "a pattern has # for warp on top and . for weft on top"),
+  ] {
+    expect parse(line) fails :usage(hint) and hint == expected
+  }
+}
+
+type Argument = small(u8) | large(Int) | pattern(List<Bool>) | other(Text)
+
+test "any command is refused or leaves a draft that can be drawn" (
+  commands: [(Verb, List<Argument>)],
+) {
+  var draft = Draft(twill(Loom { shafts: 6, pedals: 6 }))
+  for (verb, arguments) in commands {
+    words = arguments.map(argument => match argument {
+      :small(number) => "{number % 9}"
+      :large(number) => "{number}"
+      :pattern(crossings) => crossings.map(is_up => if is_up { "#" } else { "." }).join("")
+      :other(text) => text
+    })
+
+    request = parse("{verb.name} {words.join(" ")}") catch _ { continue }
+    :change(change) = request else continue
+    draft.apply(change) catch _ { continue }
+    expect screen.render("faja", draft).ends_with("\nend\n")
+  }
+}

@@ -12,7 +12,7 @@ fn covers_every_pattern(assignment: [Size?]) -> Bool {
 }
 
 test "every pattern gets a part, and no other such assignment gains more" (gains: Gains) {
-  found = best(4, 3, (part, pattern) => gains[part][pattern else 3])
+  found = best(gains.map(row => Options { idle: row[3], weaving: [row[0], row[1], row[2]] }), 3)
   expect covers_every_pattern(found)
 
   choices: List<Size?> = [0, 1, 2, none]
@@ -24,4 +24,4 @@ test "every pattern gets a part, and no other such assignment gains more" (gains
 
 expect part_for([0, 1, 1, 1], 1, [0, none, 9, 3, 2]) == 3
 expect part_for([0, none, 1, 1], 1, [1]) == 2
-expect best(4, 1, (_, _) => 0) == [some(0), none, none, none]
+expect best(List.filled(4, Options { idle: 0, weaving: [0] }), 1) == [some(0), none, none, none]

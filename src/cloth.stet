@@ -23,6 +23,11 @@ pub fn Cloth.new(width: Length, take rows: List<Line>) -> Cloth {
 
 // The crossings down each thread.
 pub fn Cloth.columns(self) -> List<Line> {
+  claim result.size == @width
+  claim every thread, column in result {
+    column.size == @rows.size and every at, row in @rows { column[at] == row[thread] }
+  }
+
   List.filled_by(@width, thread => @rows.map(row => row[thread]))
 }
 

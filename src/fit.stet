@@ -3,7 +3,7 @@
 // Threads can share a shaft only if their columns are the same, and rows can share a pedal only if
 // they're the same. That settles how many shafts and pedals a cloth needs. What's left to choose
 // is which of them weaves what, and that's chosen to spare the weaver work.
-import ./assignment { part_for }
+import ./assignment { Gain, Options, part_for }
 import ./cloth { Cloth, Line, max_length }
 import ./loom { Loom, LoomTooSmall, max_parts }
 import ./setup { Setup }
@@ -87,19 +87,25 @@ fn gain_if(holds: Bool, weight: Int) -> Int {
 // Moves as few threads as it can from their `home` shafts. After that, shafts go on weaving the
 // columns that they wove.
 fn choose_threading(columns: [Line], loom: Loom, previous: Setup, home: [Size]) -> List<Size> {
+  proved require columns.size <= max_length and distinct(columns).size <= loom.shafts
+
   claim can_share(columns, result)
   claim every shaft in result { shaft < loom.shafts }
 
   patterns = distinct(columns)
   wanted = positions(columns, patterns)
   tied = previous.tie_up_on(Loom { ..previous.loom, shafts: loom.shafts })
-  woven = List.filled_by(loom.shafts, shaft => previous.treadling.map(pedal => tied[pedal][shaft]))
-  shafts = assignment.best(loom.shafts, patterns.size, (shaft, choice) => {
-    pattern = choice else return 0
-    threads = staying(wanted, home, shaft, pattern)
-    threads * staying_weight + gain_if(woven[shaft] == patterns[pattern], tiebreak_weight)
+  options = List.filled_by(loom.shafts, shaft => {
+    woven = previous.treadling.map(pedal => tied[pedal][shaft])
+    weaving = List.filled_by(patterns.size, pattern => {
+      threads = staying(wanted, home, shaft, pattern)
+      Gain(threads * staying_weight + gain_if(woven == patterns[pattern], tiebreak_weight))
+    })
+
+    Options { idle: 0, weaving }
   })
 
+  shafts = assignment.best(options, patterns.size)
   List.filled_by(wanted.size, thread => {
     preferred = [home.get(thread), previous.threading.get(thread)]
     part_for(shafts, wanted[thread], preferred)
@@ -109,6 +115,7 @@ fn choose_threading(columns: [Line], loom: Loom, previous: Setup, home: [Size]) 
 // Retying a pedal means crawling under the loom, so as few as possible are retied. After that, rows
 // stay on their pedals, and last, a free pedal is taken before one that someone has tied.
 fn tie_and_treadle(cloth: Cloth, loom: Loom, take threading: List<Size>, previous: Setup) -> Setup {
+  proved require pedals_needed(cloth) <= loom.pedals
   proved require can_share(cloth.columns(), threading)
   proved require every shaft in threading { shaft < loom.shafts }
 
@@ -118,13 +125,17 @@ fn tie_and_treadle(cloth: Cloth, loom: Loom, take threading: List<Size>, previou
   wanted = positions(cloth.rows, patterns)
   samples = List.filled_by(loom.shafts, shaft => threading.find(shaft))
   tied = previous.tie_up_on(loom)
-  pedals = assignment.best(loom.pedals, patterns.size, (pedal, choice) => {
-    pattern = choice else return ties_weight + gain_if(tied[pedal].has(true), tiebreak_weight)
-    keeps_ties = retied(tied[pedal], samples, patterns[pattern]) == tied[pedal]
-    rows = staying(wanted, previous.treadling, pedal, pattern)
-    gain_if(keeps_ties, ties_weight) + rows * staying_weight
+  options = List.filled_by(loom.pedals, pedal => {
+    weaving = List.filled_by(patterns.size, pattern => {
+      keeps_ties = retied(tied[pedal], samples, patterns[pattern]) == tied[pedal]
+      rows = staying(wanted, previous.treadling, pedal, pattern)
+      Gain(gain_if(keeps_ties, ties_weight) + rows * staying_weight)
+    })
+
+    Options { idle: ties_weight + gain_if(tied[pedal].has(true), tiebreak_weight), weaving }
   })
 
+  pedals = assignment.best(options, patterns.size)
   tie_up = List.filled_by(loom.pedals, pedal => match pedals[pedal] {
     some(pattern) => retied(tied[pedal], samples, patterns[pattern])
     none => tied[pedal]
@@ -138,6 +149,11 @@ fn tie_and_treadle(cloth: Cloth, loom: Loom, take threading: List<Size>, previou
 // Ties a pedal so that it weaves the row. `samples` has a thread from each shaft that carries any,
 // and the ties to the other shafts are left alone.
 fn retied(ties: [Bool], samples: [Int?], row: [Bool]) -> List<Bool> {
+  proved require samples.size == ties.size
+  proved require every sample in samples {
+    if sample is some(thread) { 0 <= thread < row.size }
+  }
+
   List.filled_by(ties.size, shaft => if samples[shaft] is some(thread) {
     row[thread]
   } else {
@@ -155,6 +171,8 @@ fn positions(lines: [Line], patterns: [Line]) -> List<Size> {
 
 // How many of a part's threads or rows could stay on it, if it wove the pattern.
 fn staying(wanted: [Size], previous: [Size], part: Size, pattern: Size) -> Int {
+  claim 0 <= result <= wanted.size
+
   var count = 0
   for at, each in wanted {
     if each == pattern and previous.get(at) == some(part) { count += 1 }

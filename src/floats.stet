@@ -2,7 +2,7 @@
 // with nothing to hold it down. A long one snags, whether it's on the face or on the back.
 import ./cloth { Line }
 
-pub data Float { start: Size, length: Size }
+pub data Float { start: Size, length: Size, is_warp_on_top: Bool }
 
 // A row or a thread with an overlong float, and its longest.
 pub data Loose { line: Size, float: Float }
@@ -20,7 +20,7 @@ fn longest_float(line: [Bool]) -> Float {
     }
   }
 
-  var longest = Float { start: 0, length: 0 }, run_start = 0
+  var longest = Float { start: 0, length: 0, is_warp_on_top: false }, run_start = 0
   for at in 0..line.size {
     invariant is_float(line, run_start, at) and (run_start < at or at == 0)
     invariant run_start == 0 or line[run_start - 1] != line[run_start]
@@ -33,7 +33,9 @@ fn longest_float(line: [Bool]) -> Float {
 
     if line[at] != line[run_start] { run_start = at }
     length = at + 1 - run_start
-    if length > longest.length { longest = Float { start: run_start, length } }
+    if length > longest.length {
+      longest = Float { start: run_start, length, is_warp_on_top: line[at] }
+    }
   }
 
   longest
@@ -57,5 +59,8 @@ pub fn find_loose(lines: [Line], limit: Size) -> List<Loose> {
   longest.filter(each => each.float.length > limit)
 }
 
-expect longest_float([true, false, false, true, true]) == Float { start: 1, length: 2 }
-expect longest_float([true, false, true, true, true]) == Float { start: 2, length: 3 }
+expect longest_float([true, false, false, true, true])
+  == Float { start: 1, length: 2, is_warp_on_top: false }
+
+expect longest_float([true, false, true, true, true])
+  == Float { start: 2, length: 3, is_warp_on_top: true }

@@ -1,6 +1,8 @@
 // loom --listen HOST:PORT [--data DIR]
 //
 // A server where weavers share drafts for foot looms. README.md describes its protocol.
+must only panic explicitly
+
 import cli
 import net
 import system

@@ -21,7 +21,7 @@ pub fn render(name: Name, draft: Draft) -> Text {
   var screen = "draft {name}{if draft.stage is :threaded { " (threaded)" } else { "" }}\n"
   add_setup(edit screen, draft.setup)
   add_cloth(edit screen, cloth, loose)
-  add_loose(edit screen, cloth, loose, draft.float_limit)
+  add_loose(edit screen, loose, draft.float_limit)
   add_rethreading(edit screen, draft.rethreading())
   screen + "end\n"
 }
@@ -47,26 +47,23 @@ fn numbers(indexes: [Size]) -> Text { indexes.map(index => "{index + 1}").join("
 fn add_cloth(edit screen: Text, cloth: Cloth, loose: LooseThreads) {
   indent = " ".repeat(margin + 1)
   screen.add("{indent}{ruler(cloth.width)}\n")
-  row_marks = marks(loose.weft, cloth.rows.size)
+  loose_rows = lines_of(loose.weft)
   for at, row in cloth.rows {
     screen.add("{at + 1} ".pad_start(margin + 1))
     for is_warp_on_top in row {
       screen.push(if is_warp_on_top { '#' } else { '.' })
     }
 
-    screen.add(if row_marks[at] { " !\n" } else { "\n" })
+    screen.add(if loose_rows.has(at) { " !\n" } else { "\n" })
   }
 
   if loose.warp.is_empty() { return }
-  thread_marks = marks(loose.warp, cloth.width).map(is_loose => if is_loose { "!" } else { " " })
-  screen.add("{indent}{thread_marks.join("").trim_end()}\n")
+  loose_threads = lines_of(loose.warp)
+  marks = List.filled_by(cloth.width, thread => if loose_threads.has(thread) { "!" } else { " " })
+  screen.add("{indent}{marks.join("").trim_end()}\n")
 }
 
-fn marks(loose: [Loose], lines: Size) -> List<Bool> {
-  var is_loose = List.filled(lines, false)
-  for each in loose { is_loose[each.line] = true }
-  is_loose
-}
+fn lines_of(loose: [Loose]) -> Set<Size> { Set.of(loose.map(each => each.line)) }
 
 // Numbers the first thread and every tenth. A number's last digit stands over its thread.
 fn ruler(width: Size) -> Text {
@@ -79,36 +76,28 @@ expect ruler(9) == "1"
 expect ruler(20) == "1       10        20"
 expect ruler(1_000).size == 1_000
 
-fn add_loose(edit screen: Text, cloth: Cloth, loose: LooseThreads, limit: Size) {
-  screen.add("loose {loose.warp.size + loose.weft.size} (limit {limit})\n")
-  add_floats(edit screen, loose.warp, "thread", "rows", (thread, row) => cloth.rows[row][thread])
-  add_floats(
-    edit screen,
-    loose.weft,
-    "row",
-    "threads",
-    (row, thread) => not cloth.rows[row][thread],
-  )
+table Yarn | noun: Str | crosses: Str {
+  warp     | "thread"  | "rows"
+  weft     | "row"     | "threads"
 }
 
-// Lists the longest floats of one direction.
-fn add_floats(
-  edit screen: Text,
-  loose: [Loose],
-  noun: Str,
-  crossed: Str,
-  is_on_face: fn(Size, Size) -> Bool,
-) {
+fn add_loose(edit screen: Text, loose: LooseThreads, limit: Size) {
+  screen.add("loose {loose.warp.size + loose.weft.size} (limit {limit})\n")
+  add_longest_floats(edit screen, :warp, loose.warp)
+  add_longest_floats(edit screen, :weft, loose.weft)
+}
+
+fn add_longest_floats(edit screen: Text, yarn: Yarn, loose: [Loose]) {
   longest_first = loose.sorted_by(each => -each.float.length)
   for Loose { line, float } in longest_first.first_items(max_floats_listed) {
-    side = if is_on_face(line, float.start) { "face" } else { "back" }
-    span = "{float.start + 1}-{float.start + float.length}"
-    screen.add("  {noun} {line + 1} lies loose on the {side} across {crossed} {span}\n")
+    side = if float.is_warp_on_top == (yarn is :warp) { "face" } else { "back" }
+    span = "{yarn.crosses} {float.start + 1}-{float.start + float.length}"
+    screen.add("  {yarn.noun} {line + 1} lies loose on the {side} across {span}\n")
   }
 
   unlisted = loose.size - max_floats_listed
   if unlisted > 0 {
-    screen.add("  and {unlisted.with_noun("more {noun}")}, marked with !\n")
+    screen.add("  and {unlisted.with_noun("more {yarn.noun}")}, marked with !\n")
   }
 }
 

@@ -78,7 +78,11 @@ pub fn Setup.weave(self) -> Cloth {
   Cloth(@threading.size, @treadling.map(pedal => weave_row(@threading, @tie_up[pedal])))
 }
 
-fn weave_row(threading: [Size], ties: [Bool]) -> Line { threading.map(shaft => ties[shaft]) }
+fn weave_row(threading: [Size], ties: [Bool]) -> Line {
+  proved require every shaft in threading { shaft < ties.size }
+
+  threading.map(shaft => ties[shaft])
+}
 
 // ## Mirroring
 
@@ -127,7 +131,7 @@ pub fn Setup.resized(self, threads: Length, rows: Length) -> Setup {
   Setup { ..self, threading: repeated(@threading, threads), treadling: repeated(@treadling, rows) }
 }
 
-fn repeated(pattern: [Size], length: Length) -> List<Size> {
+fn repeated(pattern: Sequence, length: Length) -> List<Size> {
   List.filled_by(length, at => pattern[at % pattern.size])
 }
 

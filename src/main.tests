@@ -343,3 +343,16 @@ test "help lists the commands, and quit ends the connection" {
     expect reply.is_closed()
   })
 }
+
+test "a weaver who stops reading holds nobody up, and then skips to the latest cloth" {
+  with_server(() => {
+    accept_all("ana", ["new faja 2 2 2 2"])
+    accept_all("ixchel", ["open faja"])
+    for rows in 200..210 { accept_all("ana", ["size 200 {rows}"]) }
+    accept_all("ana", ["size 3 1"])
+
+    backlog = receive("ixchel")
+    expect backlog.count("draft faja") < 11
+    expect cloth_in(backlog) == "#.#"
+  })
+}

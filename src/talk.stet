@@ -1,4 +1,5 @@
 // Handles one weaver's connection. A change is confirmed only once it's on disk.
+import cores
 import error
 import net
 import tasks
@@ -78,8 +79,7 @@ fn follow(edit connection: listener.Connection, edit view: View) -> List<u8>? {
   loop {
     draft = try database.state().draft(view.name)
     if view.shown != some(draft) {
-      connection.reserve_memory(max_screen_memory)
-      connection.send(screen.render(view.name, draft))
+      send_screen(edit connection, view.name, draft)
       view.shown = draft
     }
 
@@ -92,6 +92,13 @@ fn follow(edit connection: listener.Connection, edit view: View) -> List<u8>? {
     line = connection.read_line_or(max_line_size, news.key, () => news.is_due()) else continue
     return line
   }
+}
+
+// One edit has every watcher draw a screen, so that's kept off the core that serves the commands.
+fn send_screen(edit connection: listener.Connection, name: Name, draft: Draft) {
+  connection.reserve_memory(max_screen_memory)
+  text = cores.compute(() => screen.render(name, draft)) else fail listener.EndReason.aborted
+  connection.send(text)
 }
 
 fn run(request: Request, edit view: View?) -> Text {

@@ -1,0 +1,80 @@
+// Runs the built server on real sockets, with the largest loom and cloth, and several watchers.
+import exec
+import net
+import settings
+import server/listener
+
+const length = 1_000
+const parts = 64
+
+fn read_line(edit weaver: listener.Connection) -> Text { weaver.read_line(1 << 16).utf8_lossy() }
+
+// Reads one screen, and returns the rows of its cloth.
+fn read_cloth(edit weaver: listener.Connection) -> List<Text> {
+  var rows = List<Text>()
+  loop {
+    line = read_line(edit weaver)
+    if line == "end" { return rows }
+    words = line.words().list()
+    if words is [_, row, ..] and row[0] is '#' | '.' { rows.push(row) }
+  }
+}
+
+fn ask(edit weaver: listener.Connection, line: Str, expected: Str) {
+  weaver.send("{line}\n")
+  reply = read_line(edit weaver)
+  if reply != expected { panic("{line.first_bytes(20)} got {reply}") }
+}
+
+fn expect_cloth(edit weaver: listener.Connection, expected: [Text]) {
+  if read_cloth(edit weaver) != expected { panic("a screen shows the wrong cloth") }
+}
+
+// The first weaver makes the edit, and all of them have to see the cloth.
+fn change(edit weavers: List<listener.Connection>, line: Str, expected: [Text]) {
+  ask(edit weavers[0], line, "OK")
+  for edit weaver in weavers { expect_cloth(edit weaver, expected) }
+}
+
+fn picture(is_warp_on_top: fn(Int, Int) -> Bool) -> List<Text> {
+  List.filled_by(length, row => {
+    List.filled_by(length, thread => if is_warp_on_top(row, thread) { "#" } else { "." }).join("")
+  })
+}
+
+fn paint(rows: [Text]) -> Text { "paint 1 1 {rows.join(" ")}" }
+
+fn edit_largest_draft(edit weavers: List<listener.Connection>) {
+  plain = picture((row, thread) => (row + thread) % 2 == 0)
+  for at in 0..weavers.size {
+    line = if at == 0 { "new corte {parts} {parts} {length} {length}" } else { "open corte" }
+    ask(edit weavers[at], line, "OK")
+    expect_cloth(edit weavers[at], plain)
+  }
+
+  diagonal = picture((row, thread) => row == thread)
+  ask(edit weavers[0], paint(diagonal), "ERR too_small: needs 1000 shafts and 1000 pedals")
+
+  twill = picture((row, thread) => (row + thread) % parts < 20)
+  change(edit weavers, paint(twill), twill)
+  ask(edit weavers[0], "loom 63 64", "ERR too_small: needs 64 shafts")
+  change(edit weavers, "threaded", twill)
+
+  mirrored = picture((row, thread) => (row + length - 1 - thread) % parts < 20)
+  change(edit weavers, "mirror threads", mirrored)
+}
+
+fn main() {
+  program = Env.get("PROGRAM") else panic("PROGRAM isn't set")
+  port = settings.port("PORT") else panic("PORT isn't set")
+  command = exec.any_program(program, ["--listen", "127.0.0.1:{port}"])
+  :started(server) = exec.start(command, exec.Start { output: :pipe, error: :inherit })
+    else panic("the server didn't start")
+  if Exec.stream(server, :output)?.next() is none { panic("the server didn't start") }
+
+  sockets = List.filled_by(20, _ => net.connect("127.0.0.1", port))
+  var weavers = sockets.map(socket => listener.wrap_outgoing(socket.id(), 60s))
+  edit_largest_draft(edit weavers)
+
+  if exec.stop(server, :term, 10s) is not :exited(0) { panic("the server didn't stop cleanly") }
+}

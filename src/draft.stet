@@ -2,7 +2,7 @@
 import server/store
 import ./cloth { Cloth, Direction, Length, OutsideCloth, Patch }
 import ./fit
-import ./loom { Loom }
+import ./loom { Loom, LoomTooSmall }
 import ./setup { Sequence, Setup }
 
 // What is on the real loom: nothing yet, this draft's own threading, or an earlier draft's.
@@ -55,9 +55,8 @@ fn threads_to_change(from: [Size], to: [Size]) -> List<Size> {
   claim every thread: Size { result.has(thread) == (from.get(thread) != to.get(thread)) }
   claim result.all_distinct(thread => thread)
 
-  List
-    .filled_by(max(from.size, to.size), thread => Size(thread))
-    .filter(thread => from.get(thread) != to.get(thread))
+  threads = List.filled_by(max(from.size, to.size), thread => Size(thread))
+  threads.filter(thread => from.get(thread) != to.get(thread))
 }
 
 // ## Edits
@@ -95,6 +94,17 @@ pub fn Draft.apply(edit self, change: Edit) {
 
   claim if succeeds and change is :loom(loom) {
     @setup.weaves(cloth_before) and @setup.loom == loom
+  }
+
+  // Until the loom is threaded, it can always be mirrored, and painted whenever the cloth fits it.
+  claim if @stage is not :threaded and change is :mirror(_) { succeeds }
+  claim if @stage is not :threaded and change is :paint(patch) and patch.fits_on(cloth_before) {
+    succeeds == fit.is_large_enough(@setup.loom, cloth_before.painted(patch))
+  }
+
+  claim if change is :paint(patch) and fails LoomTooSmall(needed) {
+    painted = cloth_before.painted(patch)
+    needed.is_shortage(@setup.loom, fit.shafts_needed(painted), fit.pedals_needed(painted))
   }
 
   // No other edit gets around a refusal by changing the loom.

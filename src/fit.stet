@@ -22,6 +22,10 @@ pub fn shafts_needed(cloth: Cloth) -> Size { distinct(cloth.columns()).size }
 
 pub fn pedals_needed(cloth: Cloth) -> Size { distinct(cloth.rows).size }
 
+pub spec fn is_large_enough(loom: Loom, cloth: Cloth) -> Bool {
+  shafts_needed(cloth) <= loom.shafts and pedals_needed(cloth) <= loom.pedals
+}
+
 // No setup at all weaves the cloth with fewer shafts or pedals than it's said to need.
 pub proof fn no_smaller_loom_will_do(setup: Setup, cloth: Cloth) {
   require setup.weaves(cloth)
@@ -61,13 +65,10 @@ proof fn a_part_for_each_pattern(patterns: [Line], lines: [Line], parts: [Size],
 // Returns a setup of the loom that weaves the cloth, and is as close to `previous` as it can be.
 // If the real loom holds another threading, `on_loom`, then staying close to that comes first.
 pub fn setup_for(cloth: Cloth, loom: Loom, previous: Setup, on_loom: [Size]? = none) -> Setup {
-  claim succeeds == (shafts_needed(cloth) <= loom.shafts and pedals_needed(cloth) <= loom.pedals)
+  claim succeeds == is_large_enough(loom, cloth)
   claim if succeeds { result.weaves(cloth) and result.loom == loom }
   claim if fails LoomTooSmall(needed) {
-    needed.shafts
-        == (if shafts_needed(cloth) > loom.shafts { some(shafts_needed(cloth)) } else { none })
-      and needed.pedals
-        == (if pedals_needed(cloth) > loom.pedals { some(pedals_needed(cloth)) } else { none })
+    needed.is_shortage(loom, shafts_needed(cloth), pedals_needed(cloth))
   }
 
   loom.check_has(shafts: shafts_needed(cloth), pedals: pedals_needed(cloth))

@@ -119,6 +119,7 @@ pub fn Setup.with_treadling(self, take treadling: Sequence) -> Setup {
 // Ties a pedal to these shafts, and to no others.
 pub fn Setup.with_ties(self, pedal: Size, shafts: [Size]) -> Setup {
   claim succeeds == (pedal < @loom.pedals and every shaft in shafts { shaft < @loom.shafts })
+  claim if fails LoomTooSmall(needed) { needed.is_shortage(@loom, parts_needed(shafts), pedal + 1) }
 
   @loom.check_has(shafts: parts_needed(shafts), pedals: pedal + 1)
   var tie_up = @tie_up

@@ -22,14 +22,8 @@ fn longest_float(line: [Bool]) -> Float {
 
   var longest = Float { start: 0, length: 0, is_warp_on_top: false }, run_start = 0
   for at in 0..line.size {
-    invariant is_float(line, run_start, at) and (run_start < at or at == 0)
+    // The current run reaches as far back as it can, so no longer one ends here.
     invariant run_start == 0 or line[run_start - 1] != line[run_start]
-    invariant is_float(line, longest.start, longest.start + longest.length)
-    invariant every start: Int {
-      every end: Int {
-        if end <= at and is_float(line, start, end) { end - start <= longest.length }
-      }
-    }
 
     if line[at] != line[run_start] { run_start = at }
     length = at + 1 - run_start

@@ -1,6 +1,7 @@
 // One design for one loom, and the edits that weavers make to it.
 import server/store
-import ./cloth { Cloth, Direction, Length, OutsideCloth, Patch }
+import ./cloth { Cloth, Length, OutsideCloth }
+import ./edits { Edit }
 import ./fit
 import ./loom { Loom, LoomTooSmall }
 import ./setup { Sequence, Setup }
@@ -64,17 +65,6 @@ fn threads_to_change(from: [Size], to: [Size]) -> List<Size> {
 // The loom is threaded, and the edit would mean rethreading this many threads.
 pub data NeedsRethreading { threads: Size }
 
-pub type Edit =
-  | threading(Sequence)
-  | thread(thread: Size, shaft: Size)
-  | treadling(Sequence)
-  | press(row: Size, pedal: Size)
-  | tie(pedal: Size, shafts: List<Size>)
-  | size(threads: Length, rows: Length)
-  | mirror(Direction)
-  | paint(Patch)
-  | loom(Loom)
-
 pub fn Draft.apply(edit self, change: Edit) {
   claim if fails { self == old self }
 
@@ -84,17 +74,9 @@ pub fn Draft.apply(edit self, change: Edit) {
 
   spec cloth_before = (old @setup).weave()
 
-  claim if succeeds and change is :paint(patch) {
-    @setup.weave().is_painting_of(cloth_before, patch)
-  }
-
-  claim if succeeds and change is :mirror(direction) {
-    @setup.weave().is_mirror_of(cloth_before, direction)
-  }
-
-  claim if succeeds and change is :loom(loom) {
-    @setup.weaves(cloth_before) and @setup.loom == loom
-  }
+  // An accepted edit does what it says, and no more.
+  claim if succeeds { change.leads_to(old @setup, @setup) }
+  claim @float_limit == old @float_limit
 
   // Until the loom is threaded, it can always be mirrored, and painted whenever the cloth fits it.
   claim if @stage is not :threaded and change is :mirror(_) { succeeds }
@@ -106,9 +88,6 @@ pub fn Draft.apply(edit self, change: Edit) {
     painted = cloth_before.painted(patch)
     needed.is_shortage(@setup.loom, fit.shafts_needed(painted), fit.pedals_needed(painted))
   }
-
-  // No other edit gets around a refusal by changing the loom.
-  claim if change is not :loom(_) { @setup.loom == (old @setup).loom }
 
   changed = @setup_after(change)
   if @stage is :threaded and changed.threading != @setup.threading {

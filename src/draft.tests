@@ -1,3 +1,4 @@
+import ./cloth { Patch }
 import ./samples { SmallSetup, cloth_of, fewest_moves, threading_can_weave, twill }
 
 const four_by_four = Loom { shafts: 4, pedals: 4 }

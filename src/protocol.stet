@@ -1,6 +1,6 @@
 // Parses the lines that weavers send.
 import ./cloth { Cloth, Length, Patch, max_length }
-import ./draft { Edit }
+import ./edits { Edit }
 import ./loom { Loom, PartCount, max_parts }
 import ./name { Name, max_name_length, parse_name }
 import ./setup { Sequence }

@@ -72,21 +72,20 @@ pub fn Draft.apply(edit self, change: Edit) {
   claim @stage == old @stage
   claim if @stage is :threaded { @setup.threading == (old @setup).threading }
 
-  spec cloth_before = (old @setup).weave()
-
   // An accepted edit does what it says, and no more.
   claim if succeeds { change.leads_to(old @setup, @setup) }
   claim @float_limit == old @float_limit
 
-  // Until the loom is threaded, it can always be mirrored, and painted whenever the cloth fits it.
-  claim if @stage is not :threaded and change is :mirror(_) { succeeds }
-  claim if @stage is not :threaded and change is :paint(patch) and patch.fits_on(cloth_before) {
-    succeeds == fit.is_large_enough(@setup.loom, cloth_before.painted(patch))
-  }
-
-  claim if change is :paint(patch) and fails LoomTooSmall(needed) {
-    painted = cloth_before.painted(patch)
-    needed.is_shortage(@setup.loom, fit.shafts_needed(painted), fit.pedals_needed(painted))
+  // It's refused if it goes past the cloth's edge, or else if it needs more than the loom has.
+  claim (fails OutsideCloth) == not change.is_within(old @setup)
+  claim if change.is_within(old @setup) {
+    loom = change.loom_after(old @setup)
+    needs = change.needs(old @setup)
+    if needs.shafts > loom.shafts or needs.pedals > loom.pedals {
+      fails LoomTooSmall(needed) and needed.is_shortage(loom, needs.shafts, needs.pedals)
+    } else {
+      succeeds or (@stage is :threaded and fails NeedsRethreading)
+    }
   }
 
   changed = @setup_after(change)
@@ -106,8 +105,11 @@ fn Draft.setup_after(self, change: Edit) -> Setup {
     :tie(pedal, shafts) => @setup.with_ties(pedal, shafts)
     :size(threads, rows) => @setup.resized(threads, rows)
     // The threading can't be reversed now, but other ties may still weave the mirrored cloth.
-    :mirror(:threads) if @stage is :threaded =>
-      @refit(@setup.mirrored(:threads).weave(), @setup.loom)
+    :mirror(:threads) if @stage is :threaded => {
+      mirrored = @setup.mirrored(:threads)
+      proof fit.no_smaller_loom_will_do(mirrored, mirrored.weave())  // So the loom is large enough.
+      @refit(mirrored.weave(), @setup.loom)
+    }
     :mirror(direction) => @setup.mirrored(direction)
     :paint(patch) => @refit(@setup.weave().painted(patch), @setup.loom)
     :loom(loom) => @refit(@setup.weave(), loom)

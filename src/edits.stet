@@ -1,6 +1,7 @@
 // The edits that weavers make, and what each one means. Draft.apply is proved against these
 // definitions, so they say what an edit has to do without sharing the code that does it.
-import ./cloth { Direction, Length, Patch }
+import ./cloth { Cloth, Direction, Length, OutsideCloth, Patch }
+import ./fit
 import ./loom { Loom }
 import ./setup { Sequence, Setup }
 
@@ -62,4 +63,40 @@ spec fn repeats(after: [Size], pattern: [Size], length: Int) -> Bool {
   after.size == length
     and pattern.size > 0
     and every at, part in after { part == pattern[at % pattern.size] }
+}
+
+// Whether the cloth has the threads and rows that the edit names.
+pub spec fn Edit.is_within(self, before: Setup) -> Bool {
+  match self {
+    :thread(thread, _) => thread < before.threading.size
+    :press(row, _) => row < before.treadling.size
+    :paint(patch) => patch.fits_on(before.weave())
+    :threading(_) | :treadling(_) | :tie(_, _) | :size(_, _) | :mirror(_) | :loom(_) => true
+  }
+}
+
+pub spec data Needs { shafts: Int, pedals: Int }
+
+// An edit of the setup is taken literally, so naming the sixth shaft needs six. An edit of the
+// cloth needs whatever the cloth does.
+pub spec fn Edit.needs(self, before: Setup) -> Needs fails OutsideCloth {
+  match self {
+    :threading(shafts) => Needs { shafts: highest_number(shafts), pedals: 0 }
+    :thread(_, shaft) => Needs { shafts: shaft + 1, pedals: 0 }
+    :treadling(pedals) => Needs { shafts: 0, pedals: highest_number(pedals) }
+    :press(_, pedal) => Needs { shafts: 0, pedals: pedal + 1 }
+    :tie(pedal, shafts) => Needs { shafts: highest_number(shafts), pedals: pedal + 1 }
+    :size(_, _) | :mirror(_) => Needs { shafts: 0, pedals: 0 }
+    :paint(patch) => needs_of(before.weave().painted(patch))
+    :loom(_) => needs_of(before.weave())
+  }
+}
+
+spec fn needs_of(cloth: Cloth) -> Needs {
+  Needs { shafts: fit.shafts_needed(cloth), pedals: fit.pedals_needed(cloth) }
+}
+
+// As weavers count them, from 1.
+spec fn highest_number(parts: [Size]) -> Int {
+  if parts.max() is some(part) { part + 1 } else { 0 }
 }

@@ -46,15 +46,21 @@ pub fn Draft.rethreading(self) -> List<Size> {
     result.has(thread) == (@on_loom()?.get(thread) != @setup.threading.get(thread))
   }
 
-  claim result.all_distinct(thread => thread)
+  claim is_ascending(result)
 
   threads_to_change(@on_loom() else [], @setup.threading)
+}
+
+pub spec fn is_ascending(threads: [Size]) -> Bool {
+  every later, thread in threads {
+    every earlier in 0..later { threads[earlier] < thread }
+  }
 }
 
 // The threads to move, add or take out, to get from one threading to another.
 fn threads_to_change(from: [Size], to: [Size]) -> List<Size> {
   claim every thread: Size { result.has(thread) == (from.get(thread) != to.get(thread)) }
-  claim result.all_distinct(thread => thread)
+  claim is_ascending(result)
 
   threads = List.filled_by(max(from.size, to.size), thread => Size(thread))
   threads.filter(thread => from.get(thread) != to.get(thread))

@@ -11,14 +11,20 @@ spec fn is_float(line: [Bool], start: Int, end: Int) -> Bool {
   0 <= start <= end <= line.size and every at in start..end { line[at] == line[start] }
 }
 
+// Whether the line has this float, on this side, and none that's longer.
+spec fn Float.is_longest_in(self, line: [Bool]) -> Bool {
+  is_float(line, @start, @start + @length)
+    and (@length == 0 or line[@start] == @is_warp_on_top)
+    and every start: Int {
+      every end: Int {
+        if is_float(line, start, end) { end - start <= @length }
+      }
+    }
+}
+
 // If several are equally long, this is the first.
 fn longest_float(line: [Bool]) -> Float {
-  claim is_float(line, result.start, result.start + result.length)
-  claim every start: Int {
-    every end: Int {
-      if is_float(line, start, end) { end - start <= result.length }
-    }
-  }
+  claim result.is_longest_in(line)
 
   var longest = Float { start: 0, length: 0, is_warp_on_top: false }, run_start = 0
   for at in 0..line.size {
@@ -36,13 +42,15 @@ fn longest_float(line: [Bool]) -> Float {
 }
 
 pub fn find_loose(lines: [Line], limit: Size) -> List<Loose> {
-  // Whatever is reported is an overlong float, and no line that has one is missed.
+  // Whatever is reported is overlong, and is its line's longest float.
   claim every loose in result {
     loose.line < lines.size
       and loose.float.length > limit
-      and is_float(lines[loose.line], loose.float.start, loose.float.start + loose.float.length)
+      and loose.float.is_longest_in(lines[loose.line])
   }
 
+  // No line that has an overlong float is missed, and none is reported twice.
+  claim result.all_distinct(loose => loose.line)
   claim every at, line in lines {
     every start: Int {
       if is_float(line, start, start + limit + 1) { result.any(loose => loose.line == at) }

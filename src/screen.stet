@@ -1,7 +1,7 @@
 // Draws a draft as the text that every weaver sees. The setup's lines are written as the commands
 // that would make them.
 import ./cloth { Cloth }
-import ./draft { Draft }
+import ./draft { Draft, is_ascending }
 import ./floats { Loose, find_loose }
 import ./name { Name }
 import ./setup { Setup }
@@ -102,13 +102,17 @@ fn add_longest_floats(edit screen: Text, yarn: Yarn, loose: [Loose]) {
 }
 
 fn add_rethreading(edit screen: Text, threads: [Size]) {
+  proved require is_ascending(threads)
+
   screen.add("rethread {threads.size}")
   if not threads.is_empty() { screen.add(" (at {ranges(threads)})") }
   screen.push('\n')
 }
 
-// Joins neighbors, as in "1 5-7". The indexes have to be in order.
+// Joins neighbors, as in "1 5-7".
 fn ranges(indexes: [Size]) -> Text {
+  proved require is_ascending(indexes)
+
   var parts = List<Text>(), start = 0
   for at, index in indexes {
     if indexes.get(at + 1) is some(next) and next == index + 1 { continue }

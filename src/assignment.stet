@@ -95,6 +95,11 @@ fn solve(parts: [Options], patterns: Size) -> Assignment {
 // Returns a part that weaves the pattern: the first of the preferred ones that does, or else any.
 pub fn part_for(assignment: [Size?], pattern: Size, preferred: [Size?]) -> Size {
   claim result < assignment.size and assignment[result] == some(pattern)
+  claim if preferred.first() is some(some(part))
+      and assignment.get(part) is some(some(woven))
+      and woven == pattern {
+    result == part
+  }
 
   for choice in preferred {
     part = choice else continue

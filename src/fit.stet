@@ -3,10 +3,12 @@
 // Threads can share a shaft only if their columns are the same, and rows can share a pedal only if
 // they're the same. That settles how many shafts and pedals a cloth needs. What's left to choose
 // is which of them weaves what, and that's chosen to spare the weaver work.
-import ./assignment { Gain, Options, part_for }
+import ./assignment { Gain, Options, gain_of, is_best, is_complete, part_for, total_gain }
 import ./cloth { Cloth, Line, max_length }
 import ./loom { Loom, LoomTooSmall, max_parts }
-import ./setup { Setup }
+import ./setup { Setup, moves }
+
+part proofs/fit
 
 // ## What a cloth needs
 
@@ -62,6 +64,15 @@ proof fn a_part_for_each_pattern(patterns: [Line], lines: [Line], parts: [Size],
 
 // ## Finding a setup
 
+// Whether no setup of the same loom weaves the cloth with less rethreading.
+pub spec fn moves_fewest_threads(setup: Setup, cloth: Cloth, home: [Size]) -> Bool {
+  every other: Setup {
+    if other.loom == setup.loom and other.weaves(cloth) {
+      moves(home, setup.threading) <= moves(home, other.threading)
+    }
+  }
+}
+
 // Returns a setup of the loom that weaves the cloth, and is as close to `previous` as it can be.
 // If the real loom holds another threading, `on_loom`, then staying close to that comes first.
 pub fn setup_for(cloth: Cloth, loom: Loom, previous: Setup, on_loom: [Size]? = none) -> Setup {
@@ -71,8 +82,16 @@ pub fn setup_for(cloth: Cloth, loom: Loom, previous: Setup, on_loom: [Size]? = n
     needed.is_shortage(loom, shafts_needed(cloth), pedals_needed(cloth))
   }
 
+  claim if succeeds {
+    moves_fewest_threads(result, cloth, on_loom else previous.threading)
+  }
+
   loom.check_has(shafts: shafts_needed(cloth), pedals: pedals_needed(cloth))
   threading = choose_threading(cloth.columns(), loom, previous, on_loom else previous.threading)
+  prove every other: Setup {
+    if other.weaves(cloth) { can_share(cloth.columns(), other.threading) }
+  }
+
   tie_and_treadle(cloth, loom, threading, previous)
 }
 
@@ -92,6 +111,11 @@ fn choose_threading(columns: [Line], loom: Loom, previous: Setup, home: [Size]) 
 
   claim can_share(columns, result)
   claim every shaft in result { shaft < loom.shafts }
+  claim every other: List<Size> {
+    if can_share(columns, other) and every shaft in other { shaft < loom.shafts } {
+      moves(home, result) <= moves(home, other)
+    }
+  }
 
   patterns = distinct(columns)
   wanted = positions(columns, patterns)
@@ -107,10 +131,24 @@ fn choose_threading(columns: [Line], loom: Loom, previous: Setup, home: [Size]) 
   })
 
   shafts = assignment.best(options, patterns.size)
-  List.filled_by(wanted.size, thread => {
+  threading = List.filled_by(wanted.size, thread => {
     preferred = [home.get(thread), previous.threading.get(thread)]
     part_for(shafts, wanted[thread], preferred)
   })
+
+  prove every other: List<Size> {
+    if can_share(columns, other) and every shaft in other { shaft < loom.shafts } {
+      moves(home, threading) <= moves(home, other)
+    }
+  } by {
+    spec rival = assignment_of(other, wanted, loom.shafts)
+    describes(columns, patterns, wanted, other, loom.shafts)
+    best_shafts_keep_most(options, patterns.size, wanted, home, shafts, rival)
+    moves_of(shafts, wanted, home, threading)
+    moves_of(rival, wanted, home, other)
+  }
+
+  threading
 }
 
 // Retying a pedal means crawling under the loom, so as few as possible are retied. After that, rows
@@ -120,7 +158,7 @@ fn tie_and_treadle(cloth: Cloth, loom: Loom, take threading: List<Size>, previou
   proved require can_share(cloth.columns(), threading)
   proved require every shaft in threading { shaft < loom.shafts }
 
-  claim result.weaves(cloth) and result.loom == loom
+  claim result.weaves(cloth) and result.loom == loom and result.threading == old threading
 
   patterns = distinct(cloth.rows)
   wanted = positions(cloth.rows, patterns)
@@ -173,9 +211,12 @@ fn positions(lines: [Line], patterns: [Line]) -> List<Size> {
 // How many of a part's threads or rows could stay on it, if it wove the pattern.
 fn staying(wanted: [Size], previous: [Size], part: Size, pattern: Size) -> Int {
   claim 0 <= result <= wanted.size
+  claim result == could_stay(wanted, previous, part, pattern)
 
   var count = 0
   for at, each in wanted {
+    invariant count == range_list(0, at).count(line => is_on(wanted, previous, part, pattern, line))
+
     if each == pattern and previous.get(at) == some(part) { count += 1 }
   }
 

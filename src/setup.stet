@@ -7,6 +7,11 @@ import ./loom { Loom, LoomTooSmall }
 // A threading or a treadling, which may name more shafts or pedals than the loom has.
 pub type Sequence = List<Size> where 1 <= it.size <= max_length
 
+// How many threads or rows have to be moved, added or taken out, to get from one to the other.
+pub spec fn moves(from: [Size], to: [Size]) -> Int {
+  range_list(0, max(from.size, to.size)).count(at => from.get(at) != to.get(at))
+}
+
 pub type Setup {
   pub readonly loom: Loom,
   pub readonly threading: List<Size>,     // the shaft that each thread passes through

@@ -1,0 +1,180 @@
+// Why the assignment with the greatest gain is the one that spares the weaver the most work.
+//
+// A line is a thread's column or a row, and a part is a shaft or a pedal. `wanted` has the pattern
+// of each line, and `home` has the part that it's on now.
+part of fit
+
+spec fn is_on(wanted: [Size], home: [Size], part: Int, pattern: Int, line: Int) -> Bool {
+  wanted.get(line) is some(its_pattern)
+    and its_pattern == pattern
+    and home.get(line) is some(its_part)
+    and its_part == part
+}
+
+spec fn could_stay(wanted: [Size], home: [Size], part: Int, pattern: Int) -> Int {
+  range_list(0, wanted.size).count(line => is_on(wanted, home, part, pattern, line))
+}
+
+spec fn stays_on(assignment: [Size?], wanted: [Size], home: [Size], part: Int, line: Int) -> Bool {
+  assignment.get(part) is some(some(pattern)) and is_on(wanted, home, part, pattern, line)
+}
+
+spec fn stays(assignment: [Size?], wanted: [Size], home: [Size], line: Int) -> Bool {
+  home.get(line) is some(part) and stays_on(assignment, wanted, home, part, line)
+}
+
+// How many lines the assignment lets stay on one part.
+spec fn kept_on(assignment: [Size?], wanted: [Size], home: [Size], part: Int) -> Int {
+  if assignment.get(part) is some(some(pattern)) {
+    could_stay(wanted, home, part, pattern)
+  } else {
+    0
+  }
+}
+
+// How many lines it lets stay in all.
+spec fn kept(assignment: [Size?], wanted: [Size], home: [Size]) -> Int {
+  range_list(0, wanted.size).count(line => stays(assignment, wanted, home, line))
+}
+
+proof fn kept_adds_up(assignment: [Size?], wanted: [Size], home: [Size], parts: Int) {
+  claim range_list(0, parts).sum(part => kept_on(assignment, wanted, home, part))
+    == range_list(0, wanted.size)
+      .count(line => stays(assignment, wanted, home, line) and home[line] < parts)
+
+  if parts > 0 { kept_adds_up(assignment, wanted, home, parts - 1) }
+}
+
+// Whether each line is on a part that the assignment gives its pattern.
+spec fn follows(sequence: [Size], assignment: [Size?], wanted: [Size]) -> Bool {
+  sequence.size == wanted.size and every line, part in sequence {
+    assignment.get(part) is some(some(pattern)) and pattern == wanted[line]
+  }
+}
+
+// A threading or a treadling moves at least the lines that its assignment can't keep, and just
+// those if it leaves the rest at home.
+proof fn moves_of(assignment: [Size?], wanted: [Size], home: [Size], sequence: [Size]) {
+  require follows(sequence, assignment, wanted)
+
+  spec unkept = max(home.size, wanted.size) - kept(assignment, wanted, home)
+  claim moves(home, sequence) >= unkept
+  claim if every line, part in sequence {
+    if stays(assignment, wanted, home, line) { part == home[line] }
+  } {
+    moves(home, sequence) == unkept
+  }
+
+  spec all = range_list(0, max(home.size, wanted.size))
+  range_list_join(0, wanted.size, all.size)
+  prove range_list(wanted.size, all.size).count(line => stays(assignment, wanted, home, line)) == 0
+  prove all.count(line => not stays(assignment, wanted, home, line)) == unkept
+  prove every line in all {
+    if not stays(assignment, wanted, home, line) { home.get(line) != sequence.get(line) }
+  }
+}
+
+// The assignment that some other threading or treadling makes.
+spec fn assignment_of(sequence: [Size], wanted: [Size], parts: Int) -> [Size?] {
+  range_list(0, parts).map(part => if sequence.find_where(each => each == part) is some(line) {
+    wanted.get(line)
+  } else {
+    none
+  })
+}
+
+proof fn describes(lines: [Line], patterns: [Line], wanted: [Size], sequence: [Size], parts: Size) {
+  require patterns.all_distinct(line => line), every line in patterns { lines.has(line) }
+  require wanted.size == lines.size
+  require every at, pattern in wanted { pattern < patterns.size and patterns[pattern] == lines[at] }
+  require can_share(lines, sequence), every part in sequence { part < parts }
+
+  claim follows(sequence, assignment_of(sequence, wanted, parts), wanted)
+  claim is_complete(assignment_of(sequence, wanted, parts), parts, patterns.size)
+}
+
+// An assignment's gain is that of the ties and the lines that it keeps, and at most a tiebreak for
+// each part.
+proof fn gain_adds_up(
+  options: [Options],
+  assignment: [Size?],
+  wanted: [Size],
+  home: [Size],
+  keeps_ties: fn(Int) -> Bool,
+) {
+  require assignment.size == options.size
+  require every part in 0..options.size {
+    0
+      <= gain_of(options, assignment, part)
+        - (if keeps_ties(part) { ties_weight } else { 0 })
+        - staying_weight * kept_on(assignment, wanted, home, part)
+      <= tiebreak_weight
+  }
+
+  claim 0
+    <= total_gain(options, assignment)
+      - ties_weight * range_list(0, options.size).count(keeps_ties)
+      - staying_weight * kept(assignment, wanted, home)
+    <= tiebreak_weight * options.size
+
+  kept_adds_up(assignment, wanted, home, options.size)
+  count_same(
+    range_list(0, wanted.size),
+    line => stays(assignment, wanted, home, line) and home[line] < options.size,
+    line => stays(assignment, wanted, home, line),
+  )
+  weighted_sum(
+    options.size,
+    part => gain_of(options, assignment, part),
+    keeps_ties,
+    part => kept_on(assignment, wanted, home, part),
+  )
+}
+
+proof fn weighted_sum(
+  parts: Int,
+  gain: fn(Int) -> Int,
+  keeps_ties: fn(Int) -> Bool,
+  lines: fn(Int) -> Int,
+) {
+  require parts >= 0
+  require every part in 0..parts {
+    0
+      <= gain(part)
+        - (if keeps_ties(part) { ties_weight } else { 0 })
+        - staying_weight * lines(part)
+      <= tiebreak_weight
+  }
+
+  spec all = range_list(0, parts)
+  claim 0
+    <= all.sum(gain) - ties_weight * all.count(keeps_ties) - staying_weight * all.sum(lines)
+    <= tiebreak_weight * parts
+
+  if parts > 0 { weighted_sum(parts - 1, gain, keeps_ties, lines) }
+}
+
+// ## Shafts
+
+proof fn best_shafts_keep_most(
+  options: [Options],
+  patterns: Int,
+  wanted: [Size],
+  home: [Size],
+  shafts: [Size?],
+  rival: [Size?],
+) {
+  require options.size <= max_parts and is_best(options, patterns, shafts)
+  require is_complete(shafts, options.size, patterns) and is_complete(rival, options.size, patterns)
+  require every shaft, each in options {
+    each.idle == 0 and each.weaving.size == patterns and every pattern, gain in each.weaving {
+      0 <= gain - staying_weight * could_stay(wanted, home, shaft, pattern) <= tiebreak_weight
+    }
+  }
+
+  claim kept(rival, wanted, home) <= kept(shafts, wanted, home)
+
+  gain_adds_up(options, shafts, wanted, home, _ => false)
+  gain_adds_up(options, rival, wanted, home, _ => false)
+  prove total_gain(options, rival) <= total_gain(options, shafts)
+}

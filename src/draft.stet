@@ -4,7 +4,7 @@ import ./cloth { Cloth, Length, OutsideCloth }
 import ./edits { Edit }
 import ./fit
 import ./loom { Loom, LoomTooSmall }
-import ./setup { Sequence, Setup }
+import ./setup { Sequence, Setup, moves }
 
 // What is on the real loom: nothing yet, this draft's own threading, or an earlier draft's.
 pub type Stage = bare | threaded | to_rethread(from: Sequence)
@@ -40,6 +40,11 @@ fn Draft.on_loom(self) -> [Size]? {
   }
 }
 
+// The threading to stay close to: what's on the real loom, or the draft's own if that's bare.
+spec fn Draft.home(self) -> [Size] {
+  if @stage is :to_rethread(from) { from } else { @setup.threading }
+}
+
 // The threads that aren't on the real loom as this draft has them.
 pub fn Draft.rethreading(self) -> List<Size> {
   claim every thread: Size {
@@ -61,6 +66,7 @@ pub spec fn is_ascending(threads: [Size]) -> Bool {
 fn threads_to_change(from: [Size], to: [Size]) -> List<Size> {
   claim every thread: Size { result.has(thread) == (from.get(thread) != to.get(thread)) }
   claim is_ascending(result)
+  claim result.size == moves(from, to)
 
   threads = List.filled_by(max(from.size, to.size), thread => Size(thread))
   threads.filter(thread => from.get(thread) != to.get(thread))
@@ -94,6 +100,23 @@ pub fn Draft.apply(edit self, change: Edit) {
     }
   }
 
+  // A threaded loom refuses only what its threading can't weave, and gives the least rethreading
+  // that would do.
+  claim if fails NeedsRethreading(needed) {
+    needed.threads > 0
+      and change.moves_at_least(@setup, @setup.threading, needed.threads)
+      and any after: Setup {
+        change.leads_to(@setup, after)
+          and moves(@setup.threading, after.threading) == needed.threads
+      }
+  }
+
+  // Where the server chooses the setup, none would need less rethreading.
+  claim if succeeds and change is :paint(_) | :loom(_) {
+    home = (old self).home()
+    change.moves_at_least(old @setup, home, moves(home, @setup.threading))
+  }
+
   changed = @setup_after(change)
   if @stage is :threaded and changed.threading != @setup.threading {
     fail NeedsRethreading { threads: threads_to_change(@setup.threading, changed.threading).size }
@@ -103,6 +126,13 @@ pub fn Draft.apply(edit self, change: Edit) {
 }
 
 fn Draft.setup_after(self, change: Edit) -> Setup {
+  claim if succeeds { change.leads_to(@setup, result) }
+  claim if succeeds
+      and (@stage is :threaded or change is :paint(_) | :loom(_))
+      and change is not :mirror(:rows) {
+    change.moves_at_least(@setup, @home(), moves(@home(), result.threading))
+  }
+
   match change {
     :threading(shafts) => @setup.with_threading(shafts)
     :thread(thread, shaft) => @setup.with_threading(replaced(@setup.threading, thread, shaft))

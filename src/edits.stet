@@ -3,7 +3,7 @@
 import ./cloth { Cloth, Direction, Length, OutsideCloth, Patch }
 import ./fit
 import ./loom { Loom }
-import ./setup { Sequence, Setup }
+import ./setup { Sequence, Setup, moves }
 
 pub type Edit =
   | threading(Sequence)
@@ -38,6 +38,13 @@ pub spec fn Edit.leads_to(self, before: Setup, after: Setup) -> Bool {
     :mirror(direction) => after.weave().is_mirror_of(before.weave(), direction)
     :paint(patch) => after.weave().is_painting_of(before.weave(), patch)
     :loom(_) => after.weaves(before.weave())
+  }
+}
+
+// Whether every way to make the edit leaves at least that many threads off their `home` shafts.
+pub spec fn Edit.moves_at_least(self, before: Setup, home: [Size], threads: Int) -> Bool {
+  every after: Setup {
+    if @leads_to(before, after) { moves(home, after.threading) >= threads }
   }
 }
 

@@ -117,6 +117,13 @@ pub fn Draft.apply(edit self, change: Edit) {
     change.moves_at_least(old @setup, home, moves(home, @setup.threading))
   }
 
+  // With that threading, none would retie fewer pedals, or as few with fewer rows moved.
+  claim if succeeds
+      and (change is :paint(_) | :loom(_)
+        or (@stage is :threaded and change is :mirror(:threads))) {
+    fit.spares_pedals(@setup, @setup.weave(), old @setup)
+  }
+
   changed = @setup_after(change)
   if @stage is :threaded and changed.threading != @setup.threading {
     fail NeedsRethreading { threads: threads_to_change(@setup.threading, changed.threading).size }
@@ -153,6 +160,9 @@ fn Draft.setup_after(self, change: Edit) -> Setup {
 }
 
 fn Draft.refit(self, cloth: Cloth, loom: Loom) -> Setup {
+  claim if succeeds { fit.moves_fewest_threads(result, cloth, @home()) }
+  claim if succeeds { fit.spares_pedals(result, result.weave(), @setup) }
+
   fit.setup_for(cloth, loom, @setup, @on_loom())
 }
 

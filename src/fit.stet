@@ -6,7 +6,7 @@
 import ./assignment { Gain, Options, gain_of, is_best, is_complete, part_for, total_gain }
 import ./cloth { Cloth, Line, max_length }
 import ./loom { Loom, LoomTooSmall, max_parts }
-import ./setup { Setup, moves }
+import ./setup { Setup, moves, reties }
 
 part proofs/fit
 
@@ -69,6 +69,19 @@ pub spec fn moves_fewest_threads(setup: Setup, cloth: Cloth, home: [Size]) -> Bo
   every other: Setup {
     if other.loom == setup.loom and other.weaves(cloth) {
       moves(home, setup.threading) <= moves(home, other.threading)
+    }
+  }
+}
+
+// Whether no setup with the same threading weaves the cloth with fewer pedals retied, or with as
+// few and fewer rows moved.
+pub spec fn spares_pedals(setup: Setup, cloth: Cloth, previous: Setup) -> Bool {
+  every other: Setup {
+    if other.loom == setup.loom and other.threading == setup.threading and other.weaves(cloth) {
+      reties(previous, setup) < reties(previous, other)
+        or (reties(previous, setup) == reties(previous, other)
+          and moves(previous.treadling, setup.treadling)
+            <= moves(previous.treadling, other.treadling))
     }
   }
 }
@@ -159,30 +172,86 @@ fn tie_and_treadle(cloth: Cloth, loom: Loom, take threading: List<Size>, previou
   proved require every shaft in threading { shaft < loom.shafts }
 
   claim result.weaves(cloth) and result.loom == loom and result.threading == old threading
+  claim spares_pedals(result, cloth, previous)
 
   patterns = distinct(cloth.rows)
   wanted = positions(cloth.rows, patterns)
-  samples = List.filled_by(loom.shafts, shaft => threading.find(shaft))
   tied = previous.tie_up_on(loom)
+  prove every row in patterns { row.size == threading.size and can_lift(threading, row) }
+  ties_for = ties_for_each_pattern(tied, loom.shafts, threading, patterns)
   options = List.filled_by(loom.pedals, pedal => {
-    weaving = List.filled_by(patterns.size, pattern => {
-      keeps_ties = retied(tied[pedal], samples, patterns[pattern]) == tied[pedal]
-      rows = staying(wanted, previous.treadling, pedal, pattern)
-      Gain(gain_if(keeps_ties, ties_weight) + rows * staying_weight)
-    })
-
-    Options { idle: ties_weight + gain_if(tied[pedal].has(true), tiebreak_weight), weaving }
+    pedal_options(pedal, tied[pedal], ties_for[pedal], wanted, previous.treadling)
   })
 
   pedals = assignment.best(options, patterns.size)
   tie_up = List.filled_by(loom.pedals, pedal => match pedals[pedal] {
-    some(pattern) => retied(tied[pedal], samples, patterns[pattern])
+    some(pattern) => ties_for[pedal][pattern]
     none => tied[pedal]
   })
 
   treadling =
     List.filled_by(wanted.size, row => part_for(pedals, wanted[row], [previous.treadling.get(row)]))
-  Setup(loom, threading, tie_up, treadling)
+  setup = Setup(loom, threading, tie_up, treadling)
+
+  prove every row, pedal in setup.treadling {
+    ties_weave(setup.tie_up[pedal], setup.threading, cloth.rows[row])
+  }
+
+  prove setup.weaves(cloth) by { weaves_row_by_row(setup, cloth) }
+  prove every pedal in 0..loom.pedals {
+    if keeps_its_ties(options, pedals, pedal) { setup.tie_up[pedal] == tied[pedal] }
+  }
+
+  proof best_pedals_spare_work(options, pedals, patterns, wanted, tied, cloth, previous, setup)
+  setup
+}
+
+// `ties_for` has the ties that the pedal would need for each pattern.
+fn pedal_options(
+  pedal: Size,
+  ties: [Bool],
+  ties_for: [List<Bool>],
+  wanted: [Size],
+  home: [Size],
+) -> Options {
+  proved require wanted.size <= max_length
+
+  claim result.weaving.size == ties_for.size
+  claim weighs_pedal(result, pedal, ties_for.size, wanted, home)
+  claim every pattern, gain in result.weaving {
+    (gain >= ties_weight) == (ties_for[pattern] == ties)
+  }
+
+  weaving = List.filled_by(ties_for.size, pattern => {
+    rows = staying(wanted, home, pedal, pattern)
+    Gain(gain_if(ties_for[pattern] == ties, ties_weight) + rows * staying_weight)
+  })
+
+  Options { idle: ties_weight + gain_if(ties.has(true), tiebreak_weight), weaving }
+}
+
+// For each pedal, how to tie it so that it weaves each pattern.
+fn ties_for_each_pattern(
+  tied: [List<Bool>],
+  shafts: Size,
+  threading: [Size],
+  patterns: [Line],
+) -> List<List<List<Bool>>> {
+  proved require every ties in tied { ties.size == shafts }
+  proved require every shaft in threading { shaft < shafts }
+  proved require every row in patterns { row.size == threading.size and can_lift(threading, row) }
+
+  claim result.size == tied.size and every ties_for in result { ties_for.size == patterns.size }
+  claim every pedal, ties_for in result {
+    every pattern, ties in ties_for {
+      ties.size == shafts
+        and ties_weave(ties, threading, patterns[pattern])
+        and (ties == tied[pedal]) == ties_weave(tied[pedal], threading, patterns[pattern])
+    }
+  }
+
+  samples = List.filled_by(shafts, shaft => threading.find(shaft))
+  tied.map(ties => patterns.map(row => retied(ties, samples, row)))
 }
 
 // Ties a pedal so that it weaves the row. `samples` has a thread from each shaft that carries any,

@@ -43,9 +43,29 @@ pub fn Setup.new(
 
 // The same ties on another loom, as far as it has the shafts and pedals for them.
 pub fn Setup.tie_up_on(self, loom: Loom) -> List<List<Bool>> {
+  claim result.size == loom.pedals and every ties in result { ties.size == loom.shafts }
+  claim every pedal, ties in result {
+    every shaft, is_tied in ties { is_tied == @has_tie(pedal, shaft) }
+  }
+
   List.filled_by(loom.pedals, pedal => List.filled_by(loom.shafts, shaft => {
     pedal < @loom.pedals and shaft < @loom.shafts and @tie_up[pedal][shaft]
   }))
+}
+
+pub spec fn Setup.has_tie(self, pedal: Int, shaft: Int) -> Bool {
+  @tie_up.get(pedal)?.get(shaft) else false
+}
+
+// Whether the pedal lifts the same shafts as it did, of those that this loom has.
+pub spec fn Setup.is_tied_as(self, before: Setup, pedal: Int) -> Bool {
+  0 <= pedal < @loom.pedals
+    and every shaft, is_tied in @tie_up[pedal] { is_tied == before.has_tie(pedal, shaft) }
+}
+
+// How many pedals have to be retied.
+pub spec fn reties(before: Setup, after: Setup) -> Int {
+  range_list(0, after.loom.pedals).count(pedal => not after.is_tied_as(before, pedal))
 }
 
 // Over one and under one, on the first two shafts and pedals.

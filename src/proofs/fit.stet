@@ -74,6 +74,13 @@ proof fn moves_of(assignment: [Size?], wanted: [Size], home: [Size], sequence: [
   }
 }
 
+spec fn are_patterns_of(lines: [Line], patterns: [Line], wanted: [Size]) -> Bool {
+  patterns.all_distinct(line => line)
+    and (every line in patterns { lines.has(line) })
+    and wanted.size == lines.size
+    and every at, pattern in wanted { pattern < patterns.size and patterns[pattern] == lines[at] }
+}
+
 // The assignment that some other threading or treadling makes.
 spec fn assignment_of(sequence: [Size], wanted: [Size], parts: Int) -> [Size?] {
   range_list(0, parts).map(part => if sequence.find_where(each => each == part) is some(line) {
@@ -84,9 +91,7 @@ spec fn assignment_of(sequence: [Size], wanted: [Size], parts: Int) -> [Size?] {
 }
 
 proof fn describes(lines: [Line], patterns: [Line], wanted: [Size], sequence: [Size], parts: Size) {
-  require patterns.all_distinct(line => line), every line in patterns { lines.has(line) }
-  require wanted.size == lines.size
-  require every at, pattern in wanted { pattern < patterns.size and patterns[pattern] == lines[at] }
+  require are_patterns_of(lines, patterns, wanted)
   require can_share(lines, sequence), every part in sequence { part < parts }
 
   claim follows(sequence, assignment_of(sequence, wanted, parts), wanted)
@@ -177,4 +182,168 @@ proof fn best_shafts_keep_most(
   gain_adds_up(options, shafts, wanted, home, _ => false)
   gain_adds_up(options, rival, wanted, home, _ => false)
   prove total_gain(options, rival) <= total_gain(options, shafts)
+}
+
+// ## Pedals
+
+// Only a pedal that keeps its ties gains this much.
+spec fn keeps_its_ties(options: [Options], assignment: [Size?], pedal: Int) -> Bool {
+  gain_of(options, assignment, pedal) >= ties_weight
+}
+
+// How many pedals the assignment spares from being retied.
+spec fn spared(options: [Options], assignment: [Size?]) -> Int {
+  range_list(0, options.size).count(pedal => keeps_its_ties(options, assignment, pedal))
+}
+
+proof fn reties_of(options: [Options], assignment: [Size?], before: Setup, after: Setup) {
+  require options.size == after.loom.pedals
+
+  claim if every pedal in 0..options.size {
+    if keeps_its_ties(options, assignment, pedal) { after.is_tied_as(before, pedal) }
+  } {
+    reties(before, after) <= options.size - spared(options, assignment)
+  }
+
+  claim if every pedal in 0..options.size {
+    if after.is_tied_as(before, pedal) { keeps_its_ties(options, assignment, pedal) }
+  } {
+    reties(before, after) >= options.size - spared(options, assignment)
+  }
+
+  prove range_list(0, options.size).count(pedal => not keeps_its_ties(options, assignment, pedal))
+    == options.size - spared(options, assignment)
+}
+
+spec fn weighs_pedal(
+  options: Options,
+  pedal: Int,
+  patterns: Int,
+  wanted: [Size],
+  home: [Size],
+) -> Bool {
+  0 <= options.idle - ties_weight <= tiebreak_weight
+    and options.weaving.size == patterns
+    and every pattern, gain in options.weaving {
+      for_rows = staying_weight * could_stay(wanted, home, pedal, pattern)
+      gain == for_rows or gain == for_rows + ties_weight
+    }
+}
+
+proof fn best_pedals_spare_most(
+  options: [Options],
+  patterns: Int,
+  wanted: [Size],
+  home: [Size],
+  pedals: [Size?],
+  rival: [Size?],
+) {
+  require options.size <= max_parts
+    and wanted.size <= max_length
+    and is_best(options, patterns, pedals)
+  require is_complete(pedals, options.size, patterns) and is_complete(rival, options.size, patterns)
+  require every pedal, each in options { weighs_pedal(each, pedal, patterns, wanted, home) }
+
+  claim spared(options, rival) <= spared(options, pedals)
+  claim if spared(options, rival) == spared(options, pedals) {
+    kept(rival, wanted, home) <= kept(pedals, wanted, home)
+  }
+
+  gain_adds_up(options, pedals, wanted, home, pedal => keeps_its_ties(options, pedals, pedal))
+  gain_adds_up(options, rival, wanted, home, pedal => keeps_its_ties(options, rival, pedal))
+  prove total_gain(options, rival) <= total_gain(options, pedals)
+}
+
+// Whether threads that share a shaft are always up or down together in the row.
+spec fn can_lift(threading: [Size], row: [Bool]) -> Bool {
+  row.size == threading.size and every a, shaft in threading {
+    every b, other in threading {
+      if shaft == other { row[a] == row[b] }
+    }
+  }
+}
+
+// Whether a pedal with these ties weaves the row.
+spec fn ties_weave(ties: [Bool], threading: [Size], row: [Bool]) -> Bool {
+  opaque
+  row.size == threading.size
+    and every thread, shaft in threading { shaft < ties.size and ties[shaft] == row[thread] }
+}
+
+proof fn weaves_row_by_row(setup: Setup, cloth: Cloth) {
+  require cloth.rows.size == setup.treadling.size
+
+  claim setup.weaves(cloth) == every row, pedal in setup.treadling {
+    ties_weave(setup.tie_up[pedal], setup.threading, cloth.rows[row])
+  }
+}
+
+proof fn best_pedals_spare_work(
+  options: [Options],
+  pedals: [Size?],
+  patterns: [Line],
+  wanted: [Size],
+  tied: [List<Bool>],
+  cloth: Cloth,
+  previous: Setup,
+  setup: Setup,
+) {
+  require tied.size == setup.loom.pedals and every ties in tied { ties.size == setup.loom.shafts }
+  require every pedal, ties in tied {
+    every shaft, is_tied in ties { is_tied == previous.has_tie(pedal, shaft) }
+  }
+
+  require options.size == setup.loom.pedals and are_patterns_of(cloth.rows, patterns, wanted)
+  require is_complete(pedals, options.size, patterns.size)
+    and is_best(options, patterns.size, pedals)
+  require every pedal, each in options {
+    weighs_pedal(each, pedal, patterns.size, wanted, previous.treadling)
+  }
+
+  require every pedal, each in options {
+    every pattern, row in patterns {
+      if ties_weave(tied[pedal], setup.threading, row) { each.weaving[pattern] >= ties_weight }
+    }
+  }
+
+  require every pedal in 0..options.size {
+    if keeps_its_ties(options, pedals, pedal) { setup.tie_up[pedal] == tied[pedal] }
+  }
+
+  require follows(setup.treadling, pedals, wanted)
+  require every row, pedal in setup.treadling {
+    if stays(pedals, wanted, previous.treadling, row) { pedal == previous.treadling[row] }
+  }
+
+  claim spares_pedals(setup, cloth, previous)
+
+  spec home = previous.treadling
+  reties_of(options, pedals, previous, setup)
+  moves_of(pedals, wanted, home, setup.treadling)
+  prove every other: Setup {
+    if other.loom == setup.loom and other.threading == setup.threading and other.weaves(cloth) {
+      reties(previous, setup) < reties(previous, other)
+        or (reties(previous, setup) == reties(previous, other)
+          and moves(home, setup.treadling) <= moves(home, other.treadling))
+    }
+  } by {
+    spec rival = assignment_of(other.treadling, wanted, options.size)
+    describes(cloth.rows, patterns, wanted, other.treadling, options.size)
+    best_pedals_spare_most(options, patterns.size, wanted, home, pedals, rival)
+    moves_of(rival, wanted, home, other.treadling)
+    prove every pedal in 0..options.size {
+      if other.is_tied_as(previous, pedal) { keeps_its_ties(options, rival, pedal) }
+    } by {
+      if other.treadling.find_where(each => each == pedal) is some(row) {
+        weaves_row_by_row(other, cloth)
+        prove other.tie_up[pedal] == tied[pedal]
+        prove rival[pedal] == some(wanted[row])
+        prove ties_weave(tied[pedal], setup.threading, patterns[wanted[row]])
+      } else {
+        prove rival[pedal] is none
+      }
+    }
+
+    reties_of(options, rival, previous, other)
+  }
 }

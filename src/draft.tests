@@ -1,5 +1,6 @@
+import random
 import ./cloth { Patch }
-import ./samples { SmallSetup, cloth_of, fewest_moves, threading_can_weave, twill }
+import ./samples { SmallSetup, cloth_of, fewest_moves, largest_setup, threading_can_weave, twill }
 
 const four_by_four = Loom { shafts: 4, pedals: 4 }
 
@@ -32,6 +33,21 @@ test "it refuses any other, with the least rethreading that would do" (
   if threading_can_weave(draft.setup.threading, cloth) { return }
   fewest = fewest_moves(cloth, draft.setup.threading)
   expect draft.apply(paint_all(goal)) fails NeedsRethreading(needed) and fewest == needed.threads
+}
+
+test "the largest threaded loom takes new ties and rows by painting, and counts the threads of any other" {
+  var rng = random.new(1)
+  var draft = threaded(largest_setup(edit rng))
+  goal = largest_setup(edit rng).with_threading(draft.setup.threading)
+  draft.apply(:paint(Patch { row: 0, thread: 0, piece: goal.weave() }))
+  expect draft.setup.weave() == goal.weave()
+
+  var threading = copy goal.threading
+  for thread in [0, 500, 999] { threading[thread] = (threading[thread] + 1) % 64 }
+  piece = goal.with_threading(threading).weave()
+  expect draft.apply(:paint(Patch { row: 0, thread: 0, piece })) fails NeedsRethreading {
+    threads: 3,
+  }
 }
 
 test "a threaded loom is mirrored by its pedals, if that's possible" {

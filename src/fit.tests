@@ -1,5 +1,8 @@
+import random
+import ./setup { plain_weave }
 import ./samples {
-  SmallSetup, all_sequences, cloth_of, differences, fewest_moves, small_loom, twill,
+  SmallSetup, all_sequences, cloth_of, differences, fewest_moves, largest_loom, largest_setup,
+  small_loom, twill,
 }
 
 const roomy = Loom { shafts: 6, pedals: 6 }
@@ -56,6 +59,58 @@ test "with that threading, no tie-up reties fewer pedals" (before: SmallSetup, g
   woven_before = previous.tie_up.map(ties => found.threading.map(shaft => ties[shaft]))
   new_rows = Set.of(cloth.rows).count(row => not woven_before.has(row))
   expect differences(found.tie_up, previous.tie_up) == new_rows
+}
+
+// The pedals to retie and the rows to move for this treadling, if it can weave the cloth.
+fn pedal_work(treadling: [Size], threading: [Size], cloth: Cloth, previous: Setup) -> (Int, Int)? {
+  var woven = Map<Size, Line>()
+  for row, pedal in treadling {
+    if woven.get_or_insert(pedal, cloth.rows[row]) != cloth.rows[row] { return none }
+  }
+
+  retied = woven.count((pedal, row) => threading.map(shaft => previous.tie_up[pedal][shaft]) != row)
+  (retied, differences(treadling, previous.treadling))
+}
+
+test "with as few reties, no treadling moves fewer rows" (before: SmallSetup, goal: SmallSetup) {
+  previous = before.build()
+  cloth = goal.build().weave()
+  found = setup_for(cloth, small_loom, previous)
+  least =
+    all_sequences(4, 3).filter_map(each => pedal_work(each, found.threading, cloth, previous)).min()
+  expect least
+    == (
+      differences(found.tie_up, previous.tie_up),
+      differences(found.treadling, previous.treadling),
+    )
+}
+
+test "sparing one pedal outweighs moving every row of the longest cloth" {
+  before = plain_weave(largest_loom, 2, 1).resized(2, max_length)
+  goal = before.with_treadling(List.filled(max_length, 1))
+  expect setup_for(goal.weave(), largest_loom, before) == goal
+}
+
+// The threading as it is would win all 64 tiebreaks, but would move the only thread on the loom.
+test "sparing one thread outweighs every shaft's tiebreak" {
+  var rng = random.new(1)
+  before = largest_setup(edit rng)
+  on_loom = [Size((before.threading[0] + 1) % max_parts)]
+  expect setup_for(before.weave(), largest_loom, before, on_loom).threading[0] == on_loom[0]
+}
+
+// Any other way would have to move most of a shaft's 15 threads, or of a pedal's 15 rows.
+test "on the largest loom, a few changes to the setup are found again from its cloth" {
+  var rng = random.new(each(1, 2))
+  before = largest_setup(edit rng)
+  var threading = copy before.threading, treadling = copy before.treadling
+  for _ in 0..6 {
+    threading[rng.below(max_length)] = rng.below(max_parts)
+    treadling[rng.below(max_length)] = rng.below(max_parts)
+  }
+
+  goal = before.with_threading(threading).with_treadling(treadling).with_ties(63, [0, 7, 63])
+  expect setup_for(goal.weave(), largest_loom, before) == goal
 }
 
 test "a cloth moves to a loom that lacks the shafts and pedals it was using" {

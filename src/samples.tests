@@ -1,6 +1,7 @@
 // Cloths and setups for the other tests.
-import ./cloth { Cloth }
-import ./loom { Loom }
+import random
+import ./cloth { Cloth, max_length }
+import ./loom { Loom, max_parts }
 import ./setup { Setup, plain_weave }
 
 // Reads a picture such as "#. .#", which has a word for each row.
@@ -60,4 +61,19 @@ pub fn fewest_moves(cloth: Cloth, from: [Size]) -> Int? {
   possible =
     all_sequences(cloth.width, 3).filter(threading => threading_can_weave(threading, cloth))
   possible.map(threading => differences(threading, from)).min()
+}
+
+pub const largest_loom = Loom { shafts: max_parts, pedals: max_parts }
+
+// The largest cloth on the largest loom, with random ties. Each shaft has 15 or 16 threads and each
+// pedal as many rows, in a random order.
+pub fn largest_setup(edit rng: random.Rng) -> Setup {
+  tie_up = List.filled_by(max_parts, _ => List.filled_by(max_parts, _ => rng.chance(0.5)))
+  Setup(largest_loom, shuffled(edit rng), tie_up, shuffled(edit rng))
+}
+
+fn shuffled(edit rng: random.Rng) -> List<Size> {
+  var parts = List.filled_by(max_length, at => Size(at % max_parts))
+  rng.shuffle(edit parts)
+  parts
 }

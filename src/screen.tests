@@ -1,6 +1,8 @@
+import random
 import ./fit
 import ./loom { Loom }
-import ./samples { cloth_of }
+import ./reader { read_screen }
+import ./samples { cloth_of, largest_setup }
 import ./setup { plain_weave }
 
 fn screen_of(picture: Str, float_limit: Int) -> Text {
@@ -32,4 +34,56 @@ test "when there are too many to list, all are still counted and marked" {
   screen = screen_of("#.#.#.# #.#.#.#", 1)
   expect screen.contains("\n     !!!!!!!\nloose 7 (limit 1)\n")
   expect screen.contains("thread 5 lies loose on the face across rows 1-2\n  and 2 more threads,")
+}
+
+fn from_one(indexes: [Size]) -> List<Int> { indexes.map(index => index + 1) }
+
+// Draws a copy of a threaded draft with another threading, and reads it back.
+fn expect_true_screen(on_loom: Setup, threading: List<Size>, limit: Int) {
+  var original = Draft(on_loom)
+  original.mark_threaded()
+  var draft = original.unmarked_copy()
+  draft.apply(:threading(threading))
+  draft.float_limit = limit
+
+  shown = read_screen(render("faja", draft), from_one(on_loom.threading))
+  expect (shown.name, shown.is_threaded, shown.limit) == ("faja", false, limit)
+  expect (shown.shafts, shown.pedals) == (on_loom.loom.shafts, on_loom.loom.pedals)
+  expect shown.threading == from_one(threading) and shown.treadling == from_one(on_loom.treadling)
+  for pedal, ties in on_loom.tie_up {
+    expect ties == List.filled_by(ties.size, shaft => shown.ties[pedal].has(shaft + 1))
+  }
+}
+
+type Extent = Int where 1 <= it <= 30
+type Parts = Int where 1 <= it <= 12
+type Limit = Int where 1 <= it <= 6
+
+fn random_parts(edit rng: random.Rng, length: Int, parts: Int) -> List<Size> {
+  List.filled_by(length, _ => Size(rng.below(parts)))
+}
+
+test "the printed setup weaves the printed cloth, and the marks and counts belong to it" (
+  seed: u64,
+  shafts: Parts,
+  pedals: Parts,
+  threads: Extent,
+  threads_on_loom: Extent,
+  rows: Extent,
+  limit: Limit,
+) {
+  var rng = random.new(seed)
+  on_loom = Setup(
+    Loom { shafts, pedals },
+    random_parts(edit rng, threads_on_loom, shafts),
+    List.filled_by(pedals, _ => List.filled_by(shafts, _ => rng.chance(0.5))),
+    random_parts(edit rng, rows, pedals),
+  )
+
+  expect_true_screen(on_loom, random_parts(edit rng, threads, shafts), limit)
+}
+
+test "so it is on the largest screen" {
+  var rng = random.new(1)
+  expect_true_screen(largest_setup(edit rng), random_parts(edit rng, 1_000, 64), 10)
 }

@@ -1,0 +1,135 @@
+// Reads a screen back as a weaver would, and checks that its parts agree. This uses none of the
+// server's code, and counts from 1 as the screen does.
+
+pub data Shown {
+  name: Text,
+  is_threaded: Bool,
+  shafts: Int,
+  pedals: Int,
+  threading: List<Int>,
+  ties: List<List<Int>>,  // the shafts of each pedal
+  treadling: List<Int>,
+  cloth: List<Text>,
+  limit: Int,
+}
+
+// `on_loom` is the threading on the real loom, and is empty if that's bare. Every line of the
+// screen has to be accounted for.
+pub fn read_screen(text: Str, on_loom: [Int]) -> Shown {
+  var lines = text.lines().map(line => "{line}")
+  title = lines.remove(0)
+  name = "{title.words().list()[1]}"
+  is_threaded = title == "draft {name} (threaded)"
+  expect is_threaded or title == "draft {name}"
+
+  [shafts, pedals] = numbers_after("loom", lines.remove(0)) else panic("a loom has two numbers")
+  threading = numbers_after("threading", lines.remove(0))
+  var ties = List.filled(pedals, List<Int>())
+  while lines[0].starts_with("tie ") {
+    tie = numbers_after("tie", lines.remove(0))
+    expect ties[tie[0] - 1].is_empty()
+    ties[tie[0] - 1] = copy tie[1..]
+  }
+
+  treadling = numbers_after("treadling", lines.remove(0))
+  expect (threading + ties.flat_map(each => each)).all(shaft => 1 <= shaft <= shafts)
+  cloth = weave(threading, ties, treadling)
+  columns = columns_of(cloth)
+  count_line = lines.first_where(line => line.starts_with("loose ")) else panic("no loose count")
+  limit = number(count_line.words().list()[3].trim_suffix(")"))
+
+  expect_ruler(lines.remove(0), threading.size)
+  for at, row in cloth {
+    expect lines.remove(0)
+      == "{"{at + 1}".pad_start(4)} {row}{if is_loose(row, limit) { " !" } else { "" }}"
+  }
+
+  marks = columns.map(column => if is_loose(column, limit) { "!" } else { " " }).join("").trim_end()
+  if not marks.is_empty() { expect lines.remove(0) == "     {marks}" }
+
+  expect lines.remove(0)
+    == "loose {(columns + cloth).count(line => is_loose(line, limit))} (limit {limit})"
+  for line in described(columns, limit, "thread", "rows", face: '#')
+      + described(cloth, limit, "row", "threads", face: '.') {
+    expect lines.remove(0) == line
+  }
+
+  expect_rethreading(lines.remove(0), on_loom, threading)
+  expect lines == ["end"]
+  Shown { name, is_threaded, shafts, pedals, threading, ties, treadling, cloth, limit }
+}
+
+pub fn weave(threading: [Int], ties: [List<Int>], treadling: [Int]) -> List<Text> {
+  treadling.map(
+    pedal => threading.map(shaft => if ties[pedal - 1].has(shaft) { "#" } else { "." }).join("")
+  )
+}
+
+pub fn columns_of(cloth: [Text]) -> List<Text> {
+  List.filled_by(cloth[0].size, thread => cloth.map(row => row[thread..thread + 1]).join(""))
+}
+
+fn number(word: Str) -> Int { word.to_int() else panic("{word} isn't a number") }
+
+fn numbers_after(first: Str, line: Str) -> List<Int> {
+  words = line.words().list()
+  expect words[0] == first
+  words[1..].map(number)
+}
+
+// The last digit of each number stands over its thread.
+fn expect_ruler(line: Str, threads: Int) {
+  numbered = [1] + List.filled_by(threads / 10, at => 10 * (at + 1))
+  expect line.words().map(number) == numbered
+  for thread in numbered { expect line[..5 + thread].ends_with(" {thread}") }
+}
+
+fn is_loose(line: Str, limit: Int) -> Bool {
+  line.contains("#".repeat(limit + 1)) or line.contains(".".repeat(limit + 1))
+}
+
+// The five loosest lines, each by its longest stretch, and then a count of the rest. Ties go to the
+// first.
+fn described(lines: [Text], limit: Int, noun: Str, crosses: Str, face: u8) -> List<Text> {
+  var found = List<(Int, Text)>()
+  for at, line in lines {
+    var length = limit
+    while is_loose(line, length) { length += 1 }
+    if length == limit { continue }
+
+    start = ["#", "."].filter_map(symbol => line.find_bytes(symbol.repeat(length))).min()
+      else panic("it's loose")
+    side = if line[start] == face { "face" } else { "back" }
+    found.push(
+      (
+        length,
+        "  {noun} {at + 1} lies loose on the {side} across {crosses} {start + 1}-{start + length}",
+      )
+    )
+  }
+
+  var listed = found.sorted_by(each => -each.0).first_items(5).map(each => each.1)
+  if found.size > 5 {
+    listed.push(
+      "  and {found.size - 5} more {noun}{if found.size > 6 { "s" } else { "" }}, marked with !"
+    )
+  }
+
+  listed
+}
+
+fn expect_rethreading(line: Str, on_loom: [Int], threading: [Int]) {
+  all = List.filled_by(max(on_loom.size, threading.size), at => at + 1)
+  moved = all.filter(thread => on_loom.get(thread - 1) != threading.get(thread - 1))
+  (count, places) = line.trim_suffix(")").cut_text(" (at ")
+  expect count == "rethread {moved.size}"
+
+  var listed = List<Int>()
+  for range in (places else "").words() {
+    (first, last) = range.cut('-')
+    expect listed.last() != number(first) - 1  // Neighbors share a range.
+    for thread in number(first)..=number(last else first) { listed.push(thread) }
+  }
+
+  expect listed == moved
+}

@@ -21,15 +21,28 @@ pub fn Draft.new(take setup: Setup) -> Draft { Draft { setup } }
 
 // ## The real loom
 
-pub fn Draft.mark_threaded(edit self) { @stage = :threaded }
+pub fn Draft.mark_threaded(edit self) {
+  claim @stage is :threaded and @setup == old @setup and @float_limit == old @float_limit
+
+  @stage = :threaded
+}
 
 // A copy is for planning the loom's next cloth, so its threading can change.
 pub fn Draft.unmarked_copy(self) -> Draft {
-  claim result.setup == @setup and result.on_loom() == @on_loom()
-  claim result.stage is not :threaded
+  claim result.is_copy_of(self)
 
   if @stage is not :threaded { return self }
   Draft { ..self, stage: :to_rethread(@setup.threading) }
+}
+
+pub spec fn Draft.is_copy_of(self, original: Draft) -> Bool {
+  @setup == original.setup
+    and @float_limit == original.float_limit
+    and if original.stage is :threaded {
+      @stage is :to_rethread(from) and from == original.setup.threading
+    } else {
+      @stage == original.stage
+    }
 }
 
 fn Draft.on_loom(self) -> [Size]? {
@@ -48,7 +61,11 @@ spec fn Draft.home(self) -> [Size] {
 // The threads that aren't on the real loom as this draft has them.
 pub fn Draft.rethreading(self) -> List<Size> {
   claim every thread: Size {
-    result.has(thread) == (@on_loom()?.get(thread) != @setup.threading.get(thread))
+    result.has(thread) == match @stage {
+      :bare => thread < @setup.threading.size
+      :threaded => false
+      :to_rethread(from) => from.get(thread) != @setup.threading.get(thread)
+    }
   }
 
   claim is_ascending(result)

@@ -305,6 +305,29 @@ test "a copy of a threaded draft shows everyone how far it is from what's on the
   })
 }
 
+test "a copy keeps its draft's limit and what's on the loom, and a restart loses neither" {
+  with_server(() => {
+    share_twill()
+    accept_all("ana", [
+      "limit 1", "copy tzute", "open faja", "threaded", "copy corte", "thread 2 4",
+    ])
+    accept_all("ana", ["open faja", "limit 7"])
+    if each(true, false) { power_loss() } else { send_sigterm() }
+    start([])
+
+    for (line, limit, rethreading) in [
+      ("open faja", 7, "0"),
+      ("open tzute", 1, "8 (at 1-8)"),
+      ("open corte", 1, "1 (at 2)"),
+      ("copy perraje", 1, "1 (at 2)"),
+      ("thread 2 2", 1, "0"),
+    ] {
+      screen = send("rosa", line)
+      expect screen.contains(" (limit {limit})\n") and screen.contains("\nrethread {rethreading}\n")
+    }
+  })
+}
+
 test "everyone sees a thread become overlong, by the draft's own limit" {
   with_server(() => {
     accept_all("ana", ["new faja 4 4 7 1"])

@@ -40,6 +40,17 @@ pub fn State.add(edit self, name: Name, take draft: Draft) {
 }
 
 pub fn State.add_copy(edit self, from: Name, name: Name) {
+  claim if succeeds {
+    (old self).draft(name) is none
+      and (old self).draft(from) is some(original)
+      and @draft(name) is some(added)
+      and added.is_copy_of(original)
+  }
+
+  claim every other: Name {
+    if other != name { @draft(other) == (old self).draft(other) }
+  }
+
   original = @drafts.get(from) else fail CatalogError.missing
   @add(name, original.unmarked_copy())
 }

@@ -1,8 +1,10 @@
 // These tests run the real main on a simulated network, disk and clock.
 import tasks
 import server/scenarios {
-  checkpoint, power_loss, send_sigterm, set_disk_fault, start, wait, write_bytes,
+  checkpoint, close, power_loss, send_sigterm, set_disk_fault, start, wait, write_bytes,
 }
+import ./model { Command }
+import ./reader { Shown, read_screen }
 
 with scenarios
 
@@ -377,5 +379,79 @@ test "a weaver who stops reading holds nobody up, and then skips to the latest c
     backlog = receive("ixchel")
     expect backlog.count("draft faja") < 11
     expect cloth_in(backlog) == "#.#"
+  })
+}
+
+// The draft that both weavers have open, as their screens last showed it.
+data Session { shown: Shown, on_loom: List<Int> = [] }
+
+// The weaver has to get the model's answer, and the watcher the same screen if anything changed.
+fn Session.expect_model(edit self, command: Command, weaver: Str, watcher: Str) {
+  home = if @on_loom.is_empty() { @shown.threading } else { @on_loom }
+  outcome = model.outcome(command, @shown, home)
+  reply = send(weaver, command.line())
+  (answer, screen) = reply.cut('\n')
+  expect receive(watcher) == (screen else "")
+
+  if command is :threaded { @on_loom = @shown.threading }
+  after = if screen is some(text) { read_screen(text, @on_loom) } else { @shown }
+  match outcome {
+    :refused(refusal) => expect reply == refusal
+    :exactly(expected) => expect answer == "OK" and after == expected
+    :any_setup(expected, moves) => {
+      expect answer == "OK" and model.moves(home, after.threading) == moves
+      expect after == Shown {
+        ..expected,
+        threading: after.threading,
+        ties: after.ties,
+        treadling: after.treadling,
+      }
+    }
+  }
+
+  @shown = after
+}
+
+fn Session.expect_on_opening(self, weaver: Str) {
+  expect read_screen(send(weaver, "open {@shown.name}").trim_prefix("OK\n"), @on_loom) == @shown
+}
+
+type Event = mark | make_copy | mark_and_copy | restart
+
+test "every reply and screen agrees with a plain model, through copies and restarts" (
+  rounds: [([Command; 6], Event); 4],
+) {
+  with_server(() => {
+    var session = Session {
+      shown: read_screen(send("ana", "new d0 3 3 4 3").trim_prefix("OK\n"), []),
+    }
+
+    var earlier = List<Session>()
+    weavers = ["ana", "ixchel"]
+    session.expect_on_opening("ixchel")
+    for (commands, event) in rounds {
+      for at, command in commands {
+        session.expect_model(command, weavers[at % 2], weavers[1 - at % 2])
+      }
+
+      if event is :mark | :mark_and_copy { session.expect_model(:threaded, "ana", "ixchel") }
+      if event is :make_copy | :mark_and_copy {
+        earlier.push(session)
+        session.shown = Shown { ..session.shown, name: "d{earlier.size}", is_threaded: false }
+        accept_all("ana", ["copy {session.shown.name}"])
+        session.expect_on_opening("ixchel")
+      }
+
+      if event is :restart {
+        power_loss()
+        start([])
+        for weaver in weavers {
+          close(weaver)
+          session.expect_on_opening(weaver)
+        }
+      }
+    }
+
+    for each in earlier { each.expect_on_opening("rosa") }
   })
 }

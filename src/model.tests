@@ -1,0 +1,146 @@
+// A slow, plain model of one draft, written from README.md and NOTES.md. It uses none of the
+// server's code, and counts from 1 as weavers do.
+import ./reader { Shown, columns_of, weave }
+
+type Small = Int where 1 <= it <= 4
+type Smalls = List<Small> where 1 <= it.size <= 4
+
+pub type Command =
+  | threading(Smalls)
+  | thread(Small, Small)
+  | treadling(Smalls)
+  | press(Small, Small)
+  | tie(Small, Smalls)
+  | size(Small, Small)
+  | mirror_threads
+  | mirror_rows
+  | dab(row: Small, thread: Small, is_warp_on_top: Bool)
+  | paint([[Bool; 3]; 2])
+  | loom(Small, Small)
+  | limit(Small)
+  | threaded
+
+fn spaced(numbers: [Small]) -> Text { numbers.map(number => "{number}").join(" ") }
+
+fn symbol(is_warp_on_top: Bool) -> Text {
+  if is_warp_on_top { "#" } else { "." }
+}
+
+fn picture(block: [[Bool; 3]; 2]) -> List<Text> { block.map(row => row.map(symbol).join("")) }
+
+pub fn Command.line(self) -> Text {
+  match self {
+    :threading(shafts) => "threading {spaced(shafts)}"
+    :thread(thread, shaft) => "thread {thread} {shaft}"
+    :treadling(pedals) => "treadling {spaced(pedals)}"
+    :press(row, pedal) => "press {row} {pedal}"
+    :tie(pedal, shafts) => "tie {pedal} {spaced(shafts)}"
+    :size(threads, rows) => "size {threads} {rows}"
+    :mirror_threads => "mirror threads"
+    :mirror_rows => "mirror rows"
+    :dab(row, thread, is_warp_on_top) => "paint {row} {thread} {symbol(is_warp_on_top)}"
+    :paint(block) => "paint 1 1 {picture(block).join(" ")}"
+    :loom(shafts, pedals) => "loom {shafts} {pedals}"
+    :limit(crossings) => "limit {crossings}"
+    :threaded => "threaded"
+  }
+}
+
+// Where the server chooses the setup, the model only says how many threads it moves from `home`.
+pub type Outcome = refused(reply: Text) | exactly(Shown) | any_setup(Shown, moves: Int)
+
+const outside = "ERR outside: that goes past the edge of the cloth"
+
+// `home` is the threading on the real loom, or the draft's own if that's bare.
+pub fn outcome(command: Command, before: Shown, home: [Int]) -> Outcome {
+  var after = copy before
+  match command {
+    :threading(shafts) => after.threading = shafts.map(shaft => Int(shaft))
+    :treadling(pedals) => after.treadling = pedals.map(pedal => Int(pedal))
+    :thread(thread, _) if thread > before.threading.size => return :refused(outside)
+    :thread(thread, shaft) => after.threading[thread - 1] = shaft
+    :press(row, _) if row > before.treadling.size => return :refused(outside)
+    :press(row, pedal) => after.treadling[row - 1] = pedal
+    :tie(pedal, shafts) => {
+      if shortage(before, shafts.max() else 0, pedal) is some(reply) { return :refused(reply) }
+      after.ties[pedal - 1] = Set.of(shafts.map(shaft => Int(shaft))).keys().sorted()
+    }
+    :size(threads, rows) => {
+      after.threading = List.filled_by(threads, at => before.threading[at % before.threading.size])
+      after.treadling = List.filled_by(rows, at => before.treadling[at % before.treadling.size])
+    }
+    :mirror_threads if before.is_threaded => return fitted(
+      Shown { ..before, cloth: columns_of(columns_of(before.cloth).reversed()) },
+      home,
+    )
+    :mirror_threads => after.threading.reverse()
+    :mirror_rows => after.treadling.reverse()
+    :dab(row, thread, is_warp_on_top) =>
+      return painted(before, row, thread, [symbol(is_warp_on_top)], home)
+    :paint(block) => return painted(before, 1, 1, picture(block), home)
+    :loom(shafts, pedals) => return fitted(Shown { ..before, shafts, pedals }, home)
+    :limit(crossings) => after.limit = crossings
+    :threaded => after.is_threaded = true
+  }
+
+  if shortage(before, after.threading.max() else 0, after.treadling.max() else 0) is some(reply) {
+    return :refused(reply)
+  }
+
+  if before.is_threaded and after.threading != home {
+    return needs_rethreading(moves(home, after.threading))
+  }
+
+  after.cloth = weave(after.threading, after.ties, after.treadling)
+  :exactly(after)
+}
+
+fn painted(before: Shown, row: Int, thread: Int, piece: [Text], home: [Int]) -> Outcome {
+  var after = copy before
+  for at, crossings in piece {
+    line = before.cloth.get(row - 1 + at) else return :refused(outside)
+    rest = line.slice(thread - 1 + crossings.size, line.size) else return :refused(outside)
+    after.cloth[row - 1 + at] = "{line[..thread - 1]}{crossings}{rest}"
+  }
+
+  fitted(after, home)
+}
+
+// Tries every threading of the goal's loom on its cloth.
+fn fitted(goal: Shown, home: [Int]) -> Outcome {
+  columns = columns_of(goal.cloth)
+  if shortage(goal, Set.of(columns).size, Set.of(goal.cloth).size) is some(reply) {
+    return :refused(reply)
+  }
+
+  var fewest = Int.max_value()
+  for code in 0..goal.shafts.pow(columns.size) {
+    threading = List.filled_by(columns.size, at => code / goal.shafts.pow(at) % goal.shafts + 1)
+    column_on = Map.of_pairs(List.filled_by(columns.size, at => (threading[at], columns[at])))
+    if threading.map(shaft => column_on[shaft]) == columns {
+      fewest = min(fewest, moves(home, threading))
+    }
+  }
+
+  if goal.is_threaded and fewest > 0 { needs_rethreading(fewest) } else { :any_setup(goal, fewest) }
+}
+
+pub fn moves(from: [Int], to: [Int]) -> Int {
+  List
+    .filled_by(max(from.size, to.size), at => from.get(at) != to.get(at))
+    .count(is_moved => is_moved)
+}
+
+fn shortage(loom: Shown, shafts: Int, pedals: Int) -> Text? {
+  match (shafts > loom.shafts, pedals > loom.pedals) {
+    (true, true) => "ERR too_small: needs {shafts} shafts and {pedals} pedals"
+    (true, false) => "ERR too_small: needs {shafts} shafts"
+    (false, true) => "ERR too_small: needs {pedals} pedals"
+    (false, false) => none
+  }
+}
+
+fn needs_rethreading(threads: Int) -> Outcome {
+  count = if threads == 1 { "1 thread" } else { "{threads} threads" }
+  :refused("ERR threaded: the loom is threaded, and that needs {count} rethreaded")
+}

@@ -455,3 +455,83 @@ test "every reply and screen agrees with a plain model, through copies and resta
     for each in earlier { each.expect_on_opening("rosa") }
   })
 }
+
+test "a screen that arrives in the middle of a line doesn't disturb it" {
+  with_server(() => {
+    share_twill()
+    _ = write_bytes("ixchel", "size 3", 1s)
+    accept_all("ana", ["mirror rows"])
+    expect cloth_in(receive("ixchel")) == "#..##..# ..##..## .##..##. ##..##.."
+    expect cloth_in(send("ixchel", " 1")) == "#.."
+  })
+}
+
+fn is_closed(weaver: Str) -> Bool { write_bytes(weaver, "", 1s).is_closed() }
+
+test "a weaver who has never opened a draft is dropped after ten silent minutes" {
+  with_server(() => {
+    for weaver in ["ana", "ixchel"] { expect send(weaver, "list") == "OK 0" }
+    wait(590s, jumps: 10)
+    expect not is_closed("ana")
+    wait(20s)
+    expect is_closed("ixchel")
+  })
+}
+
+test "a minute's silence in the middle of a line closes the connection, and the line isn't run" {
+  with_server(() => {
+    share_twill()
+    _ = write_bytes("ixchel", "size 3 1", 1s)
+    _ = write_bytes("rosa", "delete faja", 1s)
+    wait(50s)
+    expect not is_closed("ixchel") and not is_closed("rosa")
+    wait(15s)
+    expect is_closed("ixchel") and is_closed("rosa")
+    expect cloth_in(send("ana", "show")) == twill
+  })
+}
+
+test "a line that's cut off by a lost connection isn't run" {
+  with_server(() => {
+    share_twill()
+    _ = write_bytes("ixchel", "threading 1 2", 1s)
+    close("ixchel")
+    wait(1s)
+    expect cloth_in(send("ana", "show")) == twill
+  })
+}
+
+test "a line that's too long is refused, and none of it is run" {
+  with_server(() => {
+    share_twill()
+    reply = write_bytes("ixchel", "size 1 1{" ".repeat(1 << 20)}size 2 2\n", 10s)
+    expect reply.bytes() == "ERR too_long: a line has at most 1048576 bytes\n"
+    expect reply.is_closed()
+    expect cloth_in(send("ana", "show")) == twill
+  })
+}
+
+test "paintings made at once are all kept" {
+  with_server(() => {
+    accept_all("ana", ["new faja 4 4 3 3"])
+    for weaver in ["ixchel", "rosa"] { accept_all(weaver, ["open faja"]) }
+    edits = [("ana", "paint 1 1 ."), ("ixchel", "paint 2 2 ."), ("rosa", "paint 3 2 #")]
+    screens = simulate(
+      only: [],
+      () => tasks.map(edits, ((who, line)) => send(who, line) + "\n" + receive(who)),
+    )
+    expect screens.all(screen => cloth_in(screen) == "..# ... ###")
+  })
+}
+
+test "when a deletion races with the mark, just one of them is accepted" {
+  with_server(() => {
+    accept_all("ana", ["new faja 2 2 2 1"])
+    (marked, deleted) = simulate(
+      only: [],
+      () => tasks.all(() => status("ana", "threaded"), () => status("ixchel", "delete faja")),
+    )
+    expect (marked == "OK") != (deleted == "OK")
+    expect send("rosa", "list") == if marked == "OK" { "OK 1\nfaja" } else { "OK 0" }
+  })
+}

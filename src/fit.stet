@@ -155,7 +155,7 @@ fn choose_threading(columns: [Line], loom: Loom, previous: Setup, home: [Size]) 
     }
   } by {
     spec rival = assignment_of(other, wanted, loom.shafts)
-    describes(columns, patterns, wanted, other, loom.shafts)
+    makes_an_assignment(columns, patterns, wanted, other, loom.shafts)
     best_shafts_keep_most(options, patterns.size, wanted, home, shafts, rival)
     moves_of(shafts, wanted, home, threading)
     moves_of(rival, wanted, home, other)
@@ -177,7 +177,6 @@ fn tie_and_treadle(cloth: Cloth, loom: Loom, take threading: List<Size>, previou
   patterns = distinct(cloth.rows)
   wanted = positions(cloth.rows, patterns)
   tied = previous.tie_up_on(loom)
-  prove every row in patterns { row.size == threading.size and can_lift(threading, row) }
   ties_for = ties_for_each_pattern(tied, loom.shafts, threading, patterns)
   options = List.filled_by(loom.pedals, pedal => {
     pedal_options(pedal, tied[pedal], ties_for[pedal], wanted, previous.treadling)
@@ -193,14 +192,7 @@ fn tie_and_treadle(cloth: Cloth, loom: Loom, take threading: List<Size>, previou
     List.filled_by(wanted.size, row => part_for(pedals, wanted[row], [previous.treadling.get(row)]))
   setup = Setup(loom, threading, tie_up, treadling)
 
-  prove every row, pedal in setup.treadling {
-    ties_weave(setup.tie_up[pedal], setup.threading, cloth.rows[row])
-  }
-
   prove setup.weaves(cloth) by { weaves_row_by_row(setup, cloth) }
-  prove every pedal in 0..loom.pedals {
-    if keeps_its_ties(options, pedals, pedal) { setup.tie_up[pedal] == tied[pedal] }
-  }
 
   proof best_pedals_spare_work(options, pedals, patterns, wanted, tied, cloth, previous, setup)
   setup
@@ -284,8 +276,6 @@ fn staying(wanted: [Size], previous: [Size], part: Size, pattern: Size) -> Int {
 
   var count = 0
   for at, each in wanted {
-    invariant count == range_list(0, at).count(line => is_on(wanted, previous, part, pattern, line))
-
     if each == pattern and previous.get(at) == some(part) { count += 1 }
   }
 

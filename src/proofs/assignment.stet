@@ -13,6 +13,7 @@ spec fn total_bonus(assignment: [Size?], bonuses: [Bonus]) -> Int {
   range_list(0, assignment.size).sum(part => bonus_of(assignment, bonuses, part))
 }
 
+// What one part is paid of one pattern's bonus.
 spec fn share(assignment: [Size?], bonuses: [Bonus], part: Int, pattern: Int) -> Int {
   if assignment.get(part) is some(some(woven)) and woven == pattern {
     bonuses.get(pattern) else 0
@@ -25,6 +26,7 @@ spec fn paid_for(assignment: [Size?], bonuses: [Bonus], pattern: Int) -> Int {
   range_list(0, assignment.size).sum(part => share(assignment, bonuses, part, pattern))
 }
 
+// No part is paid more in any other assignment, and at least as much of that pay is bonus.
 proof fn bonuses_show_best(parts: [Options], assignment: [Size?], bonuses: [Bonus]) {
   require is_choice_for_each(assignment, parts.size, bonuses.size)
   require every options in parts { options.weaving.size == bonuses.size }
@@ -59,6 +61,7 @@ proof fn pays_no_more(assignment: [Size?], other: [Size?], bonuses: [Bonus]) {
   prove every pattern in 0..bonuses.size {
     paid_for(assignment, bonuses, pattern) <= paid_for(other, bonuses, pattern)
   } by {
+    // The one pays this bonus to a single part, and the other to at least one.
     once_for_each_weaver(assignment, bonuses, pattern)
     once_for_each_weaver(other, bonuses, pattern)
     prove weavers_of(other, pattern) >= 1
@@ -71,6 +74,7 @@ proof fn once_for_each_weaver(assignment: [Size?], bonuses: [Bonus], pattern: In
   claim paid_for(assignment, bonuses, pattern) == bonuses[pattern] * weavers_of(assignment, pattern)
 }
 
+// The bonuses add up to the same, part by part or pattern by pattern.
 proof fn by_pattern(assignment: [Size?], bonuses: [Bonus]) {
   claim total_bonus(assignment, bonuses)
     == range_list(0, bonuses.size).sum(pattern => paid_for(assignment, bonuses, pattern))

@@ -66,9 +66,7 @@ proof fn moves_of(assignment: [Size?], wanted: [Size], home: [Size], sequence: [
   }
 
   spec all = range_list(0, max(home.size, wanted.size))
-  range_list_join(0, wanted.size, all.size)
   prove range_list(wanted.size, all.size).count(line => stays(assignment, wanted, home, line)) == 0
-  prove all.count(line => not stays(assignment, wanted, home, line)) == unkept
   prove every line in all {
     if not stays(assignment, wanted, home, line) { home.get(line) != sequence.get(line) }
   }
@@ -90,7 +88,14 @@ spec fn assignment_of(sequence: [Size], wanted: [Size], parts: Int) -> [Size?] {
   })
 }
 
-proof fn describes(lines: [Line], patterns: [Line], wanted: [Size], sequence: [Size], parts: Size) {
+// Any threading or treadling that weaves the lines is one that the solver could have chosen.
+proof fn makes_an_assignment(
+  lines: [Line],
+  patterns: [Line],
+  wanted: [Size],
+  sequence: [Size],
+  parts: Size,
+) {
   require are_patterns_of(lines, patterns, wanted)
   require can_share(lines, sequence), every part in sequence { part < parts }
 
@@ -128,35 +133,6 @@ proof fn gain_adds_up(
     line => stays(assignment, wanted, home, line) and home[line] < options.size,
     line => stays(assignment, wanted, home, line),
   )
-  weighted_sum(
-    options.size,
-    part => gain_of(options, assignment, part),
-    keeps_ties,
-    part => kept_on(assignment, wanted, home, part),
-  )
-}
-
-proof fn weighted_sum(
-  parts: Int,
-  gain: fn(Int) -> Int,
-  keeps_ties: fn(Int) -> Bool,
-  lines: fn(Int) -> Int,
-) {
-  require parts >= 0
-  require every part in 0..parts {
-    0
-      <= gain(part)
-        - (if keeps_ties(part) { ties_weight } else { 0 })
-        - staying_weight * lines(part)
-      <= tiebreak_weight
-  }
-
-  spec all = range_list(0, parts)
-  claim 0
-    <= all.sum(gain) - ties_weight * all.count(keeps_ties) - staying_weight * all.sum(lines)
-    <= tiebreak_weight * parts
-
-  if parts > 0 { weighted_sum(parts - 1, gain, keeps_ties, lines) }
 }
 
 // ## Shafts
@@ -181,6 +157,8 @@ proof fn best_shafts_keep_most(
 
   gain_adds_up(options, shafts, wanted, home, _ => false)
   gain_adds_up(options, rival, wanted, home, _ => false)
+
+  // The rival gains no more, and all the tiebreaks together are worth less than one thread.
   prove total_gain(options, rival) <= total_gain(options, shafts)
 }
 
@@ -210,9 +188,6 @@ proof fn reties_of(options: [Options], assignment: [Size?], before: Setup, after
   } {
     reties(before, after) >= options.size - spared(options, assignment)
   }
-
-  prove range_list(0, options.size).count(pedal => not keeps_its_ties(options, assignment, pedal))
-    == options.size - spared(options, assignment)
 }
 
 spec fn weighs_pedal(
@@ -251,6 +226,8 @@ proof fn best_pedals_spare_most(
 
   gain_adds_up(options, pedals, wanted, home, pedal => keeps_its_ties(options, pedals, pedal))
   gain_adds_up(options, rival, wanted, home, pedal => keeps_its_ties(options, rival, pedal))
+
+  // The rival gains no more, and all the rows and tiebreaks are worth less than one pedal's ties.
   prove total_gain(options, rival) <= total_gain(options, pedals)
 }
 
@@ -278,6 +255,7 @@ proof fn weaves_row_by_row(setup: Setup, cloth: Cloth) {
   }
 }
 
+// A setup that follows the best assignment beats any other, since that has an assignment too.
 proof fn best_pedals_spare_work(
   options: [Options],
   pedals: [Size?],
@@ -328,7 +306,7 @@ proof fn best_pedals_spare_work(
     }
   } by {
     spec rival = assignment_of(other.treadling, wanted, options.size)
-    describes(cloth.rows, patterns, wanted, other.treadling, options.size)
+    makes_an_assignment(cloth.rows, patterns, wanted, other.treadling, options.size)
     best_pedals_spare_most(options, patterns.size, wanted, home, pedals, rival)
     moves_of(rival, wanted, home, other.treadling)
     prove every pedal in 0..options.size {
@@ -336,11 +314,6 @@ proof fn best_pedals_spare_work(
     } by {
       if other.treadling.find_where(each => each == pedal) is some(row) {
         weaves_row_by_row(other, cloth)
-        prove other.tie_up[pedal] == tied[pedal]
-        prove rival[pedal] == some(wanted[row])
-        prove ties_weave(tied[pedal], setup.threading, patterns[wanted[row]])
-      } else {
-        prove rival[pedal] is none
       }
     }
 

@@ -105,6 +105,11 @@ pub fn Draft.apply(edit self, change: Edit) {
   claim if succeeds { change.leads_to(old @setup, @setup) }
   claim @float_limit == old @float_limit
 
+  // Mirroring reverses the setup itself, unless that would alter a threaded loom.
+  claim if change is :mirror(direction) and (direction is :rows or @stage is not :threaded) {
+    succeeds and @setup.is_mirror_of(old @setup, direction)
+  }
+
   // It's refused if it goes past the cloth's edge, or else if it needs more than the loom has.
   claim (fails OutsideCloth) == not change.is_within(old @setup)
   claim if change.is_within(old @setup) {

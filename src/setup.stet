@@ -111,7 +111,16 @@ fn weave_row(threading: [Size], ties: [Bool]) -> Line {
 
 // ## Mirroring
 
+pub spec fn Setup.is_mirror_of(self, other: Setup, direction: Direction) -> Bool {
+  @loom == other.loom and @tie_up == other.tie_up and match direction {
+    :threads => @threading == other.threading.reversed() and @treadling == other.treadling
+    :rows => @threading == other.threading and @treadling == other.treadling.reversed()
+  }
+}
+
 pub fn Setup.mirrored(self, direction: Direction) -> Setup {
+  claim result.is_mirror_of(self, direction)
+
   // The mirrored setup weaves exactly the mirrored cloth.
   claim result.weave().is_mirror_of(@weave(), direction)
 

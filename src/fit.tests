@@ -91,12 +91,15 @@ test "sparing one pedal outweighs moving every row of the longest cloth" {
   expect setup_for(goal.weave(), largest_loom, before) == goal
 }
 
-// The threading as it is would win all 64 tiebreaks, but would move the only thread on the loom.
+// Each column has one thread on the draft's shaft and one on the next, and the first column has a
+// third, also on the next. So turning all 64 shafts spares one thread, and loses every tiebreak.
 test "sparing one thread outweighs every shaft's tiebreak" {
   var rng = random.new(1)
-  before = largest_setup(edit rng)
-  on_loom = [Size((before.threading[0] + 1) % max_parts)]
-  expect setup_for(before.weave(), largest_loom, before, on_loom).threading[0] == on_loom[0]
+  straight = List.filled_by(2 * max_parts + 1, thread => Size(thread % max_parts))
+  turned = straight.map(shaft => Size((shaft + 1) % max_parts))
+  before = largest_setup(edit rng).with_threading(straight)
+  on_loom = straight[..max_parts] + turned[max_parts..]
+  expect setup_for(before.weave(), largest_loom, before, on_loom).threading == turned
 }
 
 // Any other way would have to move most of a shaft's 15 threads, or of a pedal's 15 rows.

@@ -18,7 +18,7 @@
 
 ## Other rules
 - `paint` and `loom` choose the threading closest to what's on the real loom, or to the draft's own if the loom is bare. So in a copy they may undo a move by hand that the cloth doesn't need.
-- They then retie as few pedals as they can, and after that keep as many rows on their pedals as they can. A pedal that falls out of use keeps its ties.
+- With that threading, they retie as few pedals as they can, and after that keep as many rows on their pedals as they can. A pedal that falls out of use keeps its ties.
 - An edit of the setup is taken literally. Naming shaft 6 needs 6 shafts, even if a lower one is free.
 - `threading` and `treadling` also set the cloth's width and length.
 - On a threaded loom, the ties, the treadling and the number of rows can still change. Adding or removing threads counts as rethreading.
@@ -27,5 +27,6 @@
 - A loose stretch is counted up to the cloth's edge, and doesn't wrap around to the next repeat.
 - Every loose row and thread is counted and marked. The five worst of each are also described, by their longest stretch.
 - An edit applies to the latest version of the draft, even if the weaver hadn't seen it yet. A slow reader skips to the latest screen.
+- A draft is followed by its name. If it's deleted and made again before a slow reader is told, they go on with the new one.
 - A name has up to 40 letters, digits, `-`, `_` and `'`. It's kept in lower case, and accents count.
 - A connection that has never opened a draft is closed after 10 silent minutes, and any is closed after a minute's silence in the middle of a line.

@@ -70,17 +70,33 @@ The reply is `OK`, or `OK n` followed by n lines, or `ERR code: reason`, such as
 The server holds 10,000 drafts, each of up to 1,000 threads and 1,000 rows, on looms of up to 64 shafts and 64 pedals. A line can take 1 MiB.
 
 ## What's proved
-- The cloth has warp on top exactly where the row's pedal lifts the thread's shaft.
-- The mirrored setup weaves exactly the mirrored cloth.
-- An accepted painting gives a setup that weaves just what was painted, and the old cloth around it.
-- No setup uses a shaft or a pedal that its loom lacks.
-- Until the loom is threaded, a painting within the cloth is refused only if the loom is too small. The refusal gives the true number: that many shafts and pedals are enough, and no setup weaves the cloth with fewer.
-- Once a loom is marked as threaded, no command alters its threading, removes the mark or deletes the draft. This is also checked before every save.
-- A refused edit leaves the draft as it was.
-- The search for loose threads finds each row and thread that has an overlong stretch, and no other.
-- The threads to rethread are exactly those that differ from what's on the loom.
+These hold for every loom and cloth that the server takes. They start at a command that has been read, and stop at the draft and the lists that a screen is drawn from. They assume that the store's library works as it says.
 
-## What's only tested or checked
-- Choosing *which* shaft or pedal weaves what is left to a solver. That it gave every different column and row a place is checked on every call, and the proofs above rely on that check.
-- That a painting moves the fewest threads and then reties the fewest pedals is tested on small looms. So is that a threaded loom takes every painting that its threading can weave.
-- Reading commands, the effect of the edits to the setup, drawing the screen, keeping everyone's screen current, simultaneous edits and recovery from crashes and disk faults are tested.
+**Cloth and setup**
+- The cloth has warp on top exactly where the row's pedal lifts the thread's shaft.
+- No setup uses a shaft or a pedal that its loom lacks.
+- The mirrored setup weaves exactly the mirrored cloth.
+- `threading`, `thread`, `treadling`, `press`, `tie` and `size` do what the table says, and leave the rest of the draft alone.
+- An accepted painting gives a setup that weaves just what was painted, and the old cloth around it. After `loom`, the cloth is as it was.
+
+**Refusals**
+- An edit is refused just when it goes past the cloth's edge, needs more than the loom has, or can't be made with a threaded loom's threading. A refused edit leaves the draft as it was.
+- A loom that's too small is refused with the true number. For `paint` and `loom`, that many shafts and pedals are enough, and no setup weaves the cloth with fewer. For an edit of the setup, it's the highest one named.
+- Once a loom is marked as threaded, no command alters its threading, removes the mark or deletes the draft. This is also checked before every save.
+
+**What weavers are told**
+- The search for loose threads finds each row and thread that has an overlong stretch, once, and no other. It gives the longest stretch, and whether warp or weft is on top there.
+- The threads to rethread are exactly those that differ from what's on the loom, in order.
+- A copy has its draft's setup and limit, remembers what's on the loom, and changes no other draft.
+
+## What's checked on every call
+Choosing *which* shaft or pedal weaves what is left to a library's solver, which isn't proved. Its answer is checked on every call, and a bad one would end that weaver's connection with nothing changed. That this never happens is only tested, up to the largest loom. So the rules above for `paint`, `loom` and a threaded loom's `mirror threads` rely on that check, and so do these, which are proved of any answer that passes it:
+- `paint` and `loom` leave the least rethreading that any setup could. With the threading that they choose, no setup reties fewer pedals, or as few with fewer rows moved. Another threading that's just as close might retie fewer.
+- A threaded loom takes every painting, mirror and change of loom that its threading and pedals can weave. When it's the threading that can't, the refusal gives the least rethreading that would do.
+
+## What's only tested
+- Reading commands, setting the limit and wording replies. Generated commands from two weavers are compared with a plain model, on looms of up to 4 shafts and pedals.
+- Drawing the screen. Screens up to the largest are read back, to check that the printed setup weaves the printed cloth, and that the marks, counts and rethreading belong to it.
+- Keeping everyone's screen current, simultaneous edits, and the limits on drafts, lines and silence.
+- Recovery from crashes and disk faults, including a draft's limit and a copy's memory of the loom.
+- The last tiebreaks between setups, such as taking a free pedal before one that's tied.

@@ -535,3 +535,20 @@ test "when a deletion races with the mark, just one of them is accepted" {
     expect send("rosa", "list") == if marked == "OK" { "OK 1\nfaja" } else { "OK 0" }
   })
 }
+
+// Changes Ana's open draft until the server is stuck sending to everyone who isn't reading.
+fn stall_watchers() {
+  for rows in 200..203 { accept_all("ana", ["size 200 {rows}"]) }
+}
+
+test "an edit that was meant for a deleted draft doesn't land on a new one of the same name" {
+  with_server(() => {
+    share_twill()
+    stall_watchers()
+    accept_all("ana", ["delete faja", "new faja 4 4 3 2"])
+
+    reply = send("ixchel", "size 1 1")
+    expect cloth_in(send("ana", "show")) == "#.# .#."
+    expect reply.ends_with("\nend\ndeleted faja\nERR none_open: open a draft first")
+  })
+}

@@ -552,3 +552,42 @@ test "an edit that was meant for a deleted draft doesn't land on a new one of th
     expect reply.ends_with("\nend\ndeleted faja\nERR none_open: open a draft first")
   })
 }
+
+// Ana deletes Ixchel's draft and Rosa takes its name, before Ixchel has heard. Returns all that
+// Ixchel is sent, or none if her line got in first and kept the draft from being deleted.
+fn send_during_replacement(line: Str, replacement: Str, is_stalled: Bool) -> Text? {
+  if is_stalled {
+    stall_watchers()
+    accept_all("ana", ["delete faja"])
+    accept_all("rosa", [replacement])
+    return send("ixchel", line)
+  }
+
+  (deleted, replaced, reply) = simulate(
+    only: [],
+    () => tasks.all(
+      () => status("ana", "delete faja"),
+      () => status("rosa", replacement),
+      () => send("ixchel", line),
+    ),
+  )
+
+  if line == "threaded" and deleted.starts_with("ERR threaded") { return none }
+  if replaced.starts_with("ERR name_taken") { accept_all("rosa", [replacement]) }
+  reply + "\n" + receive("ixchel")
+}
+
+test "a weaver never sees, changes or copies a draft that she didn't open" (command: Command) {
+  line = each(command.line(), "copy tzute", "show")
+  replacement = each("new faja 7 7 4 3", "copy faja")
+  is_stalled = each(false, true)
+  with_server(() => {
+    untouched = send("rosa", "new corte 7 7 4 3").replace("corte", "faja")
+    share_twill()
+    seen = send_during_replacement(line, replacement, is_stalled) else return
+
+    expect send("juana", "open faja") == untouched
+    expect not seen.contains("\nloom 7 7\n")
+    expect seen.contains("deleted faja") or seen.contains("draft tzute")
+  })
+}

@@ -15,6 +15,7 @@
 5. Once my loom is marked as threaded, no edit alters its threading.
 6. I'm shown every overlong loose thread, and every thread that I have to rethread.
 7. A confirmed change is kept and reaches everyone who has the draft open. A refused one changes nothing.
+8. My edits reach only the draft that I opened, even if another has since taken its name.
 
 ## Other rules
 - `paint` and `loom` choose the threading closest to what's on the real loom, or to the draft's own if the loom is bare. So in a copy they may undo a move by hand that the cloth doesn't need.
@@ -27,6 +28,6 @@
 - A loose stretch is counted up to the cloth's edge, and doesn't wrap around to the next repeat.
 - Every loose row and thread is counted and marked. The five worst of each are also described, by their longest stretch.
 - An edit applies to the latest version of the draft, even if the weaver hadn't seen it yet. A slow reader skips to the latest screen.
-- A draft is followed by its name. If it's deleted and made again before a slow reader is told, they go on with the new one.
+- A command that crosses with the deletion of the open draft is refused with `ERR missing` or `ERR none_open`. A new draft of the same name has to be opened afresh.
 - A name has up to 40 letters, digits, `-`, `_` and `'`. It's kept in lower case, and accents count.
 - A connection that has never opened a draft is closed after 10 silent minutes, and any is closed after a minute's silence in the middle of a line.

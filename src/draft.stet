@@ -13,11 +13,14 @@ pub type Draft {
   pub readonly setup: Setup,
   pub readonly stage: Stage = :bare,
   pub float_limit: Length = 5,  // the most crossings that a thread may lie loose for
+
+  // This tells a draft from any other that has had its name. It's empty in those saved without one.
+  pub readonly id: Text = "",
 }
 
 pub Draft is store.Row
 
-pub fn Draft.new(take setup: Setup) -> Draft { Draft { setup } }
+pub fn Draft.new(id: Str, take setup: Setup) -> Draft { Draft { id, setup } }
 
 // ## The real loom
 
@@ -28,11 +31,11 @@ pub fn Draft.mark_threaded(edit self) {
 }
 
 // A copy is for planning the loom's next cloth, so its threading can change.
-pub fn Draft.unmarked_copy(self) -> Draft {
-  claim result.is_copy_of(self)
+pub fn Draft.unmarked_copy(self, id: Str) -> Draft {
+  claim result.is_copy_of(self) and result.id == id
 
-  if @stage is not :threaded { return self }
-  Draft { ..self, stage: :to_rethread(@setup.threading) }
+  if @stage is not :threaded { return Draft { ..self, id } }
+  Draft { ..self, id, stage: :to_rethread(@setup.threading) }
 }
 
 pub spec fn Draft.is_copy_of(self, original: Draft) -> Bool {
@@ -103,7 +106,7 @@ pub fn Draft.apply(edit self, change: Edit) {
 
   // An accepted edit does what it says, and no more.
   claim if succeeds { change.leads_to(old @setup, @setup) }
-  claim @float_limit == old @float_limit
+  claim @float_limit == old @float_limit and @id == old @id
 
   // Mirroring reverses the setup itself, unless that would alter a threaded loom.
   claim if change is :mirror(direction) and (direction is :rows or @stage is not :threaded) {

@@ -5,7 +5,7 @@ import ./samples { SmallSetup, cloth_of, fewest_moves, largest_setup, threading_
 const four_by_four = Loom { shafts: 4, pedals: 4 }
 
 fn threaded(take setup: Setup) -> Draft {
-  var draft = Draft(setup)
+  var draft = Draft("first", setup)
   draft.mark_threaded()
   draft
 }
@@ -69,7 +69,7 @@ test "however a copy has been edited, a painting leaves the least rethreading" (
   between: SmallSetup,
   goal: SmallSetup,
 ) {
-  var draft = threaded(on_loom.build()).unmarked_copy()
+  var draft = threaded(on_loom.build()).unmarked_copy("second")
   draft.apply(:threading(between.build().threading))
   draft.apply(paint_all(goal))
   expect fewest_moves(goal.build().weave(), on_loom.build().threading) == draft.rethreading().size

@@ -28,7 +28,7 @@ type Argument = small(u8) | large(Int) | pattern(List<Bool>) | other(Text)
 test "any command is refused or leaves a draft that can be drawn" (
   commands: [(Verb, List<Argument>)],
 ) {
-  var draft = Draft(twill(Loom { shafts: 6, pedals: 6 }))
+  var draft = Draft("first", twill(Loom { shafts: 6, pedals: 6 }))
   for (verb, arguments) in commands {
     words = arguments.map(argument => match argument {
       :small(number) => "{number % 9}"

@@ -21,6 +21,7 @@ pub fn catalog_error(reason: CatalogError) -> Text {
   match reason {
     :missing => "ERR missing: no draft has that name"
     :none_open => "ERR none_open: open a draft first"
+    :deleted => "ERR missing: the open draft has been deleted"
     :name_taken => "ERR name_taken: another draft has that name"
     :threaded => "ERR threaded: a threaded draft can't be deleted"
     :full => "ERR full: the server holds at most {max_drafts} drafts"

@@ -7,7 +7,7 @@ import ./setup { plain_weave }
 
 fn screen_of(picture: Str, float_limit: Int) -> Text {
   loom = Loom { shafts: 8, pedals: 8 }
-  var draft = Draft(fit.setup_for(cloth_of(picture), loom, plain_weave(loom, 1, 1)))
+  var draft = Draft("first", fit.setup_for(cloth_of(picture), loom, plain_weave(loom, 1, 1)))
   draft.float_limit = float_limit
   render("faja", draft)
 }
@@ -40,9 +40,9 @@ fn from_one(indexes: [Size]) -> List<Int> { indexes.map(index => index + 1) }
 
 // Draws a copy of a threaded draft with another threading, and reads it back.
 fn expect_true_screen(on_loom: Setup, threading: List<Size>, limit: Int) {
-  var original = Draft(on_loom)
+  var original = Draft("first", on_loom)
   original.mark_threaded()
-  var draft = original.unmarked_copy()
+  var draft = original.unmarked_copy("second")
   draft.apply(:threading(threading))
   draft.float_limit = limit
 

@@ -27,32 +27,48 @@ fn keeps_threading(before: Draft?, after: Draft?) -> Bool {
   after is some(now) and now.stage is :threaded and now.setup.threading == was.setup.threading
 }
 
-pub type CatalogError = missing | none_open | name_taken | full | threaded
+pub type CatalogError = missing | none_open | deleted | name_taken | full | threaded
+
+// The draft that a weaver opened. A name can be used again once its draft is deleted, so a draft is
+// only ever read, edited or copied through one of these.
+pub type Handle { pub readonly name: Name, id: Text }
 
 pub fn State.names(self) -> List<Name> { @drafts.all().keys() }
 
-pub fn State.draft(self, name: Name) -> Draft? { @drafts.get(name) }
-
-pub fn State.add(edit self, name: Name, take draft: Draft) {
-  if @drafts.has(name) { fail CatalogError.name_taken }
-  if @drafts.size() >= max_drafts { fail CatalogError.full }
-  @drafts.insert(name, draft)
+pub fn State.open(self, name: Name) -> Handle {
+  draft = @drafts.get(name) else fail CatalogError.missing
+  Handle { name, id: draft.id }
 }
 
-pub fn State.add_copy(edit self, from: Name, name: Name) {
+// This is none once the draft has been deleted, even if another has taken its name.
+pub fn State.draft(self, handle: Handle) -> Draft? {
+  draft = try @drafts.get(handle.name)
+  if draft.id == handle.id { draft } else { none }
+}
+
+pub fn State.add(edit self, name: Name, take draft: Draft) -> Handle {
+  if @drafts.has(name) { fail CatalogError.name_taken }
+  if @drafts.size() >= max_drafts { fail CatalogError.full }
+  handle = Handle { name, id: draft.id }
+  @drafts.insert(name, draft)
+  handle
+}
+
+pub fn State.add_copy(edit self, from: Handle, name: Name, id: Str) -> Handle {
   claim if succeeds {
-    (old self).draft(name) is none
+    (old self).drafts.get(name) is none
       and (old self).draft(from) is some(original)
-      and @draft(name) is some(added)
+      and result.name == name
+      and @draft(result) is some(added)
       and added.is_copy_of(original)
   }
 
   claim every other: Name {
-    if other != name { @draft(other) == (old self).draft(other) }
+    if other != name { @drafts.get(other) == (old self).drafts.get(other) }
   }
 
-  original = @drafts.get(from) else fail CatalogError.missing
-  @add(name, original.unmarked_copy())
+  original = @draft(from) else fail CatalogError.deleted
+  @add(name, original.unmarked_copy(id))
 }
 
 // A threaded draft stays, or another threading could be saved under its name.
@@ -62,6 +78,14 @@ pub fn State.delete(edit self, name: Name) {
   @drafts.remove(name)
 }
 
-pub fn State.update<E>(edit self, name: Name, change: fn(edit Draft) fails E) {
-  if not @drafts.update(name, change) { fail CatalogError.missing }
+pub fn State.update<E>(edit self, handle: Handle, change: fn(edit Draft) fails E) {
+  // No draft changes but the one that was opened.
+  claim every name: Name {
+    if (old self).drafts.get(name) is some(was) and (name != handle.name or was.id != handle.id) {
+      @drafts.get(name) == some(was)
+    }
+  }
+
+  if @draft(handle) is none { fail CatalogError.deleted }
+  _ = @drafts.update(handle.name, change)
 }

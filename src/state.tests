@@ -1,8 +1,8 @@
 import ./loom { Loom }
 import ./setup { plain_weave }
 
-fn sample(threads: Int, is_threaded: Bool) -> Draft {
-  var draft = Draft(plain_weave(Loom { shafts: 2, pedals: 2 }, threads, 2))
+fn sample(threads: Int, is_threaded: Bool, id: Str = "first") -> Draft {
+  var draft = Draft(id, plain_weave(Loom { shafts: 2, pedals: 2 }, threads, 2))
   if is_threaded { draft.mark_threaded() }
   draft
 }
@@ -19,20 +19,33 @@ test "the store's rule stops a threaded draft from being rethreaded, unmarked or
 test "a full catalog refuses a new draft or a copy, until one is deleted" {
   var state = State {}
   draft = sample(2, is_threaded: false)
-  for number in 0..10_000 { state.add("d{number}", draft) }
+  for number in 0..10_000 { _ = state.add("d{number}", draft) }
   expect state.add("faja", draft) fails :full
-  expect state.add_copy("d0", "faja") fails :full
+  expect state.add_copy(state.open("d0"), "faja", "second") fails :full
 
   state.delete("d1")
-  state.add_copy("d0", "faja")
+  _ = state.add_copy(state.open("d0"), "faja", "second")
   expect state.names().size == 10_000
 }
 
 test "a draft that has just been deleted can't be edited or copied" {
   var state = State {}
-  state.add("faja", sample(2, is_threaded: false))
+  handle = state.add("faja", sample(2, is_threaded: false))
   state.delete("faja")
-  expect state.update("faja", draft => draft.mark_threaded()) fails :missing
-  expect state.add_copy("faja", "corte") fails :missing
+  expect state.update(handle, draft => draft.mark_threaded()) fails :deleted
+  expect state.add_copy(handle, "corte", "second") fails :deleted
   expect state.names().is_empty()
+}
+
+test "nor can one that takes its name be reached in its place, even if the first had no id" {
+  var state = State {}
+  handle = state.add("faja", sample(2, is_threaded: false, id: each("first", "")))
+  state.delete("faja")
+  successor = sample(2, is_threaded: false, id: "second")
+  _ = state.add("faja", successor)
+
+  expect state.draft(handle) is none
+  expect state.update(handle, draft => draft.mark_threaded()) fails :deleted
+  expect state.add_copy(handle, "corte", "third") fails :deleted
+  expect state.draft(state.open("faja")) == successor
 }

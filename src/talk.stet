@@ -13,7 +13,7 @@ import ./protocol { ParseError, Request }
 import ./refusals
 import ./screen
 import ./setup
-import ./state { CatalogError, database }
+import ./state { CatalogError, Handle, database }
 
 const max_line_size = 1 << 20      // enough to paint all of the largest cloth at once
 const max_screen_memory = 4 << 20  // The largest cloth has a million crossings.
@@ -28,7 +28,7 @@ pub const options: listener.Options = listener.Options {
 }
 
 // The draft that a weaver has open, and the version of it that was last sent to their screen.
-data View { name: Name, shown: Draft? = none }
+data View { handle: Handle, shown: Draft? = none }
 
 pub fn handle_connection(edit connection: listener.Connection) {
   var view: View? = none, is_done = false
@@ -64,7 +64,7 @@ pub fn handle_connection(edit connection: listener.Connection) {
 fn next_line(edit connection: listener.Connection, edit view: View?) -> List<u8> {
   if edit view is some(open) {
     if follow(edit connection, edit open) is some(line) { return line }
-    connection.send("deleted {open.name}\n")
+    connection.send("deleted {open.handle.name}\n")
     view = none
   }
 
@@ -77,13 +77,13 @@ fn next_line(edit connection: listener.Connection, edit view: View?) -> List<u8>
 fn follow(edit connection: listener.Connection, edit view: View) -> List<u8>? {
   connection.idle_timeout = forever  // A weaver may only watch. TCP keepalive drops a dead one.
   loop {
-    draft = try database.state().draft(view.name)
+    draft = try database.state().draft(view.handle)
     if view.shown != some(draft) {
-      send_screen(edit connection, view.name, draft)
+      send_screen(edit connection, view.handle.name, draft)
       view.shown = draft
     }
 
-    news = database.watch(state => state.draft(view.name) != view.shown) catch failure {
+    news = database.watch(state => state.draft(view.handle) != view.shown) catch failure {
       Log.line("can't watch a draft: {failure}")
       fail listener.EndReason.aborted
     }
@@ -107,35 +107,38 @@ fn run(request: Request, edit view: View?) -> Text {
     :help => return listing(protocol.help())
     :list => return listing(database.state().names())
     :new(name, loom, threads, rows) => {
-      draft = Draft(setup.plain_weave(loom, threads, rows))
-      database.change(rules.no_caller(), (state, _) => state.add(name, draft))
-      view = View { name }
+      plain = setup.plain_weave(loom, threads, rows)
+      handle = database.change(
+        rules.no_caller(),
+        (state, tx) => state.add(name, Draft(tx.new_id(), plain)),
+      )
+      view = View { handle }
     }
-    :open(name) => {
-      if database.state().draft(name) is none { fail CatalogError.missing }
-      view = View { name }
-    }
+    :open(name) => view = View { handle: database.state().open(name) }
     :copy(name) => {
-      original = open_name(view)
-      database.change(rules.no_caller(), (state, _) => state.add_copy(original, name))
-      view = View { name }
+      original = opened(view)
+      handle = database.change(
+        rules.no_caller(),
+        (state, tx) => state.add_copy(original, name, tx.new_id()),
+      )
+      view = View { handle }
     }
     :delete(name) => database.change(rules.no_caller(), (state, _) => state.delete(name))
-    :show => view = View { name: open_name(view) }
-    :mark_threaded => update(open_name(view), draft => draft.mark_threaded())
-    :set_float_limit(limit) => update(open_name(view), draft => { draft.float_limit = limit })
-    :change(change) => update(open_name(view), draft => draft.apply(change))
+    :show => view = View { handle: opened(view) }
+    :mark_threaded => update(opened(view), draft => draft.mark_threaded())
+    :set_float_limit(limit) => update(opened(view), draft => { draft.float_limit = limit })
+    :change(change) => update(opened(view), draft => draft.apply(change))
   }
 
   "OK"
 }
 
 // The change is made to the latest version of the draft, which may be newer than the one shown.
-fn update<E: Copy + Owned>(name: Name, change: pure fn(edit Draft) fails E uses nothing) {
-  database.change(rules.no_caller(), (state, _) => state.update(name, change))
+fn update<E: Copy + Owned>(handle: Handle, change: pure fn(edit Draft) fails E uses nothing) {
+  database.change(rules.no_caller(), (state, _) => state.update(handle, change))
 }
 
-fn open_name(view: View?) -> Name { view?.name else fail CatalogError.none_open }
+fn opened(view: View?) -> Handle { view?.handle else fail CatalogError.none_open }
 
 fn listing(lines: [Text]) -> Text {
   var text = "OK {lines.size}"

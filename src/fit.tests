@@ -13,6 +13,12 @@ test "a changed thread moves to a free shaft, and the others stay" {
   expect found.treadling == [0, 1, 2, 3]
 }
 
+test "a thread that's painted like another joins its shaft, and no pedal is retied" {
+  before = twill(roomy).with_threading([0, 0, 2, 3])
+  goal = before.with_threading([0, 3, 2, 3])
+  expect setup_for(goal.weave(), roomy, before) == goal
+}
+
 test "rows in a new order change the treadling, and no pedal is retied" {
   found = setup_for(cloth_of(".##..##. ##..##.. ..##..## ..##..##"), roomy, twill(roomy))
   expect found == twill(roomy).with_treadling([1, 0, 2, 2])

@@ -56,6 +56,19 @@ test "no threading moves fewer threads" (before: SmallSetup, goal: SmallSetup) {
   expect fewest_moves(cloth, previous.threading) == differences(found.threading, previous.threading)
 }
 
+test "if the least rethreading is all that a cloth needs, the pedals are left alone" (
+  before: SmallSetup,
+) {
+  previous = before.build()
+  for threading in all_sequences(5, 3) {
+    found = setup_for(previous.with_threading(threading).weave(), small_loom, previous)
+    if differences(found.threading, previous.threading)
+        == differences(threading, previous.threading) {
+      expect (found.tie_up, found.treadling) == (previous.tie_up, previous.treadling)
+    }
+  }
+}
+
 test "with that threading, no tie-up reties fewer pedals" (before: SmallSetup, goal: SmallSetup) {
   previous = before.build()
   cloth = goal.build().weave()

@@ -19,6 +19,7 @@
 
 ## Other rules
 - `paint` and `loom` choose the threading closest to what's on the real loom, or to the draft's own if the loom is bare. So in a copy they may undo a move by hand that the cloth doesn't need.
+- If a painting can be woven by that least rethreading alone, the ties and the treadling are left as they are.
 - With that threading, they retie as few pedals as they can, and after that keep as many rows on their pedals as they can. A pedal that falls out of use keeps its ties.
 - An edit of the setup is taken literally. Naming shaft 6 needs 6 shafts, even if a lower one is free.
 - `threading` and `treadling` also set the cloth's width and length.

@@ -109,7 +109,7 @@ pub fn setup_for(cloth: Cloth, loom: Loom, previous: Setup, on_loom: [Size]? = n
 }
 
 // Each weight is more than all the lesser gains of an assignment can add up to.
-const tiebreak_weight = 1
+const tiebreak_weight = 2
 const staying_weight = tiebreak_weight * (max_parts + 1)
 const ties_weight = staying_weight * (max_length + 1)
 
@@ -118,7 +118,7 @@ fn gain_if(holds: Bool, weight: Int) -> Int {
 }
 
 // Moves as few threads as it can from their `home` shafts. After that, shafts go on weaving the
-// columns that they wove.
+// columns that they wove, and a shaft that would need new ties stays empty if it can.
 fn choose_threading(columns: [Line], loom: Loom, previous: Setup, home: [Size]) -> List<Size> {
   proved require columns.size <= max_length and distinct(columns).size <= loom.shafts
 
@@ -140,7 +140,7 @@ fn choose_threading(columns: [Line], loom: Loom, previous: Setup, home: [Size]) 
       Gain(threads * staying_weight + gain_if(woven == patterns[pattern], tiebreak_weight))
     })
 
-    Options { idle: 0, weaving }
+    Options { idle: tiebreak_weight / 2, weaving }
   })
 
   shafts = assignment.best(options, patterns.size)

@@ -58,12 +58,13 @@ test "no threading moves fewer threads" (before: SmallSetup, goal: SmallSetup) {
 
 test "if the least rethreading is all that a cloth needs, the pedals are left alone" (
   before: SmallSetup,
+  on_loom: SmallSetup,
 ) {
   previous = before.build()
+  home = each(previous.threading, on_loom.build().threading)
   for threading in all_sequences(5, 3) {
-    found = setup_for(previous.with_threading(threading).weave(), small_loom, previous)
-    if differences(found.threading, previous.threading)
-        == differences(threading, previous.threading) {
+    found = setup_for(previous.with_threading(threading).weave(), small_loom, previous, home)
+    if differences(found.threading, home) == differences(threading, home) {
       expect (found.tie_up, found.treadling) == (previous.tie_up, previous.treadling)
     }
   }

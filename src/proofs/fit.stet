@@ -148,9 +148,11 @@ proof fn best_shafts_keep_most(
   require options.size <= max_parts and is_best(options, patterns, shafts)
   require is_complete(shafts, options.size, patterns) and is_complete(rival, options.size, patterns)
   require every shaft, each in options {
-    each.idle == 0 and each.weaving.size == patterns and every pattern, gain in each.weaving {
-      0 <= gain - staying_weight * could_stay(wanted, home, shaft, pattern) <= tiebreak_weight
-    }
+    each.idle <= tiebreak_weight
+      and each.weaving.size == patterns
+      and every pattern, gain in each.weaving {
+        0 <= gain - staying_weight * could_stay(wanted, home, shaft, pattern) <= tiebreak_weight
+      }
   }
 
   claim kept(rival, wanted, home) <= kept(shafts, wanted, home)

@@ -70,7 +70,7 @@ The reply is `OK`, or `OK n` followed by n lines, or `ERR code: reason`, such as
 The server holds 10,000 drafts, each of up to 1,000 threads and 1,000 rows, on looms of up to 64 shafts and 64 pedals. A line can take 1 MiB.
 
 ## What's proved
-These hold for every loom and cloth that the server takes. They start at a command that has been read, and stop at the draft and the lists that a screen is drawn from. They assume that the store's library works as it says.
+These hold for every loom and cloth that the server takes. They are about the code that edits and copies drafts, and the lists that a screen is drawn from. Getting a typed command to that code, and its answer to the screen, is only tested. They assume that the store's library works as it says.
 
 **Cloth and setup**
 - The cloth has warp on top exactly where the row's pedal lifts the thread's shaft.
@@ -78,10 +78,11 @@ These hold for every loom and cloth that the server takes. They start at a comma
 - The mirrored setup weaves exactly the mirrored cloth.
 - `threading`, `thread`, `treadling`, `press`, `tie` and `size` do what the table says, and leave the rest of the draft alone.
 - An accepted painting gives a setup that weaves just what was painted, and the old cloth around it. After `loom`, the cloth is as it was.
+- An edit changes only the draft that was opened, and not a later one of the same name. This relies on the store never giving out the same id twice.
 
 **Refusals**
 - An edit is refused just when it goes past the cloth's edge, needs more than the loom has, or can't be made with a threaded loom's threading. A refused edit leaves the draft as it was.
-- A loom that's too small is refused with the true number. For `paint` and `loom`, that many shafts and pedals are enough, and no setup weaves the cloth with fewer. For an edit of the setup, it's the highest one named.
+- A loom that's too small is refused with the true number. For `paint` and `loom`, that many shafts and pedals are enough, and no setup weaves the cloth with fewer. That number allows for rethreading, so a threaded loom may need more. For an edit of the setup, it's the highest one named.
 - Once a loom is marked as threaded, no command alters its threading, removes the mark or deletes the draft. This is also checked before every save.
 
 **What weavers are told**
@@ -95,8 +96,8 @@ Choosing *which* shaft or pedal weaves what is left to a library's solver, which
 - A threaded loom takes every painting, mirror and change of loom that its threading and pedals can weave. When it's the threading that can't, the refusal gives the least rethreading that would do.
 
 ## What's only tested
-- Reading commands, setting the limit and wording replies. Generated commands from two weavers are compared with a plain model, on looms of up to 4 shafts and pedals.
+- Reading commands, starting a draft in plain weave, setting the limit and wording replies. Generated commands from two weavers are compared with a plain model, on looms of up to 4 shafts and pedals.
 - Drawing the screen. Screens up to the largest are read back, to check that the printed setup weaves the printed cloth, and that the marks, counts and rethreading belong to it.
-- Keeping everyone's screen current, simultaneous edits, and the limits on drafts, lines and silence.
+- Keeping everyone's screen current, telling them of a deletion, simultaneous edits, and the limits on drafts, lines and silence.
 - Recovery from crashes and disk faults, including a draft's limit and a copy's memory of the loom.
-- The last tiebreaks between setups, such as taking a free pedal before one that's tied.
+- The last tiebreaks between setups, such as leaving the pedals alone when rethreading is enough, and taking a free pedal before one that's tied.

@@ -2,10 +2,12 @@
 
 ## Open questions about the spec
 - **Can the "threaded" mark be taken off?** The spec says "once", so it can't. To plan the loom's next cloth, copy the draft. The copy isn't marked, and remembers what is on the loom.
-- **Rethreading compared with what?** With the threading that was last marked, in this draft or the one it was copied from. If there is none, every thread counts.
+- **Rethreading compared with what?** With this draft's threading if it's marked, or else with what was on the loom when the draft was copied. If there was nothing, every thread counts. Marking one draft never changes another's count, even a copy's.
 - **May a weaver press two pedals at once?** Taken as no. Each row has one pedal and each thread one shaft, so a cloth needs a pedal for each different row and a shaft for each different column.
 - **How long is overlong?** Each draft has its own limit, which starts at 5 crossings.
-- **Who may edit?** The spec names no accounts, so anyone who can connect.
+- **Who may edit?** The spec names no accounts, so anyone who can connect. Nothing can be undone, and a threaded draft holds its name and its place in the catalog for good.
+- **Should `threaded` be refused if the threading has just changed?** Taken as no. It marks the latest version, so it can lock in an edit that the weaver hadn't seen.
+- **Should reties decide between equally close threadings?** Only when one of them needs none. Otherwise the threading is chosen first, and another might have retied fewer pedals.
 
 ## Rules that must always hold
 1. The cloth that I see is the cloth that the setup weaves.
@@ -28,7 +30,8 @@
 - A change that needs both a larger loom and rethreading is refused for the loom's size.
 - A loose stretch is counted up to the cloth's edge, and doesn't wrap around to the next repeat.
 - Every loose row and thread is counted and marked. The five worst of each are also described, by their longest stretch.
-- An edit applies to the latest version of the draft, even if the weaver hadn't seen it yet. A slow reader skips to the latest screen.
+- An edit applies to the latest version of the draft, even if the weaver hadn't seen it yet. A slow reader skips to the latest screen, and one who holds up a screen for a minute is disconnected.
+- After a refused `new`, `open` or `copy`, the earlier draft is still open, and later edits go to it.
 - A command that crosses with the deletion of the open draft is refused with `ERR missing` or `ERR none_open`. A new draft of the same name has to be opened afresh.
 - A name has up to 40 letters, digits, `-`, `_` and `'`. It's kept in lower case, and accents count.
 - A connection that has never opened a draft is closed after 10 silent minutes, and any is closed after a minute's silence in the middle of a line.

@@ -591,3 +591,44 @@ test "a weaver never sees, changes or copies a draft that she didn't open" (comm
     expect seen.contains("deleted faja") or seen.contains("draft tzute")
   })
 }
+
+const changed = "ERR changed: someone else has changed the threading; check it with show"
+
+fn is_marked_with(reply: Str, threading: Str) -> Bool {
+  reply.contains(" (threaded)\n") and reply.contains("\nthreading {threading}\n")
+}
+
+test "the mark is refused until the weaver has asked to see another's change to the threading" {
+  with_server(() => {
+    accept_all("ana", ["new mark 4 4 4 4"])
+    accept_all("ixchel", ["open mark", "thread 1 3"])
+    expect receive("ana").contains("\nthreading 3 2 1 2\n")
+    for _ in 0..2 { expect send("ana", "threaded") == changed }
+    expect send("ana", "show").starts_with("OK\ndraft mark\n")
+
+    reply = send("ana", "threaded")
+    expect reply.starts_with("OK\ndraft mark (threaded)\n") and is_marked_with(reply, "3 2 1 2")
+  })
+}
+
+test "a weaver's own edits don't stop her mark, and nor do others' that leave the threading alone" {
+  with_server(() => {
+    expect status("ana", "new own 4 4 4 4\nthreading 1 2 3 4\nmirror threads") == "OK\nOK\nOK"
+    accept_all("ixchel", ["open own", "tie 1 1 3", "press 1 2", "limit 3"])
+    expect is_marked_with(send("ana", "threaded"), "4 3 2 1")
+  })
+}
+
+test "editing a threading doesn't count as checking it, even once the draft is marked" {
+  with_server(() => {
+    accept_all("ana", ["new both 4 4 4 4"])
+    accept_all("ixchel", ["open both", "thread 1 3"])
+    accept_all("ana", ["thread 2 4"])
+    for weaver in ["ana", "ixchel"] { expect status(weaver, "threaded") == changed }
+
+    accept_all("ixchel", ["show"])
+    expect is_marked_with(send("ixchel", "threaded"), "3 4 1 2")
+    expect status("ana", "threaded") == changed
+    accept_all("ana", ["show", "threaded"])
+  })
+}

@@ -3,7 +3,7 @@ import tasks
 import server/scenarios {
   checkpoint, close, power_loss, send_sigterm, set_disk_fault, start, wait, write_bytes,
 }
-import ./model { Command }
+import ./model { Command, changed }
 import ./reader { Shown, read_screen }
 
 with scenarios
@@ -382,18 +382,19 @@ test "a weaver who stops reading holds nobody up, and then skips to the latest c
   })
 }
 
-// The draft that both weavers have open, as their screens last showed it.
-data Session { shown: Shown, on_loom: List<Int> = [] }
+// The draft that both weavers have open, as their screens last showed it, and the threading that
+// each of them has checked.
+data Session { shown: Shown, on_loom: List<Int> = [], checked: Map<Text, List<Int>> = Map() }
 
 // The weaver has to get the model's answer, and the watcher the same screen if anything changed.
 fn Session.expect_model(edit self, command: Command, weaver: Str, watcher: Str) {
   home = if @on_loom.is_empty() { @shown.threading } else { @on_loom }
-  outcome = model.outcome(command, @shown, home)
+  outcome = model.outcome(command, @shown, home, @checked[weaver])
   reply = send(weaver, command.line())
   (answer, screen) = reply.cut('\n')
-  expect receive(watcher) == (screen else "")
+  expect receive(watcher) == if command is :show { "" } else { screen else "" }
 
-  if command is :threaded { @on_loom = @shown.threading }
+  if command is :threaded and answer == "OK" { @on_loom = @shown.threading }
   after = if screen is some(text) { read_screen(text, @on_loom) } else { @shown }
   match outcome {
     :refused(refusal) => expect reply == refusal
@@ -409,11 +410,13 @@ fn Session.expect_model(edit self, command: Command, weaver: Str, watcher: Str) 
     }
   }
 
+  @checked[weaver] = model.checked_after(command, @shown, after, @checked[weaver])
   @shown = after
 }
 
-fn Session.expect_on_opening(self, weaver: Str) {
+fn Session.expect_on_opening(edit self, weaver: Str) {
   expect read_screen(send(weaver, "open {@shown.name}").trim_prefix("OK\n"), @on_loom) == @shown
+  @checked[weaver] = @shown.threading
 }
 
 type Event = mark | make_copy | mark_and_copy | restart
@@ -428,17 +431,26 @@ test "every reply and screen agrees with a plain model, through copies and resta
 
     var earlier = List<Session>()
     weavers = ["ana", "ixchel"]
+    session.checked["ana"] = session.shown.threading
     session.expect_on_opening("ixchel")
     for (commands, event) in rounds {
       for at, command in commands {
         session.expect_model(command, weavers[at % 2], weavers[1 - at % 2])
       }
 
-      if event is :mark | :mark_and_copy { session.expect_model(:threaded, "ana", "ixchel") }
+      if event is :mark | :mark_and_copy {
+        session.expect_model(:threaded, "ana", "ixchel")
+        if not session.shown.is_threaded {
+          session.expect_model(:show, "ana", "ixchel")
+          session.expect_model(:threaded, "ana", "ixchel")
+        }
+      }
+
       if event is :make_copy | :mark_and_copy {
         earlier.push(session)
         session.shown = Shown { ..session.shown, name: "d{earlier.size}", is_threaded: false }
         accept_all("ana", ["copy {session.shown.name}"])
+        session.checked["ana"] = session.shown.threading
         session.expect_on_opening("ixchel")
       }
 
@@ -452,7 +464,7 @@ test "every reply and screen agrees with a plain model, through copies and resta
       }
     }
 
-    for each in earlier { each.expect_on_opening("rosa") }
+    for edit each in earlier { each.expect_on_opening("rosa") }
   })
 }
 
@@ -592,8 +604,6 @@ test "a weaver never sees, changes or copies a draft that she didn't open" (comm
   })
 }
 
-const changed = "ERR changed: someone else has changed the threading; check it with show"
-
 fn is_marked_with(reply: Str, threading: Str) -> Bool {
   reply.contains(" (threaded)\n") and reply.contains("\nthreading {threading}\n")
 }
@@ -630,5 +640,42 @@ test "editing a threading doesn't count as checking it, even once the draft is m
     expect is_marked_with(send("ixchel", "threaded"), "3 4 1 2")
     expect status("ana", "threaded") == changed
     accept_all("ana", ["show", "threaded"])
+  })
+}
+
+// The threading on the first screen in the text.
+fn threading_in(text: Str) -> List<Text> {
+  line = text.lines().first_where(line => line.starts_with("threading ")) else panic("no screen")
+  line.words().list()[1..].map(shaft => "{shaft}")
+}
+
+type Shaft = Int where 1 <= it <= 3
+type Shafts = List<Shaft> where it.size <= 3
+
+// Ana looks at the draft, moves its second thread and marks it, all without waiting for a reply.
+// Meanwhile Ixchel moves the first.
+test "however commands cross, the mark locks only what its weaver checked" (
+  own_moves: Shafts,
+  other_moves: Shafts,
+) {
+  look = each("show", "open faja")
+  with_server(() => {
+    accept_all("ana", ["new faja 3 3 2 1"])
+    accept_all("ixchel", ["open faja"])
+    own = [look] + own_moves.map(shaft => "thread 2 {shaft}") + ["threaded"]
+    other = other_moves.map(shaft => "thread 1 {shaft}") + ["limit 3"]
+    (reply, _) = simulate(
+      only: [],
+      () => tasks.all(() => send("ana", own.join("\n")), () => send("ixchel", other.join("\n"))),
+    )
+
+    answer = reply.cut_text("OK\n").1 else panic("{look} was refused")
+    checked = "{threading_in(answer)[0]} {own_moves.last() else 2}"
+    saved = send("rosa", "open faja")
+    if reply.contains(changed) {
+      expect other_moves.any(shaft => shaft != 1) and not saved.contains("(threaded)")
+    } else {
+      expect is_marked_with(saved, checked)
+    }
   })
 }

@@ -19,6 +19,7 @@ pub type Command =
   | loom(Small, Small)
   | limit(Small)
   | threaded
+  | show
 
 fn spaced(numbers: [Small]) -> Text { numbers.map(number => "{number}").join(" ") }
 
@@ -43,6 +44,7 @@ pub fn Command.line(self) -> Text {
     :loom(shafts, pedals) => "loom {shafts} {pedals}"
     :limit(crossings) => "limit {crossings}"
     :threaded => "threaded"
+    :show => "show"
   }
 }
 
@@ -50,9 +52,11 @@ pub fn Command.line(self) -> Text {
 pub type Outcome = refused(reply: Text) | exactly(Shown) | any_setup(Shown, moves: Int)
 
 const outside = "ERR outside: that goes past the edge of the cloth"
+pub const changed = "ERR changed: someone else has changed the threading; check it with show"
 
-// `home` is the threading on the real loom, or the draft's own if that's bare.
-pub fn outcome(command: Command, before: Shown, home: [Int]) -> Outcome {
+// `home` is the threading on the real loom, or the draft's own if that's bare. `checked` is the one
+// that the sender has checked.
+pub fn outcome(command: Command, before: Shown, home: [Int], checked: [Int]) -> Outcome {
   var after = copy before
   match command {
     :threading(shafts) => after.threading = shafts.map(shaft => Int(shaft))
@@ -80,7 +84,9 @@ pub fn outcome(command: Command, before: Shown, home: [Int]) -> Outcome {
     :paint(block) => return painted(before, 1, 1, picture(block), home)
     :loom(shafts, pedals) => return fitted(Shown { ..before, shafts, pedals }, home)
     :limit(crossings) => after.limit = crossings
+    :threaded if before.threading != checked => return :refused(changed)
     :threaded => after.is_threaded = true
+    :show => {}
   }
 
   if shortage(before, after.threading.max() else 0, after.treadling.max() else 0) is some(reply) {
@@ -93,6 +99,11 @@ pub fn outcome(command: Command, before: Shown, home: [Int]) -> Outcome {
 
   after.cloth = weave(after.threading, after.ties, after.treadling)
   :exactly(after)
+}
+
+// The sender's checked threading, once her command has taken the draft from `before` to `after`.
+pub fn checked_after(command: Command, before: Shown, after: Shown, checked: [Int]) -> List<Int> {
+  if command is :show or before.threading == checked { after.threading } else { checked }
 }
 
 fn painted(before: Shown, row: Int, thread: Int, piece: [Text], home: [Int]) -> Outcome {

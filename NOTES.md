@@ -6,7 +6,6 @@
 - **May a weaver press two pedals at once?** Taken as no. Each row has one pedal and each thread one shaft, so a cloth needs a pedal for each different row and a shaft for each different column.
 - **How long is overlong?** Each draft has its own limit, which starts at 5 crossings.
 - **Who may edit?** The spec names no accounts, so anyone who can connect. Nothing can be undone, and a threaded draft holds its name and its place in the catalog for good.
-- **Should `threaded` be refused if the threading has just changed?** Taken as no. It marks the latest version, so it can lock in an edit that the weaver hadn't seen.
 - **Should reties decide between equally close threadings?** Only when one of them needs none. Otherwise the threading is chosen first, and another might have retied fewer pedals.
 
 ## Rules that must always hold
@@ -18,6 +17,7 @@
 6. I'm shown every overlong loose thread, and every thread that I have to rethread.
 7. A confirmed change is kept and reaches everyone who has the draft open. A refused one changes nothing.
 8. My edits reach only the draft that I opened, even if another has since taken its name.
+9. When my `threaded` is answered `OK`, the locked threading is the one that I checked, however the commands cross.
 
 ## Other rules
 - `paint` and `loom` choose the threading closest to what's on the real loom, or to the draft's own if the loom is bare. So in a copy they may undo a move by hand that the cloth doesn't need.
@@ -31,6 +31,7 @@
 - A loose stretch is counted up to the cloth's edge, and doesn't wrap around to the next repeat.
 - Every loose row and thread is counted and marked. The five worst of each are also described, by their longest stretch.
 - An edit applies to the latest version of the draft, even if the weaver hadn't seen it yet. A slow reader skips to the latest screen, and one who holds up a screen for a minute is disconnected.
+- `threaded` compares the threadings themselves, so a change that has since been put back doesn't stop it. Only an edit that's answered `OK` moves the checked threading.
 - After a refused `new`, `open` or `copy`, the earlier draft is still open, and later edits go to it.
 - A command that crosses with the deletion of the open draft is refused with `ERR missing` or `ERR none_open`. A new draft of the same name has to be opened afresh.
 - A name has up to 40 letters, digits, `-`, `_` and `'`. It's kept in lower case, and accents count.

@@ -57,7 +57,7 @@ A *thread* runs down the cloth (the warp) and a *row* across it (the weft). `#` 
 | `mirror threads`, `mirror rows` | Swaps left and right, or top and bottom |
 | `loom SHAFTS PEDALS` | Puts the same cloth on a loom of another size |
 | `limit CROSSINGS` | Sets how far a thread may lie loose |
-| `threaded` | Marks the loom as threaded. This can't be undone, so `copy` the draft to plan another threading |
+| `threaded` | Marks the loom as threaded, if the draft has the threading that you checked. This can't be undone, so `copy` the draft to plan another threading |
 | `show`, `help`, `quit` | Draws the screen again, lists the commands, or leaves |
 
 The reply is `OK`, or `OK n` followed by n lines, or `ERR code: reason`, such as:
@@ -66,6 +66,8 @@ The reply is `OK`, or `OK n` followed by n lines, or `ERR code: reason`, such as
     ERR threaded: the loom is threaded, and that needs 3 threads rethreaded
 
 `OK` means that the change is on disk. After an `ERR` nothing has changed, unless it's `ERR unconfirmed`, which means that the server can't tell. A line that's too long or doesn't start with a command closes the connection. Between replies, the server sends a screen (from `draft` to `end`) when the open draft changes, or the line `deleted NAME`.
+
+Your *checked* threading is the one on the screen that answered your latest `new`, `open`, `copy` or `show`. When you edit a draft that has it, the result becomes your checked threading. Screens that you didn't ask for don't count. If the draft has any other threading, `threaded` gets `ERR changed`, even if the draft is already marked. Send `show`, compare it with the real loom, and mark it again.
 
 The server holds 10,000 drafts, each of up to 1,000 threads and 1,000 rows, on looms of up to 64 shafts and 64 pedals. A line can take 1 MiB.
 
@@ -83,6 +85,7 @@ These hold for every loom and cloth that the server takes. They are about the co
 **Refusals**
 - An edit is refused just when it goes past the cloth's edge, needs more than the loom has, or can't be made with a threaded loom's threading. A refused edit leaves the draft as it was.
 - A loom that's too small is refused with the true number. For `paint` and `loom`, that many shafts and pedals are enough, and no setup weaves the cloth with fewer. That number allows for rethreading, so a threaded loom may need more. For an edit of the setup, it's the highest one named.
+- `threaded` is refused, with nothing changed, just when the draft's threading isn't the checked one. An edit moves the checked threading along just when the draft had it. Taking it from the right screen, and keeping it between commands, is only tested.
 - Once a loom is marked as threaded, no command alters its threading, removes the mark or deletes the draft. This is also checked before every save.
 
 **What weavers are told**

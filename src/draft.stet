@@ -24,9 +24,17 @@ pub fn Draft.new(id: Str, take setup: Setup) -> Draft { Draft { id, setup } }
 
 // ## The real loom
 
-pub fn Draft.mark_threaded(edit self) {
-  claim @stage is :threaded and @setup == old @setup and @float_limit == old @float_limit
+// The draft's threading isn't the one that the weaver checked.
+pub data ThreadingChanged {}
 
+// The mark is for good, so the weaver has to say which threading is on the real loom.
+pub fn Draft.mark_threaded(edit self, checked: [Size]) {
+  claim succeeds == ((old @setup).threading == checked)
+  claim if succeeds { @stage is :threaded and @setup.threading == checked }
+  claim if fails { self == old self }
+  claim @setup == old @setup and @float_limit == old @float_limit
+
+  if @setup.threading != checked { fail ThreadingChanged {} }
   @stage = :threaded
 }
 

@@ -1,7 +1,7 @@
 // These tests run the real main on a simulated network, disk and clock.
 import tasks
 import server/scenarios {
-  checkpoint, close, power_loss, send_sigterm, set_disk_fault, start, wait, write_bytes,
+  DiskFault, checkpoint, close, power_loss, send_sigterm, set_disk_fault, start, wait, write_bytes,
 }
 import ./model { Command, changed }
 import ./reader { Shown, read_screen }
@@ -268,7 +268,7 @@ test "a threaded loom refuses every edit of its threading, even after a restart"
   })
 }
 
-test "an edit that races with the mark comes before it or is refused" {
+test "when an edit of the threading races with the mark, just one of them is accepted" {
   with_server(() => {
     accept_all("ana", ["new faja 2 2 2 1"])
     accept_all("ixchel", ["open faja"])
@@ -277,8 +277,13 @@ test "an edit that races with the mark comes before it or is refused" {
       () => tasks.all(() => send("ana", "threaded"), () => status("ixchel", "thread 1 2")),
     )
     expected = if edited == "OK" { ".." } else { "#." }
-    expect edited == "OK" or edited.starts_with("ERR threaded")
-    expect marked.count("(threaded)") == 1 and cloth_in(marked) == expected
+    if edited == "OK" {
+      expect marked.contains(changed) and not marked.contains("(threaded)")
+    } else {
+      expect edited.starts_with("ERR threaded") and marked.count("(threaded)") == 1
+    }
+
+    expect cloth_in(marked) == expected
     expect cloth_in(send("ana", "show")) == expected
   })
 }
@@ -640,6 +645,18 @@ test "editing a threading doesn't count as checking it, even once the draft is m
     expect is_marked_with(send("ixchel", "threaded"), "3 4 1 2")
     expect status("ana", "threaded") == changed
     accept_all("ana", ["show", "threaded"])
+  })
+}
+
+test "a weaver who works alone can mark her draft after an edit that was refused or not saved" {
+  with_server(() => {
+    accept_all("ana", ["new faja 4 4 4 4", "thread 1 3"])
+    expect status("ana", "thread 2 5") == "ERR too_small: needs 5 shafts"
+    set_disk_fault(each(DiskFault.full, DiskFault.error))
+    expect status("ana", "thread 2 4").starts_with("ERR")
+    set_disk_fault(:ok)
+    wait(1s)
+    expect is_marked_with(send("ana", "threaded"), "3 2 1 2")
   })
 }
 

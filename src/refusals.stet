@@ -6,6 +6,9 @@ import ./state { CatalogError, max_drafts }
 
 pub const outside_cloth = "ERR outside: that goes past the edge of the cloth"
 
+pub const threading_changed =
+  "ERR changed: someone else has changed the threading; check it with show"
+
 pub fn loom_too_small(needed: LoomTooSmall) -> Text {
   var parts = List<Text>()
   if needed.shafts is some(shafts) { parts.push("{shafts} shafts") }

@@ -41,7 +41,7 @@ fn from_one(indexes: [Size]) -> List<Int> { indexes.map(index => index + 1) }
 // Draws a copy of a threaded draft with another threading, and reads it back.
 fn expect_true_screen(on_loom: Setup, threading: List<Size>, limit: Int) {
   var original = Draft("first", on_loom)
-  original.mark_threaded()
+  original.mark_threaded(copy original.setup.threading)
   var draft = original.unmarked_copy("second")
   draft.apply(:threading(threading))
   draft.float_limit = limit

@@ -2,6 +2,7 @@
 import server/saved_state
 import server/store
 import ./draft { Draft }
+import ./edits { Edit }
 import ./name { Name }
 
 pub const max_drafts = 10_000
@@ -88,4 +89,23 @@ pub fn State.update<E>(edit self, handle: Handle, change: fn(edit Draft) fails E
 
   if @draft(handle) is none { fail CatalogError.deleted }
   _ = @drafts.update(handle.name, change)
+}
+
+// Makes a weaver's edit, and returns the threading that she has checked once it's made.
+pub fn State.apply(edit self, handle: Handle, change: Edit, checked: [Size]) -> List<Size> {
+  // She knows what her own edit does, but it doesn't vouch for anyone else's.
+  claim if succeeds {
+    (old self).draft(handle) is some(before)
+      and @draft(handle) is some(after)
+      and result == if before.setup.threading == checked { after.setup.threading } else { checked }
+  }
+
+  was_checked = @threading(handle) == checked
+  @update(handle, draft => draft.apply(change))
+  if was_checked { @threading(handle) } else { checked }
+}
+
+fn State.threading(self, handle: Handle) -> List<Size> {
+  draft = @draft(handle) else fail CatalogError.deleted
+  draft.setup.threading
 }

@@ -3,7 +3,7 @@ import ./setup { plain_weave }
 
 fn sample(threads: Int, is_threaded: Bool, id: Str = "first") -> Draft {
   var draft = Draft(id, plain_weave(Loom { shafts: 2, pedals: 2 }, threads, 2))
-  if is_threaded { draft.mark_threaded() }
+  if is_threaded { draft.mark_threaded(copy draft.setup.threading) }
   draft
 }
 
@@ -32,7 +32,8 @@ test "a draft that has just been deleted can't be edited or copied" {
   var state = State {}
   handle = state.add("faja", sample(2, is_threaded: false))
   state.delete("faja")
-  expect state.update(handle, draft => draft.mark_threaded()) fails :deleted
+  expect state.update(handle, draft => draft.mark_threaded([0, 1])) fails :deleted
+  expect state.apply(handle, :size(1, 1), [0, 1]) fails :deleted
   expect state.add_copy(handle, "corte", "second") fails :deleted
   expect state.names().is_empty()
 }
@@ -45,7 +46,8 @@ test "nor can one that takes its name be reached in its place, even if the first
   _ = state.add("faja", successor)
 
   expect state.draft(handle) is none
-  expect state.update(handle, draft => draft.mark_threaded()) fails :deleted
+  expect state.update(handle, draft => draft.mark_threaded([0, 1])) fails :deleted
+  expect state.apply(handle, :size(1, 1), [0, 1]) fails :deleted
   expect state.add_copy(handle, "corte", "third") fails :deleted
   expect state.draft(state.open("faja")) == successor
 }

@@ -6,7 +6,7 @@ import tasks
 import server/listener
 import server/rules
 import ./cloth { OutsideCloth }
-import ./draft { Draft, NeedsRethreading }
+import ./draft { Draft, NeedsRethreading, ThreadingChanged }
 import ./loom { LoomTooSmall }
 import ./name { Name }
 import ./protocol { ParseError, Request }
@@ -27,8 +27,12 @@ pub const options: listener.Options = listener.Options {
   shutdown_timeout: 4s,
 }
 
-// The draft that a weaver has open, and the version of it that was last sent to their screen.
-data View { handle: Handle, shown: Draft? = none }
+// The draft that a weaver has open. Each command that asks for a screen starts a new View.
+data View {
+  handle: Handle,
+  shown: Draft? = none,      // the version that was last sent to their screen
+  checked: List<Size> = [],  // the threading on the screen they asked for, with their own edits
+}
 
 pub fn handle_connection(edit connection: listener.Connection) {
   var view: View? = none, is_done = false
@@ -49,6 +53,7 @@ pub fn handle_connection(edit connection: listener.Connection) {
         CatalogError(reason) => refusals.catalog_error(reason)
         OutsideCloth(_) => refusals.outside_cloth
         NeedsRethreading(needed) => refusals.needs_rethreading(needed)
+        ThreadingChanged(_) => refusals.threading_changed
         LoomTooSmall(needed) => refusals.loom_too_small(needed)
         error.Error(failure) => {
           Log.line("can't save a change: {failure}")
@@ -80,6 +85,9 @@ fn follow(edit connection: listener.Connection, edit view: View) -> List<u8>? {
     draft = try database.state().draft(view.handle)
     if view.shown != some(draft) {
       send_screen(edit connection, view.handle.name, draft)
+
+      // Only the first screen was asked for, and the weaver may not read the others.
+      if view.shown is none { view.checked = draft.setup.threading }
       view.shown = draft
     }
 
@@ -116,7 +124,7 @@ fn run(request: Request, edit view: View?) -> Text {
     }
     :open(name) => view = View { handle: database.state().open(name) }
     :copy(name) => {
-      original = opened(view)
+      original = opened(view).handle
       handle = database.change(
         rules.no_caller(),
         (state, tx) => state.add_copy(original, name, tx.new_id()),
@@ -124,10 +132,19 @@ fn run(request: Request, edit view: View?) -> Text {
       view = View { handle }
     }
     :delete(name) => database.change(rules.no_caller(), (state, _) => state.delete(name))
-    :show => view = View { handle: opened(view) }
-    :mark_threaded => update(opened(view), draft => draft.mark_threaded())
-    :set_float_limit(limit) => update(opened(view), draft => { draft.float_limit = limit })
-    :change(change) => update(opened(view), draft => draft.apply(change))
+    :show => view = View { handle: opened(view).handle }
+    :mark_threaded => {
+      open = opened(view)
+      update(open.handle, draft => draft.mark_threaded(open.checked))
+    }
+    :set_float_limit(limit) => update(opened(view).handle, draft => { draft.float_limit = limit })
+    :change(change) => {
+      edit open = view else fail CatalogError.none_open
+      open.checked = database.change(
+        rules.no_caller(),
+        (state, _) => state.apply(open.handle, change, open.checked),
+      )
+    }
   }
 
   "OK"
@@ -138,7 +155,7 @@ fn update<E: Copy + Owned>(handle: Handle, change: pure fn(edit Draft) fails E u
   database.change(rules.no_caller(), (state, _) => state.update(handle, change))
 }
 
-fn opened(view: View?) -> Handle { view?.handle else fail CatalogError.none_open }
+fn opened(view: View?) -> read View { view else fail CatalogError.none_open }
 
 fn listing(lines: [Text]) -> Text {
   var text = "OK {lines.size}"

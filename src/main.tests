@@ -696,3 +696,41 @@ test "however commands cross, the mark locks only what its weaver checked" (
     }
   })
 }
+
+const none_open = "ERR none_open: open a draft first"
+const name_taken = "ERR name_taken: another draft has that name"
+
+test "the lines that follow a refused new reach no draft" {
+  with_server(() => {
+    accept_all("ana", ["new mark 4 4 4 4"])
+    before = send("ana", "new mine 4 4 8 8")
+    expect send("ana", "new mark 4 4 6 6\nsize 19 6\nthreaded")
+      == "{name_taken}\nclosed mine\n{none_open}\n{none_open}"
+    expect send("ixchel", "open mine") == before
+
+    accept_all("ixchel", ["limit 4"])
+    expect receive("ana") == ""
+  })
+}
+
+test "a refused new, open or copy closes the open draft, and other refusals don't" {
+  with_server(() => {
+    accept_all("ana", ["new mark 4 4 4 4", "new mine 4 4 8 8"])
+    missing = "ERR missing: no draft has that name"
+    for (line, refusal) in [
+      ("open nothing", missing),
+      ("copy mark", name_taken),
+      ("copy a/b", "ERR usage: a name has up to 40 letters, digits, -, _ and '"),
+      ("new tiny 1 4 4 4", "ERR too_small: needs 2 shafts"),
+    ] {
+      accept_all("ana", ["open mine"])
+      expect send("ana", line) == "{refusal}\nclosed mine"
+    }
+
+    expect send("ana", "open nothing") == missing
+    accept_all("ana", ["open mine"])
+    expect send("ana", "thread 9 1") == "ERR outside: that goes past the edge of the cloth"
+    expect send("ana", "delete nothing") == missing
+    accept_all("ana", ["limit 6"])
+  })
+}

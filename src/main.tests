@@ -734,3 +734,40 @@ test "a refused new, open or copy closes the open draft, and other refusals don'
     accept_all("ana", ["limit 6"])
   })
 }
+
+// This tries each command that opens a draft with every kind of argument, on a disk that works and
+// on one that doesn't.
+test "a weaver's next lines reach the draft that she meant to open, or else none" {
+  verb = each("new", "open", "copy", " \tCOPY")
+  arguments = each(
+    "",
+    "tzute",
+    "corte",
+    "a/b",
+    "tzute 4 4 4 4",
+    "corte 4 4 4 4",
+    "tzute 1 4 4 4",
+    "tzute 4 4 0 4",
+  )
+  disk = each(DiskFault.ok, DiskFault.full, DiskFault.error)
+  with_server(() => {
+    accept_all("ana", ["new corte 3 3 4 3", "new faja 3 3 4 3"])
+    before = send("ixchel", "open faja")
+    set_disk_fault(disk, optional: true)
+    reply = send("ana", "{verb} {arguments}")
+    set_disk_fault(:ok)
+    wait(1s)
+
+    later = send("ana", "size 19 6\nlimit 3\nthreaded\nshow")
+    if reply.starts_with("OK\n") {
+      expect later.contains("draft {arguments.cut(' ').0} (threaded)\n")
+    } else {
+      expect reply.lines() is [refusal, "closed faja"] and refusal.starts_with("ERR ")
+      expect later.lines() == [none_open, none_open, none_open, none_open]
+    }
+
+    expect receive("ixchel") == "" and send("ixchel", "show") == before
+    accept_all("ixchel", ["limit 9"])
+    expect receive("ana") == ""
+  })
+}

@@ -15,9 +15,10 @@
 4. A change that needs more shafts or pedals than my loom has is refused, and I'm told how many it needs.
 5. Once my loom is marked as threaded, no edit alters its threading.
 6. I'm shown every overlong loose thread, and every thread that I have to rethread.
-7. A confirmed change is kept and reaches everyone who has the draft open. A refused one changes nothing.
+7. A confirmed change is kept and reaches everyone who has the draft open. A refused one changes no draft.
 8. My edits reach only the draft that I opened, even if another has since taken its name.
 9. When my `threaded` is answered `OK`, the locked threading is the one that I checked, however the commands cross.
+10. After a refused `new`, `open` or `copy`, I change no draft's contents until I've opened one.
 
 ## Other rules
 - `paint` and `loom` choose the threading closest to what's on the real loom, or to the draft's own if the loom is bare. So in a copy they may undo a move by hand that the cloth doesn't need.
@@ -32,7 +33,8 @@
 - Every loose row and thread is counted and marked. The five worst of each are also described, by their longest stretch.
 - An edit applies to the latest version of the draft, even if the weaver hadn't seen it yet. A slow reader skips to the latest screen, and one who holds up a screen for a minute is disconnected.
 - `threaded` compares the threadings themselves, so a change that has since been put back doesn't stop it. Only an edit that's answered `OK` moves the checked threading.
-- After a refused `new`, `open` or `copy`, the earlier draft is still open, and later edits go to it.
-- A command that crosses with the deletion of the open draft is refused with `ERR missing` or `ERR none_open`. A new draft of the same name has to be opened afresh.
+- With no draft open, `delete NAME` still works, since it names its draft.
+- A line that's too long closes the connection with no `closed NAME`, even if it begins with `new`, `open` or `copy`.
+- A command that crosses with the deletion of the open draft is refused with `ERR missing` or `ERR none_open`. If a refusal closes the draft first, the weaver is told `closed NAME` and not `deleted NAME`. A new draft of the same name has to be opened afresh.
 - A name has up to 40 letters, digits, `-`, `_` and `'`. It's kept in lower case, and accents count.
 - A connection that has never opened a draft is closed after 10 silent minutes, and any is closed after a minute's silence in the middle of a line.

@@ -65,7 +65,9 @@ The reply is `OK`, or `OK n` followed by n lines, or `ERR code: reason`, such as
     ERR too_small: needs 5 shafts and 6 pedals
     ERR threaded: the loom is threaded, and that needs 3 threads rethreaded
 
-`OK` means that the change is on disk. After an `ERR` nothing has changed, unless it's `ERR unconfirmed`, which means that the server can't tell. A line that's too long or doesn't start with a command closes the connection. Between replies, the server sends a screen (from `draft` to `end`) when the open draft changes, or the line `deleted NAME`.
+`OK` means that the change is on disk. After an `ERR` no draft has changed, unless it's `ERR unconfirmed`, which means that the server can't tell. A line that's too long or doesn't start with a command closes the connection. Between replies, the server sends a screen (from `draft` to `end`) when the open draft changes, or the line `deleted NAME`.
+
+Any `ERR` to a line that begins with `new`, `open` or `copy` leaves you with no draft open, so that your next lines can't reach the wrong one. If one was open, the line `closed NAME` follows, and its screens stop. Other refusals leave it open.
 
 Your *checked* threading is the one on the screen that answered your latest `new`, `open`, `copy` or `show`. When you edit a draft that has it, the result becomes your checked threading. Screens that you didn't ask for don't count. If the draft has any other threading, `threaded` gets `ERR changed`, even if the draft is already marked. Send `show`, compare it with the real loom, and mark it again.
 
@@ -101,6 +103,6 @@ Choosing *which* shaft or pedal weaves what is left to a library's solver, which
 ## What's only tested
 - Reading commands, starting a draft in plain weave, setting the limit and wording replies. Generated commands from two weavers are compared with a plain model, on looms of up to 4 shafts and pedals.
 - Drawing the screen. Screens up to the largest are read back, to check that the printed setup weaves the printed cloth, and that the marks, counts and rethreading belong to it.
-- Keeping everyone's screen current, telling them of a deletion, simultaneous edits, and the limits on drafts, lines and silence.
+- Keeping everyone's screen current, telling them of a deletion, closing the draft after a refused `new`, `open` or `copy`, simultaneous edits, and the limits on drafts, lines and silence.
 - Recovery from crashes and disk faults, including a draft's limit and a copy's memory of the loom.
 - The last tiebreaks between setups, such as leaving the pedals alone when rethreading is enough, and taking a free pedal before one that's tied.

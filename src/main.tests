@@ -111,8 +111,8 @@ test "a new draft is plain weave, and looks the same to whoever opens it" {
     expect send("ana", "new faja 4 4 5 3") == expected
     expect send("ixchel", "show") == "ERR none_open: open a draft first"
     expect send("ixchel", "open FAJA") == expected
-    expect send("ixchel", "open corte") == "ERR missing: no draft has that name"
-    expect send("ixchel", "show") == expected
+    expect send("ixchel", "open corte") == "ERR missing: no draft has that name\nclosed faja"
+    expect send("ana", "show") == expected
   })
 }
 
@@ -293,7 +293,8 @@ test "a copy of a threaded draft shows everyone how far it is from what's on the
     share_twill()
     accept_all("ana", ["loom 5 5"])
     expect send("ana", "threaded").contains("\nrethread 0\n")
-    expect send("ana", "copy faja") == "ERR name_taken: another draft has that name"
+    expect send("ana", "copy faja") == "{name_taken}\nclosed faja"
+    accept_all("ana", ["open faja"])
     expect send("ana", "copy corte").contains("\nrethread 0\n")
     accept_all("ixchel", ["open corte"])
 
@@ -590,7 +591,7 @@ fn send_during_replacement(line: Str, replacement: Str, is_stalled: Bool) -> Tex
   )
 
   if line == "threaded" and deleted.starts_with("ERR threaded") { return none }
-  if replaced.starts_with("ERR name_taken") { accept_all("rosa", [replacement]) }
+  if replaced.starts_with("ERR name_taken") { accept_all("rosa", ["open corte", replacement]) }
   reply + "\n" + receive("ixchel")
 }
 
@@ -605,7 +606,11 @@ test "a weaver never sees, changes or copies a draft that she didn't open" (comm
 
     expect send("juana", "open faja") == untouched
     expect not seen.contains("\nloom 7 7\n")
-    expect seen.contains("deleted faja") or seen.contains("draft tzute")
+    if line == "copy tzute" and seen.contains("ERR missing") {
+      expect seen.trim_end() == "ERR missing: the open draft has been deleted\nclosed faja"
+    } else {
+      expect seen.contains("deleted faja") or seen.contains("draft tzute")
+    }
   })
 }
 

@@ -48,10 +48,14 @@ pub fn help() -> List<Text> {
   Verb.all.map(verb => "{verb.usage().pad_end(36)} {verb.summary}")
 }
 
+fn verb_of(line: Str) -> Verb? { Verb.from_name((try line.words().first()).lower_ascii()) }
+
+// Whether the line is meant to open a draft, even if the rest of it can't be parsed.
+pub fn opens_draft(line: Str) -> Bool { verb_of(line) is some(:new | :open | :copy) }
+
 pub fn parse(line: Str) -> Request {
+  verb = verb_of(line) else fail ParseError.unknown_command
   words = line.words().list()
-  first = words.first() else fail ParseError.unknown_command
-  verb = Verb.from_name(first.lower_ascii()) else fail ParseError.unknown_command
   match (verb, words[1..]) {
     (:list, []) => :list
     (:new, [name, shafts, pedals, threads, rows]) =>

@@ -45,7 +45,7 @@ pub fn handle_connection(edit connection: listener.Connection) {
       is_done = request is :quit
       run(request, edit view)
     } catch e {
-      match e {
+      refusal = match e {
         // The client may be speaking another protocol, so its later lines mustn't run as commands.
         ParseError(:unknown_command) =>
           return connection.send("ERR unknown: not a command; see help\n")
@@ -59,6 +59,13 @@ pub fn handle_connection(edit connection: listener.Connection) {
           Log.line("can't save a change: {failure}")
           refusals.store_failure(failure)
         }
+      }
+
+      // The lines that follow were meant for the draft that couldn't be opened.
+      if protocol.opens_draft(line) and view.take() is some(closed) {
+        "{refusal}\nclosed {closed.handle.name}"
+      } else {
+        refusal
       }
     }
 

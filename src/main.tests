@@ -1,8 +1,10 @@
 // These tests run the real main on a simulated network, disk and clock.
 import tasks
 import server/scenarios {
-  DiskFault, checkpoint, close, power_loss, send_sigterm, set_disk_fault, start, wait, write_bytes,
+  DiskFault, checkpoint, close, power_loss, run_command, send_sigterm, set_disk_fault, start, wait,
+  write_bytes,
 }
+import ./earlier
 import ./model { Command, changed }
 import ./reader { Shown, read_screen }
 
@@ -774,5 +776,49 @@ test "a weaver's next lines reach the draft that she meant to open, or else none
     expect receive("ixchel") == "" and send("ixchel", "show") == before
     accept_all("ixchel", ["limit 9"])
     expect receive("ana") == ""
+  })
+}
+
+// U+2019 is the apostrophe that phones type, and U+02BC is the one that Unicode calls a letter.
+test "a name is the same with any of the three apostrophes" {
+  with_server(() => {
+    accept_all("ixchel", ["new mine 4 4 8 8"])
+    expect send("ana", "new k\u{2019}iche\u{2019} 4 4 4 4").starts_with("OK\ndraft k'iche'\n")
+    expect send("ixchel", "new k\u{2bc}iche\u{2bc} 4 4 4 4") == "{name_taken}\nclosed mine"
+    expect send("ixchel", "open K\u{2bc}ICHE\u{2019}").starts_with("OK\ndraft k'iche'\n")
+    expect send("ixchel", "delete k\u{2bc}iche'") == "OK\ndeleted k'iche'"
+    expect receive("ana") == "deleted k'iche'"
+  })
+}
+
+// Starts the server on drafts of those names, as an earlier build saved them.
+fn with_earlier_drafts(names: [Text], scenario: fn()) {
+  scenarios.run(
+    main,
+    autostart: false,
+    settings: ["--listen", "127.0.0.1:8090"],
+    other_programs: _ => earlier.save_drafts() catch e { panic("{e}") },
+    () => {
+      expect run_command(names.map(name => "\"{name}\"").join(" "), program: "earlier").exit_code
+        == 0
+      start([])
+      scenario()
+    },
+  )
+}
+
+test "drafts that are already saved keep their apostrophes, and each can be opened" {
+  with_earlier_drafts(["q'an", "q\u{2bc}an", "tz\u{2bc}i"], () => {
+    expect send("ana", "list") == "OK 3\nq'an\nq\u{2bc}an\ntz\u{2bc}i"
+    for (typed, name) in [
+      ("q'an", "q'an"),
+      ("q\u{2bc}an", "q\u{2bc}an"),
+      ("q\u{2019}an", "q'an"),
+      ("tz'i", "tz\u{2bc}i"),
+    ] {
+      expect send("ana", "open {typed}").starts_with("OK\ndraft {name}\n")
+    }
+
+    expect status("ana", "new tz\u{2019}i 4 4 4 4") == name_taken
   })
 }

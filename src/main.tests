@@ -5,7 +5,7 @@ import server/scenarios {
   write_bytes,
 }
 import ./earlier
-import ./model { Command, changed }
+import ./model { Command, Spelled, changed }
 import ./reader { Shown, read_screen }
 
 with scenarios
@@ -820,5 +820,42 @@ test "drafts that are already saved keep their apostrophes, and each can be open
     }
 
     expect status("ana", "new tz\u{2019}i 4 4 4 4") == name_taken
+  })
+}
+
+type NameCommand = new | copy | open | delete
+
+test "every command reads a name as a plain model does, whatever was saved before" (
+  saved: [Spelled; 8],
+  commands: [(NameCommand, Spelled); 6],
+) {
+  var listed = saved.filter(name => name.could_be_saved()).sorted_by(name => name.text())
+  listed.dedup()
+  with_earlier_drafts(listed.map(name => name.text()) + ["faja"], () => {
+    for (command, typed) in commands {
+      accept_all("ana", ["open faja"])
+      arguments = if command is :new { " 2 2 2 2" } else { "" }
+      reply = send("ana", "{command.name} {typed.text()}{arguments}")
+      match (command, typed.meant(listed)) {
+        (:new | :copy, some(_)) => expect reply == "{name_taken}\nclosed faja"
+        (:new | :copy, none) => {
+          expect reply.starts_with("OK\ndraft {typed.as_new_name().text()}\n")
+          listed.push(typed.as_new_name())
+          listed.sort_by(name => name.text())
+        }
+        (:open | :delete, none) => expect reply.starts_with("ERR missing")
+        (:open, some(meant)) => expect reply.starts_with("OK\ndraft {meant.text()}\n")
+        (:delete, some(meant)) => {
+          expect reply == "OK"
+          listed.retain(name => name != meant)
+        }
+      }
+
+      names = ["faja"] + listed.map(name => name.text())
+      expect send("ana", "list") == "OK {names.size}\n{names.join("\n")}"
+      for name in names {
+        expect send("ana", "open {name}").starts_with("OK\ndraft {name}\n")
+      }
+    }
   })
 }

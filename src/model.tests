@@ -1,5 +1,5 @@
-// A slow, plain model of one draft, written from README.md and NOTES.md. It uses none of the
-// server's code, and counts from 1 as weavers do.
+// A slow, plain model of one draft and of the list of names, written from README.md and NOTES.md.
+// It uses none of the server's code, and counts from 1 as weavers do.
 import ./reader { Shown, columns_of, weave }
 
 type Small = Int where 1 <= it <= 4
@@ -154,4 +154,29 @@ fn shortage(loom: Shown, shafts: Int, pedals: Int) -> Text? {
 fn needs_rethreading(threads: Int) -> Outcome {
   count = if threads == 1 { "1 thread" } else { "{threads} threads" }
   :refused("ERR threaded: the loom is threaded, and that needs {count} rethreaded")
+}
+
+// ## Names
+
+table Apostrophe | text: Str {
+  plain          | "'"
+  letter         | "\u{2bc}"
+  curly          | "\u{2019}"
+}
+
+// One of two words, each with two apostrophes, so that a list often has several spellings of one.
+pub data Spelled { is_kiche: Bool, first: Apostrophe, second: Apostrophe }
+
+pub fn Spelled.text(self) -> Text {
+  "k{@first.text}{if @is_kiche { "iche" } else { "a" }}{@second.text}"
+}
+
+// The earlier builds took any apostrophe but the curly one.
+pub fn Spelled.could_be_saved(self) -> Bool { @first is not :curly and @second is not :curly }
+
+pub fn Spelled.as_new_name(self) -> Spelled { Spelled { ..self, first: :plain, second: :plain } }
+
+// The name that a weaver means by typing this one. `listed` is in the order that `list` shows.
+pub fn Spelled.meant(self, listed: [Spelled]) -> Spelled? {
+  if listed.has(self) { self } else { listed.first_where(name => name.is_kiche == @is_kiche) }
 }

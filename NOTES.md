@@ -19,6 +19,7 @@
 8. My edits reach only the draft that I opened, even if another has since taken its name.
 9. When my `threaded` is answered `OK`, the locked threading is the one that I checked, however the commands cross.
 10. After a refused `new`, `open` or `copy`, I change no draft's contents until I've opened one.
+11. Every draft in the list can be opened by the name shown there.
 
 ## Other rules
 - `paint` and `loom` choose the threading closest to what's on the real loom, or to the draft's own if the loom is bare. So in a copy they may undo a move by hand that the cloth doesn't need.
@@ -36,5 +37,5 @@
 - With no draft open, `delete NAME` still works, since it names its draft.
 - A line that's too long closes the connection with no `closed NAME`, even if it begins with `new`, `open` or `copy`.
 - A command that crosses with the deletion of the open draft is refused with `ERR missing` or `ERR none_open`. If a refusal closes the draft first, the weaver is told `closed NAME` and not `deleted NAME`. A new draft of the same name has to be opened afresh.
-- A name has up to 40 letters, digits, `-`, `_` and `'`. It's kept in lower case, and accents count.
+- A name has up to 40 letters, digits, `-`, `_` and apostrophes. It's kept in lower case, and accents count.
 - A connection that has never opened a draft is closed after 10 silent minutes, and any is closed after a minute's silence in the middle of a line.

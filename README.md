@@ -71,6 +71,8 @@ Any `ERR` to a line that begins with `new`, `open` or `copy` leaves you with no 
 
 Your *checked* threading is the one on the screen that answered your latest `new`, `open`, `copy` or `show`. When you edit a draft that has it, the result becomes your checked threading. Screens that you didn't ask for don't count. If the draft has any other threading, `threaded` gets `ERR changed`, even if the draft is already marked. Send `show`, compare it with the real loom, and mark it again.
 
+In a name, `'`, `ʼ` (U+02BC) and `’` (U+2019) are the same letter, and a new name is kept with `'`. Drafts that were saved under an earlier build keep their names, even two that differ only in apostrophes. Type the apostrophes as `list` shows them to get that draft. Any others get the first such draft in the list.
+
 The server holds 10,000 drafts, each of up to 1,000 threads and 1,000 rows, on looms of up to 64 shafts and 64 pedals. A line can take 1 MiB.
 
 ## What's proved
@@ -83,6 +85,11 @@ These hold for every loom and cloth that the server takes. They are about the co
 - `threading`, `thread`, `treadling`, `press`, `tie` and `size` do what the table says, and leave the rest of the draft alone.
 - An accepted painting gives a setup that weaves just what was painted, and the old cloth around it. After `loom`, the cloth is as it was.
 - An edit changes only the draft that was opened, and not a later one of the same name. This relies on the store never giving out the same id twice.
+
+**Names**
+- Looking up a saved name finds that very draft. With other apostrophes, it finds a draft whose name differs only in those.
+- A new draft or a copy is refused if its name differs from a saved one only in apostrophes.
+- Which characters count as apostrophes, reading a typed name, keeping a new one with `'` and taking the first of several spellings are only tested.
 
 **Refusals**
 - An edit is refused just when it goes past the cloth's edge, needs more than the loom has, or can't be made with a threaded loom's threading. A refused edit leaves the draft as it was.

@@ -2,15 +2,15 @@
 import ./cloth { Cloth, Length, Patch, max_length }
 import ./edits { Edit }
 import ./loom { Loom, PartCount, max_parts }
-import ./name { Name, max_name_length, parse_name }
+import ./name { Name, Spelling, max_name_length, parse_name }
 import ./setup { Sequence }
 
 pub type Request =
   | list
   | new(name: Name, loom: Loom, threads: Length, rows: Length)
-  | open(Name)
+  | open(Spelling)
   | copy(Name)
-  | delete(Name)
+  | delete(Spelling)
   | show
   | mark_threaded
   | set_float_limit(Length)
@@ -58,11 +58,15 @@ pub fn parse(line: Str) -> Request {
   words = line.words().list()
   match (verb, words[1..]) {
     (:list, []) => :list
-    (:new, [name, shafts, pedals, threads, rows]) =>
-      :new(read_name(name), read_loom(shafts, pedals), read_length(threads), read_length(rows))
+    (:new, [name, shafts, pedals, threads, rows]) => :new(
+      read_name(name).plain,
+      read_loom(shafts, pedals),
+      read_length(threads),
+      read_length(rows),
+    )
     (:open, [name]) => :open(read_name(name))
     (:threaded, []) => :mark_threaded
-    (:copy, [name]) => :copy(read_name(name))
+    (:copy, [name]) => :copy(read_name(name).plain)
     (:limit, [crossings]) => :set_float_limit(read_float_limit(crossings))
     (:delete, [name]) => :delete(read_name(name))
     (:show, []) => :show
@@ -92,7 +96,7 @@ fn read_edit(verb: Verb, words: [Str]) -> Edit {
   }
 }
 
-fn read_name(word: Str) -> Name {
+fn read_name(word: Str) -> Spelling {
   parse_name(word)
     else fail ParseError.usage("a name has up to {max_name_length} letters, digits, -, _ and '")
 }

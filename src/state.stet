@@ -3,11 +3,20 @@ import server/saved_state
 import server/store
 import ./draft { Draft }
 import ./edits { Edit }
-import ./name { Name }
+import ./name { Name, Spelling, with_plain_apostrophes }
 
 pub const max_drafts = 10_000
 
-pub type State { drafts: store.Table<Name, Draft> = store.Table(max_rows: max_drafts) }
+pub type State {
+  drafts: store.Table<Name, Draft, store.InMemory, NameIndexes> = store.Table(max_rows: max_drafts),
+}
+
+// This isn't unique, since earlier builds saved names that differ only in their apostrophes.
+data NameIndexes { plain: store.Index<Text> }
+
+NameIndexes is store.Indexes<Name, Draft> {
+  fn add_keys(edit self, name: Name, _draft: Draft) { @plain.add(with_plain_apostrophes(name)) }
+}
 
 pub State is store.Tables
 
@@ -36,7 +45,33 @@ pub type Handle { pub readonly name: Name, id: Text }
 
 pub fn State.names(self) -> List<Name> { @drafts.all().keys() }
 
-pub fn State.open(self, name: Name) -> Handle {
+// The names that differ from this one only in their apostrophes, if at all, in the list's order.
+fn State.names_like(self, name: Str) -> List<Name> {
+  @drafts.all_with_key(it => it.plain, with_plain_apostrophes(name)).keys()
+}
+
+// The saved name that a weaver means.
+fn State.name_for(self, typed: Spelling) -> Name {
+  // Every draft can be reached by its own name, whatever others are like it.
+  claim every name: Name {
+    if @drafts.has(name) and name == typed.exact { succeeds and result == name }
+  }
+
+  // Any other apostrophes reach a draft of that name too, and never one of another.
+  claim every name: Name {
+    if @drafts.has(name) and with_plain_apostrophes(name) == typed.plain { succeeds }
+  }
+
+  claim if succeeds {
+    @drafts.has(result) and with_plain_apostrophes(result) == typed.plain
+  }
+
+  names = @names_like(typed.exact)
+  names.first_where(name => name == typed.exact) else names.first() else fail CatalogError.missing
+}
+
+pub fn State.open(self, typed: Spelling) -> Handle {
+  name = @name_for(typed)
   draft = @drafts.get(name) else fail CatalogError.missing
   Handle { name, id: draft.id }
 }
@@ -48,7 +83,15 @@ pub fn State.draft(self, handle: Handle) -> Draft? {
 }
 
 pub fn State.add(edit self, name: Name, take draft: Draft) -> Handle {
-  if @drafts.has(name) { fail CatalogError.name_taken }
+  // No name gets a second spelling.
+  claim every other: Name {
+    if (old self).drafts.has(other)
+        and with_plain_apostrophes(other) == with_plain_apostrophes(name) {
+      fails
+    }
+  }
+
+  if not @names_like(name).is_empty() { fail CatalogError.name_taken }
   if @drafts.size() >= max_drafts { fail CatalogError.full }
   handle = Handle { name, id: draft.id }
   @drafts.insert(name, draft)
@@ -73,7 +116,8 @@ pub fn State.add_copy(edit self, from: Handle, name: Name, id: Str) -> Handle {
 }
 
 // A threaded draft stays, or another threading could be saved under its name.
-pub fn State.delete(edit self, name: Name) {
+pub fn State.delete(edit self, typed: Spelling) {
+  name = @name_for(typed)
   draft = @drafts.get(name) else fail CatalogError.missing
   if draft.stage is :threaded { fail CatalogError.threaded }
   @drafts.remove(name)

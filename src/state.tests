@@ -1,5 +1,8 @@
 import ./loom { Loom }
+import ./name { parse_name }
 import ./setup { plain_weave }
+
+fn typed(word: Str) -> Spelling { parse_name(word) else panic("{word} isn't a name") }
 
 fn sample(threads: Int, is_threaded: Bool, id: Str = "first") -> Draft {
   var draft = Draft(id, plain_weave(Loom { shafts: 2, pedals: 2 }, threads, 2))
@@ -21,17 +24,17 @@ test "a full catalog refuses a new draft or a copy, until one is deleted" {
   draft = sample(2, is_threaded: false)
   for number in 0..10_000 { _ = state.add("d{number}", draft) }
   expect state.add("faja", draft) fails :full
-  expect state.add_copy(state.open("d0"), "faja", "second") fails :full
+  expect state.add_copy(state.open(typed("d0")), "faja", "second") fails :full
 
-  state.delete("d1")
-  _ = state.add_copy(state.open("d0"), "faja", "second")
+  state.delete(typed("d1"))
+  _ = state.add_copy(state.open(typed("d0")), "faja", "second")
   expect state.names().size == 10_000
 }
 
 test "a draft that has just been deleted can't be edited or copied" {
   var state = State {}
   handle = state.add("faja", sample(2, is_threaded: false))
-  state.delete("faja")
+  state.delete(typed("faja"))
   expect state.update(handle, draft => draft.mark_threaded([0, 1])) fails :deleted
   expect state.apply(handle, :size(1, 1), [0, 1]) fails :deleted
   expect state.add_copy(handle, "corte", "second") fails :deleted
@@ -41,7 +44,7 @@ test "a draft that has just been deleted can't be edited or copied" {
 test "nor can one that takes its name be reached in its place, even if the first had no id" {
   var state = State {}
   handle = state.add("faja", sample(2, is_threaded: false, id: each("first", "")))
-  state.delete("faja")
+  state.delete(typed("faja"))
   successor = sample(2, is_threaded: false, id: "second")
   _ = state.add("faja", successor)
 
@@ -49,5 +52,5 @@ test "nor can one that takes its name be reached in its place, even if the first
   expect state.update(handle, draft => draft.mark_threaded([0, 1])) fails :deleted
   expect state.apply(handle, :size(1, 1), [0, 1]) fails :deleted
   expect state.add_copy(handle, "corte", "third") fails :deleted
-  expect state.draft(state.open("faja")) == successor
+  expect state.draft(state.open(typed("faja"))) == successor
 }

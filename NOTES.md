@@ -1,12 +1,7 @@
 # Notes
 
 ## Open questions about the spec
-- **Can the "threaded" mark be taken off?** The spec says "once", so it can't. To plan the loom's next cloth, copy the draft. The copy isn't marked, and remembers what is on the loom.
-- **Rethreading compared with what?** With this draft's threading if it's marked, or else with what was on the loom when the draft was copied. If there was nothing, every thread counts. Marking one draft never changes another's count, even a copy's.
-- **May a weaver press two pedals at once?** Taken as no. Each row has one pedal and each thread one shaft, so a cloth needs a pedal for each different row and a shaft for each different column.
-- **How long is overlong?** Each draft has its own limit, which starts at 5 crossings.
-- **Who may edit?** The spec names no accounts, so anyone who can connect. Nothing can be undone, and a threaded draft holds its name and its place in the catalog for good.
-- **Should reties decide between equally close threadings?** Only when one of them needs none. Otherwise the threading is chosen first, and another might have retied fewer pedals.
+None.
 
 ## Rules that must always hold
 1. The cloth that I see is the cloth that the setup weaves.
@@ -22,13 +17,20 @@
 11. Every draft in the list can be opened by the name shown there.
 
 ## Other rules
+- The mark is permanent. To plan the loom's next cloth, copy the draft. The copy isn't marked, and remembers what is on the loom.
+- Rethreading is counted against this draft's threading if it's marked, or else against what was on the loom when the draft was copied. If there was nothing, every thread counts. A copy doesn't learn of later marks.
+- A row has one pedal and a thread one shaft, so a cloth needs a pedal for each different row and a shaft for each different column.
+- Each draft has its own limit for loose threads, which starts at 5 crossings.
+- There's no sign-in, so anyone who can connect may edit. There's no undo, and a threaded draft holds its name and its place in the catalog for good.
 - `paint` and `loom` choose the threading closest to what's on the real loom, or to the draft's own if the loom is bare. So in a copy they may undo a move by hand that the cloth doesn't need.
 - If a painting can be woven by that least rethreading alone, the ties and the treadling are left as they are.
+- Otherwise the threading is chosen before the ties, so reties need not be the fewest possible.
 - With that threading, they retie as few pedals as they can, and after that keep as many rows on their pedals as they can. A pedal that falls out of use keeps its ties.
 - An edit of the setup is taken literally. Naming shaft 6 needs 6 shafts, even if a lower one is free.
 - `threading` and `treadling` also set the cloth's width and length.
 - On a threaded loom, the ties, the treadling and the number of rows can still change. Adding or removing threads counts as rethreading.
 - On a threaded loom, `mirror threads` keeps the threading and gets the mirrored cloth from the pedals, or is refused if they can't weave it.
+- On a threaded loom, the number of shafts or pedals needed allows for rethreading.
 - A change that needs both a larger loom and rethreading is refused for the loom's size.
 - A loose stretch is counted up to the cloth's edge, and doesn't wrap around to the next repeat.
 - Every loose row and thread is counted and marked. The five worst of each are also described, by their longest stretch.

@@ -56,7 +56,7 @@ A *thread* runs down the cloth (the warp) and a *row* across it (the weft). `#` 
 | `size THREADS ROWS` | Repeats the pattern to that size, or cuts it down |
 | `mirror threads`, `mirror rows` | Swaps left and right, or top and bottom |
 | `loom SHAFTS PEDALS` | Puts the same cloth on a loom of another size |
-| `limit CROSSINGS` | Sets how far a thread may lie loose |
+| `limit CROSSINGS` | Sets how far a thread may lie loose in this draft. A new draft starts at 5 |
 | `threaded` | Marks the loom as threaded, if the draft has the threading that you checked. This can't be undone, so `copy` the draft to plan another threading |
 | `show`, `help`, `quit` | Draws the screen again, lists the commands, or leaves |
 
@@ -73,7 +73,13 @@ Your *checked* threading is the one on the screen that answered your latest `new
 
 In a name, `'`, `ʼ` (U+02BC) and `’` (U+2019) are the same letter, and a new name is kept with `'`. Drafts that were saved under an earlier build keep their names, even two that differ only in apostrophes. Type the apostrophes as `list` shows them to get that draft. Any others get the first such draft in the list.
 
-The server holds 10,000 drafts, each of up to 1,000 threads and 1,000 rows, on looms of up to 64 shafts and 64 pedals. A line can take 1 MiB.
+## Limits
+- The server holds 10,000 drafts, each of up to 1,000 threads and 1,000 rows, on looms of up to 64 shafts and 64 pedals. A line can take 1 MiB.
+- A row has one pedal, so two can't be pressed at once.
+- There's no undo. Anyone who can connect can edit a draft, mark it for good, or delete one that isn't marked.
+- A copy counts its rethreading from what was on the loom when it was made, and doesn't learn of later marks.
+- The server chooses the threading before the ties, so its reties need not be the fewest possible.
+- The number needed in `ERR too_small` allows for rethreading, so a threaded loom may need more.
 
 ## What's proved
 These hold for every loom and cloth that the server takes. They are about the code that edits and copies drafts, and the lists that a screen is drawn from. Getting a typed command to that code, and its answer to the screen, is only tested. They assume that the store's library works as it says.

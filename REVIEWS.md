@@ -8,7 +8,7 @@ I read the spec, the code and the claims, and ran the built server. I tried odd 
 2. **Painting one thread could retie every pedal for nothing.** With `threading 1 1 3 4`, `treadling 1 2 3 4` and the ties 1-2, 2-3, 3-4 and 4-1, send `paint 1 2 . . # #`. Moving thread 2 to shaft 4 is enough. The server moved it to the empty shaft 2, and retied all four pedals.
 
 ### For the owner to decide
-Each was tried, and left as it is, since the spec is silent.
+Each was tried, and left as it is, since the spec is silent. The owner has since decided them all: 1, 4 and 7 are mended, and the rest are rules in NOTES.md.
 1. **`threaded` can lock in an edit that the weaver hasn't seen.** If `thread 1 3` arrives just before the mark, both are accepted, and the draft then differs from the real loom for good. It could be refused when the threading isn't the one last sent to that weaver, who would then have to send it again.
 2. **A copy doesn't learn of a later mark.** After `new p …`, `copy q`, `open p` and `threaded`, the identical `q` still says that every thread needs rethreading. Two copies likewise go on comparing with the old threading once one of them is marked. Drafts could instead belong to a named loom that holds one threading.
 3. **When some reties are needed, they aren't always the fewest.** Another threading that was just as close retied fewer in 43 of 600 random paintings of a 4 by 4 cloth, by up to two pedals. Choosing threading and ties together would take a much larger search.

@@ -82,14 +82,14 @@ pub fn State.draft(self, handle: Handle) -> Draft? {
   if draft.id == handle.id { draft } else { none }
 }
 
-pub fn State.add(edit self, name: Name, take draft: Draft) -> Handle {
-  // No name gets a second spelling.
-  claim every other: Name {
-    if (old self).drafts.has(other)
-        and with_plain_apostrophes(other) == with_plain_apostrophes(name) {
-      fails
-    }
+spec fn State.has_any_spelling_of(self, name: Name) -> Bool {
+  any saved: Name {
+    @drafts.has(saved) and with_plain_apostrophes(saved) == with_plain_apostrophes(name)
   }
+}
+
+pub fn State.add(edit self, name: Name, take draft: Draft) -> Handle {
+  claim if (old self).has_any_spelling_of(name) { fails }
 
   if not @names_like(name).is_empty() { fail CatalogError.name_taken }
   if @drafts.size() >= max_drafts { fail CatalogError.full }
@@ -99,6 +99,7 @@ pub fn State.add(edit self, name: Name, take draft: Draft) -> Handle {
 }
 
 pub fn State.add_copy(edit self, from: Handle, name: Name, id: Str) -> Handle {
+  claim if (old self).has_any_spelling_of(name) { fails }
   claim if succeeds {
     (old self).drafts.get(name) is none
       and (old self).draft(from) is some(original)

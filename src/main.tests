@@ -791,6 +791,15 @@ test "a name is the same with any of the three apostrophes" {
   })
 }
 
+test "a new draft or a copy is kept with the plain apostrophe, whichever was typed" {
+  typed = "q{each("'", "\u{2bc}", "\u{2019}")}an"
+  line = each("new {typed} 2 2 2 2", "copy {typed}")
+  with_server(() => {
+    accept_all("ana", ["new faja 2 2 2 2", line])
+    expect send("ana", "list") == "OK 2\nfaja\nq'an"
+  })
+}
+
 // Starts the server on drafts of those names, as an earlier build saved them.
 fn with_earlier_drafts(names: [Text], scenario: fn()) {
   scenarios.run(

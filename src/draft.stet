@@ -1,26 +1,43 @@
 // One design for one loom, and the edits that weavers make to it.
 import server/store
 import ./cloth { Cloth, Length, OutsideCloth }
+import ./colors { Colors }
 import ./edits { Edit }
 import ./fit
 import ./loom { Loom, LoomTooSmall }
-import ./setup { Sequence, Setup, moves }
+import ./setup { Sequence, Setup, moves, repeated }
 
 // What is on the real loom: nothing yet, this draft's own threading, or an earlier draft's.
 pub type Stage = bare | threaded | to_rethread(from: Sequence)
 
 pub type Draft {
   pub readonly setup: Setup,
+  pub readonly colors: Colors,
   pub readonly stage: Stage = :bare,
   pub float_limit: Length = 5,  // the most crossings that a thread may lie loose for
 
   // This tells a draft from any other that has had its name. It's empty in those saved without one.
   pub readonly id: Text = "",
 }
+  claim @colors.warp.size == @setup.threading.size and @colors.weft.size == @setup.treadling.size
 
-pub Draft is store.Row
+pub Draft is store.Row {
+  version = 2
 
-pub fn Draft.new(id: Str, take setup: Setup) -> Draft { Draft { id, setup } }
+  fn upgrade(take old: DraftV1) -> Draft {
+    colors = Colors.natural_for(old.setup)
+    Draft { setup: old.setup, colors, stage: old.stage, float_limit: old.float_limit, id: old.id }
+  }
+}
+
+// A draft as it was saved before yarn had colors.
+data DraftV1 { setup: Setup, stage: Stage = :bare, float_limit: Length = 5, id: Text = "" }
+
+pub DraftV1 is store.Row
+
+pub fn Draft.new(id: Str, take setup: Setup) -> Draft {
+  Draft { id, colors: Colors.natural_for(setup), setup }
+}
 
 // ## The real loom
 
@@ -32,7 +49,7 @@ pub fn Draft.mark_threaded(edit self, checked: [Size]) {
   claim succeeds == ((old @setup).threading == checked)
   claim if succeeds { @stage is :threaded and @setup.threading == checked }
   claim if fails { self == old self }
-  claim @setup == old @setup and @float_limit == old @float_limit
+  claim @setup == old @setup and @colors == old @colors and @float_limit == old @float_limit
 
   if @setup.threading != checked { fail ThreadingChanged {} }
   @stage = :threaded
@@ -48,6 +65,7 @@ pub fn Draft.unmarked_copy(self, id: Str) -> Draft {
 
 pub spec fn Draft.is_copy_of(self, original: Draft) -> Bool {
   @setup == original.setup
+    and @colors == original.colors
     and @float_limit == original.float_limit
     and if original.stage is :threaded {
       @stage is :to_rethread(from) and from == original.setup.threading
@@ -114,6 +132,7 @@ pub fn Draft.apply(edit self, change: Edit) {
 
   // An accepted edit does what it says, and no more.
   claim if succeeds { change.leads_to(old @setup, @setup) }
+  claim if succeeds { change.leads_to_colors(old @colors, @colors) }
   claim @float_limit == old @float_limit and @id == old @id
 
   // Mirroring reverses the setup itself, unless that would alter a threaded loom.
@@ -162,6 +181,7 @@ pub fn Draft.apply(edit self, change: Edit) {
     fail NeedsRethreading { threads: threads_to_change(@setup.threading, changed.threading).size }
   }
 
+  @colors = @colors_after(change)
   @setup = changed
 }
 
@@ -189,6 +209,18 @@ fn Draft.setup_after(self, change: Edit) -> Setup {
     :mirror(direction) => @setup.mirrored(direction)
     :paint(patch) => @refit(@setup.weave().painted(patch), @setup.loom)
     :loom(loom) => @refit(@setup.weave(), loom)
+  }
+}
+
+fn Draft.colors_after(self, change: Edit) -> Colors {
+  claim change.leads_to_colors(@colors, result)
+
+  match change {
+    :threading(shafts) => Colors { ..@colors, warp: repeated(@colors.warp, shafts.size) }
+    :treadling(pedals) => Colors { ..@colors, weft: repeated(@colors.weft, pedals.size) }
+    :size(threads, rows) => @colors.resized(threads, rows)
+    :mirror(direction) => @colors.mirrored(direction)
+    :thread(_, _) | :press(_, _) | :tie(_, _) | :paint(_) | :loom(_) => @colors
   }
 }
 

@@ -1,6 +1,7 @@
 // The edits that weavers make, and what each one means. Draft.apply is proved against these
 // definitions, so they say what an edit has to do without sharing the code that does it.
 import ./cloth { Cloth, Direction, Length, OutsideCloth, Patch }
+import ./colors { Colors }
 import ./fit
 import ./loom { Loom }
 import ./setup { Sequence, Setup, moves }
@@ -41,6 +42,21 @@ pub spec fn Edit.leads_to(self, before: Setup, after: Setup) -> Bool {
   }
 }
 
+// The same for the yarn's colors.
+pub spec fn Edit.leads_to_colors(self, before: Colors, after: Colors) -> Bool {
+  same_warp = after.warp == before.warp
+  same_weft = after.weft == before.weft
+  match self {
+    :threading(shafts) => repeats(after.warp, before.warp, shafts.size) and same_weft
+    :treadling(pedals) => repeats(after.weft, before.weft, pedals.size) and same_warp
+    :size(threads, rows) =>
+      repeats(after.warp, before.warp, threads) and repeats(after.weft, before.weft, rows)
+    :mirror(:threads) => after.warp == before.warp.reversed() and same_weft
+    :mirror(:rows) => after.weft == before.weft.reversed() and same_warp
+    :thread(_, _) | :press(_, _) | :tie(_, _) | :paint(_) | :loom(_) => same_warp and same_weft
+  }
+}
+
 // Whether every way to make the edit leaves at least that many threads off their `home` shafts.
 pub spec fn Edit.moves_at_least(self, before: Setup, home: [Size], threads: Int) -> Bool {
   every after: Setup {
@@ -66,7 +82,7 @@ spec fn has_one_retied(after: Setup, before: Setup, retied: Int, shafts: [Size])
   }
 }
 
-spec fn repeats(after: [Size], pattern: [Size], length: Int) -> Bool {
+spec fn repeats<T: Exact>(after: [T], pattern: [T], length: Int) -> Bool {
   after.size == length
     and pattern.size > 0
     and every at, part in after { part == pattern[at % pattern.size] }

@@ -868,3 +868,25 @@ test "every command reads a name as a plain model does, whatever was saved befor
     }
   })
 }
+
+// ## Colors
+
+test "drafts that were saved before yarn had colors look just as they did" {
+  with_earlier_drafts(["vieja", "nueva", "movida", "faja"], () => {
+    body = """
+      loom 4 4
+      threading 1 2 1 2
+      tie 1 1
+      tie 2 2
+      treadling 1 2
+           1
+         1 #.#.
+         2 .#.#
+      loose 0 (limit 5)
+      """
+    expect send("ana", "open vieja") == "OK\ndraft vieja (threaded)\n{body}\nrethread 0\nend"
+    expect send("ana", "open nueva") == "OK\ndraft nueva\n{body}\nrethread 0\nend"
+    expect send("ana", "open faja") == "OK\ndraft faja\n{body}\nrethread 4 (at 1-4)\nend"
+    expect send("ana", "open movida").ends_with(" #.#\nloose 0 (limit 7)\nrethread 1 (at 4)\nend")
+  })
+}

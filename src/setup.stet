@@ -166,7 +166,9 @@ pub fn Setup.resized(self, threads: Length, rows: Length) -> Setup {
   Setup { ..self, threading: repeated(@threading, threads), treadling: repeated(@treadling, rows) }
 }
 
-fn repeated(pattern: Sequence, length: Length) -> List<Size> {
+pub fn repeated<T: Copy>(pattern: [T], length: Length) -> List<T> {
+  proved require pattern.size > 0
+
   List.filled_by(length, at => pattern[at % pattern.size])
 }
 

@@ -1,0 +1,42 @@
+// The colors of a cloth's yarn.
+import ./cloth { Direction, Length, max_length }
+import ./setup { Setup, repeated }
+
+// A color is the letter that weavers type for it.
+pub type Color = u8 where 'a' <= it <= 'z'
+
+pub const natural: Color = 'n'
+
+// The color of each thread, or of each row.
+pub type ColorOrder = List<Color> where 1 <= it.size <= max_length
+
+pub data Colors { warp: ColorOrder, weft: ColorOrder }
+
+pub fn Colors.natural_for(setup: Setup) -> Colors {
+  Colors {
+    warp: List.filled(setup.threading.size, natural),
+    weft: List.filled(setup.treadling.size, natural),
+  }
+}
+
+pub fn Colors.resized(self, threads: Length, rows: Length) -> Colors {
+  Colors { warp: repeated(@warp, threads), weft: repeated(@weft, rows) }
+}
+
+pub fn Colors.mirrored(self, direction: Direction) -> Colors {
+  @with_order(direction, @order_of(direction).reversed())
+}
+
+fn Colors.order_of(self, direction: Direction) -> read ColorOrder {
+  match direction {
+    :threads => @warp
+    :rows => @weft
+  }
+}
+
+fn Colors.with_order(self, direction: Direction, take order: ColorOrder) -> Colors {
+  match direction {
+    :threads => Colors { ..self, warp: order }
+    :rows => Colors { ..self, weft: order }
+  }
+}

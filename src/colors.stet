@@ -1,5 +1,5 @@
 // The colors of a cloth's yarn.
-import ./cloth { Direction, Length, max_length }
+import ./cloth { Direction, Length, OutsideCloth, max_length }
 import ./setup { Setup, repeated }
 
 // A color is the letter that weavers type for it.
@@ -17,6 +17,24 @@ pub fn Colors.natural_for(setup: Setup) -> Colors {
     warp: List.filled(setup.threading.size, natural),
     weft: List.filled(setup.treadling.size, natural),
   }
+}
+
+pub fn Colors.are_natural(self) -> Bool { (@warp + @weft).all(color => color == natural) }
+
+// Repeats the pattern from the first thread or row to the cloth's edge.
+pub fn Colors.striped(self, direction: Direction, pattern: ColorOrder) -> Colors {
+  @with_order(direction, repeated(pattern, @order_of(direction).size))
+}
+
+// One color for the threads or rows from `first` to `last`, with both of those included.
+pub data Dye { first: Size, last: Size, color: Color } where first <= last
+
+pub fn Colors.dyed(self, direction: Direction, dye: Dye) -> Colors {
+  order = @order_of(direction)
+  if dye.last >= order.size { fail OutsideCloth {} }
+  @with_order(direction, List.filled_by(order.size, at => {
+    if dye.first <= at <= dye.last { dye.color } else { order[at] }
+  }))
 }
 
 pub fn Colors.resized(self, threads: Length, rows: Length) -> Colors {

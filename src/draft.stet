@@ -209,13 +209,16 @@ fn Draft.setup_after(self, change: Edit) -> Setup {
     :mirror(direction) => @setup.mirrored(direction)
     :paint(patch) => @refit(@setup.weave().painted(patch), @setup.loom)
     :loom(loom) => @refit(@setup.weave(), loom)
+    :stripe(_, _) | :dye(_, _) => @setup
   }
 }
 
 fn Draft.colors_after(self, change: Edit) -> Colors {
-  claim change.leads_to_colors(@colors, result)
+  claim if succeeds { change.leads_to_colors(@colors, result) }
 
   match change {
+    :stripe(direction, pattern) => @colors.striped(direction, pattern)
+    :dye(direction, dye) => @colors.dyed(direction, dye)
     :threading(shafts) => Colors { ..@colors, warp: repeated(@colors.warp, shafts.size) }
     :treadling(pedals) => Colors { ..@colors, weft: repeated(@colors.weft, pedals.size) }
     :size(threads, rows) => @colors.resized(threads, rows)

@@ -1,7 +1,7 @@
 // The edits that weavers make, and what each one means. Draft.apply is proved against these
 // definitions, so they say what an edit has to do without sharing the code that does it.
 import ./cloth { Cloth, Direction, Length, OutsideCloth, Patch }
-import ./colors { Colors }
+import ./colors { Color, ColorOrder, Colors, Dye }
 import ./fit
 import ./loom { Loom }
 import ./setup { Sequence, Setup, moves }
@@ -16,6 +16,8 @@ pub type Edit =
   | mirror(Direction)
   | paint(Patch)
   | loom(Loom)
+  | stripe(Direction, ColorOrder)
+  | dye(Direction, Dye)
 
 // Whether `after` has the edit made, and all that the edit isn't about left as it was.
 pub spec fn Edit.leads_to(self, before: Setup, after: Setup) -> Bool {
@@ -39,6 +41,7 @@ pub spec fn Edit.leads_to(self, before: Setup, after: Setup) -> Bool {
     :mirror(direction) => after.weave().is_mirror_of(before.weave(), direction)
     :paint(patch) => after.weave().is_painting_of(before.weave(), patch)
     :loom(_) => after.weaves(before.weave())
+    :stripe(_, _) | :dye(_, _) => same_threading and same_ties and same_treadling
   }
 }
 
@@ -47,6 +50,10 @@ pub spec fn Edit.leads_to_colors(self, before: Colors, after: Colors) -> Bool {
   same_warp = after.warp == before.warp
   same_weft = after.weft == before.weft
   match self {
+    :stripe(:threads, pattern) => repeats(after.warp, pattern, before.warp.size) and same_weft
+    :stripe(:rows, pattern) => repeats(after.weft, pattern, before.weft.size) and same_warp
+    :dye(:threads, dye) => has_range_dyed(after.warp, before.warp, dye) and same_weft
+    :dye(:rows, dye) => has_range_dyed(after.weft, before.weft, dye) and same_warp
     :threading(shafts) => repeats(after.warp, before.warp, shafts.size) and same_weft
     :treadling(pedals) => repeats(after.weft, before.weft, pedals.size) and same_warp
     :size(threads, rows) =>
@@ -82,6 +89,12 @@ spec fn has_one_retied(after: Setup, before: Setup, retied: Int, shafts: [Size])
   }
 }
 
+spec fn has_range_dyed(after: [Color], before: [Color], dye: Dye) -> Bool {
+  after.size == before.size and every at, color in after {
+    color == if at < dye.first or at > dye.last { before[at] } else { dye.color }
+  }
+}
+
 spec fn repeats<T: Exact>(after: [T], pattern: [T], length: Int) -> Bool {
   after.size == length
     and pattern.size > 0
@@ -94,7 +107,10 @@ pub spec fn Edit.is_within(self, before: Setup) -> Bool {
     :thread(thread, _) => thread < before.threading.size
     :press(row, _) => row < before.treadling.size
     :paint(patch) => patch.fits_on(before.weave())
+    :dye(:threads, dye) => dye.last < before.threading.size
+    :dye(:rows, dye) => dye.last < before.treadling.size
     :threading(_) | :treadling(_) | :tie(_, _) | :size(_, _) | :mirror(_) | :loom(_) => true
+    :stripe(_, _) => true
   }
 }
 
@@ -109,7 +125,7 @@ pub spec fn Edit.needs(self, before: Setup) -> Needs fails OutsideCloth {
     :treadling(pedals) => Needs { shafts: 0, pedals: highest_number(pedals) }
     :press(_, pedal) => Needs { shafts: 0, pedals: pedal + 1 }
     :tie(pedal, shafts) => Needs { shafts: highest_number(shafts), pedals: pedal + 1 }
-    :size(_, _) | :mirror(_) => Needs { shafts: 0, pedals: 0 }
+    :size(_, _) | :mirror(_) | :stripe(_, _) | :dye(_, _) => Needs { shafts: 0, pedals: 0 }
     :paint(patch) => needs_of(before.weave().painted(patch))
     :loom(_) => needs_of(before.weave())
   }

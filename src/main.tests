@@ -369,7 +369,14 @@ test "help lists the commands, and quit ends the connection" {
   with_server(() => {
     lines = send("ana", "HELP\r").lines().map(line => "{line}")
     expect lines[0] == "OK {lines.size - 1}"
-    expect lines.any(line => line.starts_with("paint ROW THREAD PATTERN..."))
+    for usage in [
+      "paint ROW THREAD PATTERN...",
+      "warp STRIPE...",
+      "weft STRIPE...",
+      "dye threads|rows FIRST LAST COLOR",
+    ] {
+      expect lines.any(line => line.starts_with(usage))
+    }
 
     reply = write_bytes("ana", "quit\nlist\n", 1s)
     expect reply.bytes() == "OK\n"
@@ -888,5 +895,66 @@ test "drafts that were saved before yarn had colors look just as they did" {
     expect send("ana", "open nueva") == "OK\ndraft nueva\n{body}\nrethread 0\nend"
     expect send("ana", "open faja") == "OK\ndraft faja\n{body}\nrethread 4 (at 1-4)\nend"
     expect send("ana", "open movida").ends_with(" #.#\nloose 0 (limit 7)\nrethread 1 (at 4)\nend")
+  })
+}
+
+fn has_stripes(screen: Str, warp: Str, weft: Str) -> Bool {
+  screen.contains("\nwarp {warp}\nweft {weft}\n")
+}
+
+// Ana makes a plaid while Ixchel watches.
+fn share_plaid() {
+  accept_all("ana", ["new cuadros 4 4 7 4"])
+  accept_all("ixchel", ["open cuadros"])
+  accept_all("ana", ["warp 3r w", "weft 2b 2w"])
+}
+
+test "colors are repeated, cut and mirrored with the cloth" {
+  with_server(() => {
+    share_plaid()
+    accept_all("ana", ["dye threads 1 2 g", "size 10 5"])
+    expect has_stripes(send("ana", "show"), "2g r w 3r 2g r", "2b 2w b")
+    accept_all("ana", ["threading 1 2 3 4 1", "treadling 1 2 1 2 1 2"])
+    expect has_stripes(send("ana", "show"), "2g r w r", "2b 2w 2b")
+
+    accept_all("ana", ["dye rows 6 6 y", "mirror threads"])
+    for line in ["mirror rows", "loom 6 6"] {
+      screen = send("ana", line)
+      expect has_stripes(screen, "r w r 2g", "y b 2w 2b")
+    }
+  })
+}
+
+test "colors that are malformed or past the edge are refused, but long stripes are cut" {
+  with_server(() => {
+    accept_all("ana", ["new cuadros 6 6 5 6"])
+    before = send("ana", "weft b")
+    for line in [
+      "warp", "warp 0r", "warp 1001r", "warp R", "weft rw", "weft 3", "dye threads 3 2 r",
+      "dye rows 1 2 2r", "paint 1 1 R",
+    ] {
+      expect send("ana", line).starts_with("ERR usage: ")
+    }
+
+    expect send("ana", "dye threads 5 6 r") == "ERR outside: that goes past the edge of the cloth"
+    expect send("ana", "show") == before
+    expect has_stripes(send("ana", "warp 1r 1000r b"), "5r", "6b")
+  })
+}
+
+test "colors that are set at once are all kept, on every screen and through a power failure" {
+  with_server(() => {
+    accept_all("ana", ["new faja 2 2 3 2"])
+    for weaver in ["ixchel", "rosa"] { accept_all(weaver, ["open faja"]) }
+    edits = [("ana", "dye threads 1 1 a"), ("ixchel", "dye threads 3 3 z"), ("rosa", "weft b")]
+    screens = simulate(
+      only: [],
+      () => tasks.map(edits, ((who, line)) => send(who, line) + "\n" + receive(who)),
+    )
+    expect screens.all(screen => has_stripes(screen, "a n z", "2b"))
+
+    power_loss()
+    start([])
+    expect has_stripes(send("juana", "open faja"), "a n z", "2b")
   })
 }

@@ -4,6 +4,8 @@ import ./reader { Shown, columns_of, weave }
 
 type Small = Int where 1 <= it <= 4
 type Smalls = List<Small> where 1 <= it.size <= 4
+type Letter = n | r | w
+type Stripes = List<(Small, Letter)> where 1 <= it.size <= 3
 
 pub type Command =
   | threading(Smalls)
@@ -14,6 +16,10 @@ pub type Command =
   | size(Small, Small)
   | mirror_threads
   | mirror_rows
+  | warp(Stripes)
+  | weft(Stripes)
+  | dye_threads(Small, Small, Letter)
+  | dye_rows(Small, Small, Letter)
   | dab(row: Small, thread: Small, is_warp_on_top: Bool)
   | paint([[Bool; 3]; 2])
   | loom(Small, Small)
@@ -22,6 +28,10 @@ pub type Command =
   | show
 
 fn spaced(numbers: [Small]) -> Text { numbers.map(number => "{number}").join(" ") }
+
+fn typed(stripes: Stripes) -> Text {
+  stripes.map(((count, letter)) => "{count}{letter.name}").join(" ")
+}
 
 fn symbol(is_warp_on_top: Bool) -> Text {
   if is_warp_on_top { "#" } else { "." }
@@ -39,6 +49,10 @@ pub fn Command.line(self) -> Text {
     :size(threads, rows) => "size {threads} {rows}"
     :mirror_threads => "mirror threads"
     :mirror_rows => "mirror rows"
+    :warp(stripes) => "warp {typed(stripes)}"
+    :weft(stripes) => "weft {typed(stripes)}"
+    :dye_threads(first, last, letter) => "dye threads {first} {last} {letter.name}"
+    :dye_rows(first, last, letter) => "dye rows {first} {last} {letter.name}"
     :dab(row, thread, is_warp_on_top) => "paint {row} {thread} {symbol(is_warp_on_top)}"
     :paint(block) => "paint 1 1 {picture(block).join(" ")}"
     :loom(shafts, pedals) => "loom {shafts} {pedals}"
@@ -73,12 +87,26 @@ pub fn outcome(command: Command, before: Shown, home: [Int], checked: [Int]) -> 
       after.threading = List.filled_by(threads, at => before.threading[at % before.threading.size])
       after.treadling = List.filled_by(rows, at => before.treadling[at % before.treadling.size])
     }
-    :mirror_threads if before.is_threaded => return fitted(
-      Shown { ..before, cloth: columns_of(columns_of(before.cloth).reversed()) },
-      home,
-    )
-    :mirror_threads => after.threading.reverse()
-    :mirror_rows => after.treadling.reverse()
+    :mirror_threads => {
+      after.warp = backward(before.warp)
+      if before.is_threaded {
+        return fitted(Shown { ..after, cloth: before.cloth.map(row => backward(row)) }, home)
+      }
+
+      after.threading.reverse()
+    }
+    :mirror_rows => {
+      after.weft = backward(before.weft)
+      after.treadling.reverse()
+    }
+    :warp(stripes) => after.warp = spelled_out(stripes)
+    :weft(stripes) => after.weft = spelled_out(stripes)
+    :dye_threads(first, last, _) | :dye_rows(first, last, _) if first > last =>
+      return :refused("ERR usage: FIRST can't be above LAST")
+    :dye_threads(first, last, letter) =>
+      after.warp = dyed(before.warp, first, last, letter) else return :refused(outside)
+    :dye_rows(first, last, letter) =>
+      after.weft = dyed(before.weft, first, last, letter) else return :refused(outside)
     :dab(row, thread, is_warp_on_top) =>
       return painted(before, row, thread, [symbol(is_warp_on_top)], home)
     :paint(block) => return painted(before, 1, 1, picture(block), home)
@@ -98,7 +126,20 @@ pub fn outcome(command: Command, before: Shown, home: [Int], checked: [Int]) -> 
   }
 
   after.cloth = weave(after.threading, after.ties, after.treadling)
+  after.warp = after.warp.repeat(after.threading.size).first_bytes(after.threading.size)
+  after.weft = after.weft.repeat(after.treadling.size).first_bytes(after.treadling.size)
   :exactly(after)
+}
+
+fn backward(letters: Str) -> Text { letters.bytes.reversed().utf8_lossy() }
+
+fn spelled_out(stripes: Stripes) -> Text {
+  stripes.map(((count, letter)) => letter.name.repeat(count)).join("")
+}
+
+fn dyed(letters: Str, first: Int, last: Int, letter: Letter) -> Text? {
+  rest = try letters.slice(last, letters.size)
+  "{letters[..first - 1]}{letter.name.repeat(last - first + 1)}{rest}"
 }
 
 // The sender's checked threading, once her command has taken the draft from `before` to `after`.

@@ -1,5 +1,6 @@
 // Parses the lines that weavers send.
 import ./cloth { Cloth, Length, Patch, max_length }
+import ./colors { Color, ColorOrder, Dye }
 import ./edits { Edit }
 import ./loom { Loom, PartCount, max_parts }
 import ./name { Name, Spelling, max_name_length, parse_name }
@@ -34,6 +35,9 @@ table Verb  | arguments: Str                    | summary: Str {
   tie       | "PEDAL [SHAFT...]"                | "say which shafts a pedal lifts"
   size      | "THREADS ROWS"                    | "repeat the pattern, or cut it down"
   mirror    | "threads|rows"                    | "swap left and right, or top and bottom"
+  warp      | "STRIPE..."                       | "color every thread, as in: warp 8r w 4b"
+  weft      | "STRIPE..."                       | "color every row, as in: weft 2b 2w"
+  dye       | "threads|rows FIRST LAST COLOR"   | "give a range one color, from a to z"
   paint     | "ROW THREAD PATTERN..."           | "paint rows: # warp on top, . weft"
   loom      | "SHAFTS PEDALS"                   | "weave the same cloth on another loom"
   threaded  | ""                                | "mark the loom as threaded, for good"
@@ -86,6 +90,10 @@ fn read_edit(verb: Verb, words: [Str]) -> Edit {
     (:size, [threads, rows]) => :size(read_length(threads), read_length(rows))
     (:mirror, ["threads"]) => :mirror(:threads)
     (:mirror, ["rows"]) => :mirror(:rows)
+    (:warp, [_, ..]) => :stripe(:threads, read_stripes(words))
+    (:weft, [_, ..]) => :stripe(:rows, read_stripes(words))
+    (:dye, ["threads", first, last, color]) => :dye(:threads, read_dye(first, last, color))
+    (:dye, ["rows", first, last, color]) => :dye(:rows, read_dye(first, last, color))
     (:paint, [row, thread, _, ..]) => :paint(Patch {
       row: read_index(row),
       thread: read_index(thread),
@@ -133,6 +141,44 @@ fn read_part_count(word: Str) -> PartCount {
 
 fn read_loom(shafts: Str, pedals: Str) -> Loom {
   Loom { shafts: read_part_count(shafts), pedals: read_part_count(pedals) }
+}
+
+fn read_color(word: [u8]) -> Color {
+  if word is [letter] and Color.of(letter) is some(color) { return color }
+  fail ParseError.usage("a color is one letter from a to z")
+}
+
+// A line's stripes may add up to millions of threads, so those past the largest cloth are cut here.
+fn read_stripes(words: [Str]) -> ColorOrder {
+  proved require words.size > 0
+
+  var pattern = List<Color>()
+  for word in words {
+    (count, color) = read_stripe(word)
+    pattern.grow_by(min(count, max_length - pattern.size), color)
+  }
+
+  pattern
+}
+
+const digits = ascii_set("0123456789")
+
+fn read_stripe(word: [u8]) -> (Length, Color) {
+  count_size = word.skip(0, digits)
+  color = read_color(word[count_size..])
+  if count_size == 0 { return (1, color) }
+  if word[..count_size].to_int() is some(count) and 1 <= count <= max_length {
+    return (count, color)
+  }
+
+  fail ParseError.usage("a stripe's count is 1 to {max_length}")
+}
+
+fn read_dye(first_word: Str, last_word: Str, color: Str) -> Dye {
+  first = read_index(first_word)
+  last = read_index(last_word)
+  if first > last { fail ParseError.usage("FIRST can't be above LAST") }
+  Dye { first, last, color: read_color(color) }
 }
 
 // Each word is a row.

@@ -16,6 +16,16 @@ test "each kind of mistake is explained" {
     ("paint 1 1 {"#".repeat(1_001)}", "a draft has 1 to 1000 threads and rows"),
     ("loom 4 65", "a loom has 1 to 64 shafts and pedals"),
     ("limit 0", "the limit is 1 to 1000"),
+    ("warp", "warp STRIPE..."),
+    ("warp 0r", "a stripe's count is 1 to 1000"),
+    ("warp {"9".repeat(30)}r", "a stripe's count is 1 to 1000"),
+    ("warp +3r", "a color is one letter from a to z"),
+    ("weft 2ñ", "a color is one letter from a to z"),
+    ("weft 1000a z \{", "a color is one letter from a to z"),
+    ("dye rows 1 1 `", "a color is one letter from a to z"),
+    ("dye rows 2001 2000 r", "FIRST can't be above LAST"),
+    ("dye threads 0 1 r", "numbers start at 1"),
+    ("dye warp 1 2 r", "dye threads|rows FIRST LAST COLOR"),
     ("paint 1 1 ## #", "the patterns must all be the same length"),
     ("paint 1 1 #ñ", "a pattern has # for warp on top and . for weft on top"),
   ] {

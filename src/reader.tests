@@ -9,6 +9,8 @@ pub data Shown {
   threading: List<Int>,
   ties: List<List<Int>>,  // the shafts of each pedal
   treadling: List<Int>,
+  warp: Text,  // a letter for each thread
+  weft: Text,  // and for each row
   cloth: List<Text>,
   limit: Int,
 }
@@ -32,6 +34,21 @@ pub fn read_screen(text: Str, on_loom: [Int]) -> Shown {
   }
 
   treadling = numbers_after("treadling", lines.remove(0))
+  is_colored = lines[0].starts_with("warp ")
+  warp = if is_colored {
+    stripes_after("warp", lines.remove(0))
+  } else {
+    "n".repeat(threading.size)
+  }
+
+  weft = if is_colored {
+    stripes_after("weft", lines.remove(0))
+  } else {
+    "n".repeat(treadling.size)
+  }
+
+  expect warp.size == threading.size and weft.size == treadling.size
+  expect is_colored == (warp + weft).bytes.any(letter => letter != 'n')
   expect (threading + ties.flat_map(each => each)).all(shaft => 1 <= shaft <= shafts)
   cloth = weave(threading, ties, treadling)
   columns = columns_of(cloth)
@@ -56,7 +73,7 @@ pub fn read_screen(text: Str, on_loom: [Int]) -> Shown {
 
   expect_rethreading(lines.remove(0), on_loom, threading)
   expect lines == ["end"]
-  Shown { name, is_threaded, shafts, pedals, threading, ties, treadling, cloth, limit }
+  Shown { name, is_threaded, shafts, pedals, threading, ties, treadling, warp, weft, cloth, limit }
 }
 
 pub fn weave(threading: [Int], ties: [List<Int>], treadling: [Int]) -> List<Text> {
@@ -75,6 +92,22 @@ fn numbers_after(first: Str, line: Str) -> List<Int> {
   words = line.words().list()
   expect words[0] == first
   words[1..].map(number)
+}
+
+// Spells the stripes out, with a letter for each thread or row.
+fn stripes_after(first: Str, line: Str) -> Text {
+  words = line.split(' ').list()
+  expect words[0] == first
+
+  var letters = ""
+  for stripe in words[1..] {
+    letter = stripe.last_bytes(1)
+    count = stripe.trim_suffix(letter)
+    expect count != "1" and not letters.ends_with(letter)  // Neighbors share a stripe.
+    letters.add(letter.repeat(if count.is_empty() { 1 } else { number(count) }))
+  }
+
+  letters
 }
 
 // The last digit of each number stands over its thread.

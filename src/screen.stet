@@ -1,6 +1,7 @@
 // Draws a draft as the text that every weaver sees. The setup's lines are written as the commands
 // that would make them.
 import ./cloth { Cloth }
+import ./colors { Color, Colors }
 import ./draft { Draft, is_ascending }
 import ./floats { Loose, find_loose }
 import ./name { Name }
@@ -20,6 +21,7 @@ pub fn render(name: Name, draft: Draft) -> Text {
 
   var screen = "draft {name}{if draft.stage is :threaded { " (threaded)" } else { "" }}\n"
   add_setup(edit screen, draft.setup)
+  if not draft.colors.are_natural() { add_stripes(edit screen, draft.colors) }
   add_cloth(edit screen, cloth, loose)
   add_loose(edit screen, loose, draft.float_limit)
   add_rethreading(edit screen, draft.rethreading())
@@ -42,6 +44,16 @@ fn add_setup(edit screen: Text, setup: Setup) {
 }
 
 fn numbers(indexes: [Size]) -> Text { indexes.map(index => "{index + 1}").join(" ") }
+
+fn add_stripes(edit screen: Text, colors: Colors) {
+  screen.add("warp {stripes(colors.warp)}\nweft {stripes(colors.weft)}\n")
+}
+
+// Joins neighbors of one color, as in "3r w 3r".
+fn stripes(order: [Color]) -> Text {
+  runs = order.chunks_by(color => color)
+  runs.map(run => "{if run.size > 1 { "{run.size}" } else { "" }}{Char(run[0])}").join(" ")
+}
 
 // A ! stands after each loose row, and under each loose thread.
 fn add_cloth(edit screen: Text, cloth: Cloth, loose: LooseThreads) {

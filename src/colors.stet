@@ -21,6 +21,37 @@ pub fn Colors.natural_for(setup: Setup) -> Colors {
 
 pub fn Colors.are_natural(self) -> Bool { (@warp + @weft).all(color => color == natural) }
 
+// The color that shows at each crossing, a row at a time.
+pub type Face = List<List<Color>>
+
+pub spec fn is_mirrored_face(after: Face, before: Face, direction: Direction) -> Bool {
+  after.size == before.size and every at, row in after {
+    match direction {
+      :threads => row == before[at].reversed()
+      :rows => row == before[before.size - 1 - at]
+    }
+  }
+}
+
+// How many threads and rows have one color.
+pub data YarnCount { color: Color, threads: Size, rows: Size }
+
+// The yarn to prepare, in alphabetical order.
+pub fn Colors.yarn_counts(self) -> List<YarnCount> {
+  claim every color in @warp + @weft { result.any(yarn => yarn.color == color) }
+  claim result.all_distinct(yarn => yarn.color)
+  claim every yarn in result {
+    yarn.threads == @warp.count(color => color == yarn.color)
+      and yarn.rows == @weft.count(color => color == yarn.color)
+  }
+
+  Set.of(@warp + @weft).keys().sorted().map(color => YarnCount {
+    color,
+    threads: @warp.count(each => each == color),
+    rows: @weft.count(each => each == color),
+  })
+}
+
 // Repeats the pattern from the first thread or row to the cloth's edge.
 pub fn Colors.striped(self, direction: Direction, pattern: ColorOrder) -> Colors {
   @with_order(direction, repeated(pattern, @order_of(direction).size))

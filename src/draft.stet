@@ -1,7 +1,7 @@
 // One design for one loom, and the edits that weavers make to it.
 import server/store
 import ./cloth { Cloth, Length, OutsideCloth }
-import ./colors { Colors }
+import ./colors { Colors, Face, is_mirrored_face }
 import ./edits { Edit }
 import ./fit
 import ./loom { Loom, LoomTooSmall }
@@ -37,6 +37,20 @@ pub DraftV1 is store.Row
 
 pub fn Draft.new(id: Str, take setup: Setup) -> Draft {
   Draft { id, colors: Colors.natural_for(setup), setup }
+}
+
+pub fn Draft.face(self) -> Face {
+  // Each crossing shows the color of the yarn on top.
+  claim result.size == @setup.treadling.size and every row, shown in result {
+    shown.size == @setup.threading.size and every thread, color in shown {
+      color == if @setup.lifts(row, thread) { @colors.warp[thread] } else { @colors.weft[row] }
+    }
+  }
+
+  cloth = @setup.weave()
+  List.filled_by(cloth.rows.size, row => List.filled_by(cloth.width, thread => {
+    if cloth.rows[row][thread] { @colors.warp[thread] } else { @colors.weft[row] }
+  }))
 }
 
 // ## The real loom
@@ -138,6 +152,11 @@ pub fn Draft.apply(edit self, change: Edit) {
   // Mirroring reverses the setup itself, unless that would alter a threaded loom.
   claim if change is :mirror(direction) and (direction is :rows or @stage is not :threaded) {
     succeeds and @setup.is_mirror_of(old @setup, direction)
+  }
+
+  // Threaded or not, an accepted mirror gives exactly the mirrored face.
+  claim if succeeds and change is :mirror(direction) {
+    is_mirrored_face(@face(), (old self).face(), direction)
   }
 
   // It's refused if it goes past the cloth's edge, or else if it needs more than the loom has.

@@ -902,11 +902,52 @@ fn has_stripes(screen: Str, warp: Str, weft: Str) -> Bool {
   screen.contains("\nwarp {warp}\nweft {weft}\n")
 }
 
+// The rows of the face on one screen, with a space between them.
+fn face_in(screen: Str) -> Text {
+  face = screen.cut_text("\nface\n").1 else panic("the screen has no face")
+  face.cut_text("\nyarn ").0.lines()[1..].map(line => line[5..]).join(" ")
+}
+
 // Ana makes a plaid while Ixchel watches.
 fn share_plaid() {
   accept_all("ana", ["new cuadros 4 4 7 4"])
   accept_all("ixchel", ["open cuadros"])
   accept_all("ana", ["warp 3r w", "weft 2b 2w"])
+}
+
+test "everyone sees the stripes, the colored cloth and the yarn to prepare" {
+  with_server(() => {
+    share_plaid()
+    expected = """
+      draft cuadros
+      loom 4 4
+      threading 1 2 1 2 1 2 1
+      tie 1 1
+      tie 2 2
+      treadling 1 2 1 2
+      warp 3r w 3r
+      weft 2b 2w
+           1
+         1 #.#.#.#
+         2 .#.#.#.
+         3 #.#.#.#
+         4 .#.#.#.
+      face
+           1
+         1 rbrbrbr
+         2 brbwbrb
+         3 rwrwrwr
+         4 wrwwwrw
+      yarn b threads 0 rows 2
+      yarn r threads 6 rows 0
+      yarn w threads 1 rows 2
+      loose 0 (limit 5)
+      rethread 7 (at 1-7)
+      end
+      """
+    expect receive("ixchel").ends_with("\nend\n{expected}")
+    expect send("ana", "show") == "OK\n{expected}"
+  })
 }
 
 test "colors are repeated, cut and mirrored with the cloth" {
@@ -921,6 +962,7 @@ test "colors are repeated, cut and mirrored with the cloth" {
     for line in ["mirror rows", "loom 6 6"] {
       screen = send("ana", line)
       expect has_stripes(screen, "r w r 2g", "y b 2w 2b")
+      expect face_in(screen) == "yyygy rbbbg wwwgw rwwwg bbbgb rbbbg"
     }
   })
 }

@@ -63,6 +63,7 @@ pub fn read_screen(text: Str, on_loom: [Int]) -> Shown {
 
   marks = columns.map(column => if is_loose(column, limit) { "!" } else { " " }).join("").trim_end()
   if not marks.is_empty() { expect lines.remove(0) == "     {marks}" }
+  if is_colored { expect_face(edit lines, cloth, warp, weft) }
 
   expect lines.remove(0)
     == "loose {(columns + cloth).count(line => is_loose(line, limit))} (limit {limit})"
@@ -115,6 +116,23 @@ fn expect_ruler(line: Str, threads: Int) {
   numbered = [1] + List.filled_by(threads / 10, at => 10 * (at + 1))
   expect line.words().map(number) == numbered
   for thread in numbered { expect line[..5 + thread].ends_with(" {thread}") }
+}
+
+fn expect_face(edit lines: List<Text>, cloth: [Text], warp: Str, weft: Str) {
+  expect lines.remove(0) == "face"
+  expect_ruler(lines.remove(0), warp.size)
+  for at, row in cloth {
+    on_top =
+      List.filled_by(row.size, thread => if row[thread] == '#' { warp[thread] } else { weft[at] })
+    expect lines.remove(0) == "{"{at + 1}".pad_start(4)} {on_top.utf8_lossy()}"
+  }
+
+  for letter in "abcdefghijklmnopqrstuvwxyz".chars {
+    (threads, rows) = (warp.count("{letter}"), weft.count("{letter}"))
+    if threads + rows > 0 {
+      expect lines.remove(0) == "yarn {letter} threads {threads} rows {rows}"
+    }
+  }
 }
 
 fn is_loose(line: Str, limit: Int) -> Bool {

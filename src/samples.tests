@@ -1,6 +1,7 @@
 // Cloths and setups for the other tests.
 import random
 import ./cloth { Cloth, max_length }
+import ./colors { Color }
 import ./loom { Loom, max_parts }
 import ./setup { Setup, plain_weave }
 
@@ -76,4 +77,8 @@ fn shuffled(edit rng: random.Rng) -> List<Size> {
   var parts = List.filled_by(max_length, at => Size(at % max_parts))
   rng.shuffle(edit parts)
   parts
+}
+
+pub fn random_colors(edit rng: random.Rng, length: Int) -> List<Color> {
+  List.filled_by(length, _ => Color(u8(Int('a') + rng.below(26))))
 }

@@ -9,6 +9,7 @@ import ./setup { Setup }
 
 const margin = 4             // room for the largest row number
 const max_floats_listed = 5  // in each direction, so that the cloth stays in view
+const indent: Text = " ".repeat(margin + 1)
 
 data LooseThreads { warp: List<Loose>, weft: List<Loose> }
 
@@ -21,8 +22,10 @@ pub fn render(name: Name, draft: Draft) -> Text {
 
   var screen = "draft {name}{if draft.stage is :threaded { " (threaded)" } else { "" }}\n"
   add_setup(edit screen, draft.setup)
-  if not draft.colors.are_natural() { add_stripes(edit screen, draft.colors) }
+  is_colored = not draft.colors.are_natural()
+  if is_colored { add_stripes(edit screen, draft.colors) }
   add_cloth(edit screen, cloth, loose)
+  if is_colored { add_face(edit screen, draft) }
   add_loose(edit screen, loose, draft.float_limit)
   add_rethreading(edit screen, draft.rethreading())
   screen + "end\n"
@@ -57,11 +60,10 @@ fn stripes(order: [Color]) -> Text {
 
 // A ! stands after each loose row, and under each loose thread.
 fn add_cloth(edit screen: Text, cloth: Cloth, loose: LooseThreads) {
-  indent = " ".repeat(margin + 1)
   screen.add("{indent}{ruler(cloth.width)}\n")
   loose_rows = lines_of(loose.weft)
   for at, row in cloth.rows {
-    screen.add("{at + 1} ".pad_start(margin + 1))
+    screen.add(row_label(at))
     for is_warp_on_top in row {
       screen.push(if is_warp_on_top { '#' } else { '.' })
     }
@@ -76,6 +78,21 @@ fn add_cloth(edit screen: Text, cloth: Cloth, loose: LooseThreads) {
 }
 
 fn lines_of(loose: [Loose]) -> Set<Size> { Set.of(loose.map(each => each.line)) }
+
+fn add_face(edit screen: Text, draft: Draft) {
+  screen.add("face\n{indent}{ruler(draft.setup.threading.size)}\n")
+  for at, row in draft.face() {
+    screen.add(row_label(at))
+    for color in row { screen.push(color) }
+    screen.push('\n')
+  }
+
+  for yarn in draft.colors.yarn_counts() {
+    screen.add("yarn {Char(yarn.color)} threads {yarn.threads} rows {yarn.rows}\n")
+  }
+}
+
+fn row_label(row: Size) -> Text { "{row + 1} ".pad_start(margin + 1) }
 
 // Numbers the first thread and every tenth. A number's last digit stands over its thread.
 fn ruler(width: Size) -> Text {

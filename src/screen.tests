@@ -2,7 +2,7 @@ import random
 import ./fit
 import ./loom { Loom }
 import ./reader { read_screen }
-import ./samples { cloth_of, largest_setup }
+import ./samples { cloth_of, largest_setup, random_colors }
 import ./setup { plain_weave }
 
 fn screen_of(picture: Str, float_limit: Int) -> Text {
@@ -38,18 +38,25 @@ test "when there are too many to list, all are still counted and marked" {
 
 fn from_one(indexes: [Size]) -> List<Int> { indexes.map(index => index + 1) }
 
-// Draws a copy of a threaded draft with another threading, and reads it back.
-fn expect_true_screen(on_loom: Setup, threading: List<Size>, limit: Int) {
+fn letters(colors: [Color]) -> Text { colors.map(color => "{Char(color)}").join("") }
+
+// Draws a copy of a threaded draft with another threading and other colors, and reads it back.
+fn expect_true_screen(edit rng: random.Rng, on_loom: Setup, threading: List<Size>, limit: Int) {
   var original = Draft("first", on_loom)
   original.mark_threaded(copy original.setup.threading)
   var draft = original.unmarked_copy("second")
   draft.apply(:threading(threading))
+  warp = random_colors(edit rng, threading.size)
+  weft = random_colors(edit rng, on_loom.treadling.size)
+  draft.apply(:stripe(:threads, warp))
+  draft.apply(:stripe(:rows, weft))
   draft.float_limit = limit
 
   shown = read_screen(render("faja", draft), from_one(on_loom.threading))
   expect (shown.name, shown.is_threaded, shown.limit) == ("faja", false, limit)
   expect (shown.shafts, shown.pedals) == (on_loom.loom.shafts, on_loom.loom.pedals)
   expect shown.threading == from_one(threading) and shown.treadling == from_one(on_loom.treadling)
+  expect shown.warp == letters(warp) and shown.weft == letters(weft)
   for pedal, ties in on_loom.tie_up {
     expect ties == List.filled_by(ties.size, shaft => shown.ties[pedal].has(shaft + 1))
   }
@@ -80,10 +87,13 @@ test "the printed setup weaves the printed cloth, and the marks and counts belon
     random_parts(edit rng, rows, pedals),
   )
 
-  expect_true_screen(on_loom, random_parts(edit rng, threads, shafts), limit)
+  threading = random_parts(edit rng, threads, shafts)
+  expect_true_screen(edit rng, on_loom, threading, limit)
 }
 
 test "so it is on the largest screen" {
   var rng = random.new(1)
-  expect_true_screen(largest_setup(edit rng), random_parts(edit rng, 1_000, 64), 10)
+  on_loom = largest_setup(edit rng)
+  threading = random_parts(edit rng, 1_000, 64)
+  expect_true_screen(edit rng, on_loom, threading, 10)
 }

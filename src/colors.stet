@@ -10,6 +10,11 @@ pub const natural: Color = 'n'
 // The color of each thread, or of each row.
 pub type ColorOrder = List<Color> where 1 <= it.size <= max_length
 
+// How many of the threads that both warps have are in different colors.
+pub spec fn replacements(from: [Color], to: [Color]) -> Int {
+  range_list(0, min(from.size, to.size)).count(at => from.get(at) != to.get(at))
+}
+
 pub data Colors { warp: ColorOrder, weft: ColorOrder }
 
 pub fn Colors.natural_for(setup: Setup) -> Colors {

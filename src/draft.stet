@@ -1,11 +1,14 @@
 // One design for one loom, and the edits that weavers make to it.
 import server/store
 import ./cloth { Cloth, Length, OutsideCloth }
-import ./colors { Colors, Face, is_mirrored_face }
+import ./colors { Color, Colors, Face, is_mirrored_face, replacements }
 import ./edits { Edit }
 import ./fit
 import ./loom { Loom, LoomTooSmall }
 import ./setup { Sequence, Setup, moves, repeated }
+
+// The shaft and the color of each thread, which is what a weaver checks against the real loom.
+pub data Warp { threading: List<Size>, colors: List<Color> } where threading.size == colors.size
 
 // What is on the real loom: nothing yet, this draft's own threading, or an earlier draft's.
 pub type Stage = bare | threaded | to_rethread(from: Sequence)
@@ -55,17 +58,24 @@ pub fn Draft.face(self) -> Face {
 
 // ## The real loom
 
-// The draft's threading isn't the one that the weaver checked.
+pub fn Draft.warp(self) -> Warp {
+  claim result.threading == @setup.threading and result.colors == @colors.warp
+
+  Warp { threading: @setup.threading, colors: @colors.warp }
+}
+
+// The draft's warp isn't the one that the weaver checked.
 pub data ThreadingChanged {}
 
-// The mark is for good, so the weaver has to say which threading is on the real loom.
-pub fn Draft.mark_threaded(edit self, checked: [Size]) {
-  claim succeeds == ((old @setup).threading == checked)
-  claim if succeeds { @stage is :threaded and @setup.threading == checked }
+// The mark is for good, so the weaver has to say which warp is on the real loom.
+pub fn Draft.mark_threaded(edit self, checked: Warp) {
+  claim succeeds
+    == ((old @setup).threading == checked.threading and (old @colors).warp == checked.colors)
+  claim if succeeds { @stage is :threaded and @warp() == checked }
   claim if fails { self == old self }
   claim @setup == old @setup and @colors == old @colors and @float_limit == old @float_limit
 
-  if @setup.threading != checked { fail ThreadingChanged {} }
+  if @warp() != checked { fail ThreadingChanged {} }
   @stage = :threaded
 }
 
@@ -132,17 +142,29 @@ fn threads_to_change(from: [Size], to: [Size]) -> List<Size> {
   threads.filter(thread => from.get(thread) != to.get(thread))
 }
 
+// The threads that both warps have, but in different colors.
+fn threads_to_replace(from: [Color], to: [Color]) -> List<Size> {
+  claim result.size == replacements(from, to)
+
+  threads = List.filled_by(min(from.size, to.size), thread => Size(thread))
+  threads.filter(thread => from[thread] != to[thread])
+}
+
 // ## Edits
 
 // The loom is threaded, and the edit would mean rethreading this many threads.
 pub data NeedsRethreading { threads: Size }
 
+// The loom is threaded, and the edit would mean tying another color on to this many threads.
+pub data NeedsReplacing { threads: Size }
+
 pub fn Draft.apply(edit self, change: Edit) {
   claim if fails { self == old self }
 
-  // Once the loom is marked as threaded, no edit alters its threading or takes the mark off.
+  // Once the loom is marked as threaded, no edit alters its warp or takes the mark off.
   claim @stage == old @stage
   claim if @stage is :threaded { @setup.threading == (old @setup).threading }
+  claim if @stage is :threaded { @colors.warp == (old @colors).warp }
 
   // An accepted edit does what it says, and no more.
   claim if succeeds { change.leads_to(old @setup, @setup) }
@@ -167,7 +189,7 @@ pub fn Draft.apply(edit self, change: Edit) {
     if needs.shafts > loom.shafts or needs.pedals > loom.pedals {
       fails LoomTooSmall(needed) and needed.is_shortage(loom, needs.shafts, needs.pedals)
     } else {
-      succeeds or (@stage is :threaded and fails NeedsRethreading)
+      succeeds or (@stage is :threaded and (fails NeedsRethreading or fails NeedsReplacing))
     }
   }
 
@@ -179,6 +201,18 @@ pub fn Draft.apply(edit self, change: Edit) {
       and any after: Setup {
         change.leads_to(@setup, after)
           and moves(@setup.threading, after.threading) == needed.threads
+      }
+  }
+
+  // It refuses an edit for its colors only if the threading would do, and counts those that change.
+  claim if fails NeedsReplacing(needed) {
+    needed.threads > 0
+      and (any after: Setup {
+        change.leads_to(@setup, after) and after.threading == @setup.threading
+      })
+      and any after: Colors {
+        change.leads_to_colors(@colors, after)
+          and replacements(@colors.warp, after.warp) == needed.threads
       }
   }
 
@@ -196,12 +230,17 @@ pub fn Draft.apply(edit self, change: Edit) {
   }
 
   changed = @setup_after(change)
+  recolored = @colors_after(change)
   if @stage is :threaded and changed.threading != @setup.threading {
     fail NeedsRethreading { threads: threads_to_change(@setup.threading, changed.threading).size }
   }
 
-  @colors = @colors_after(change)
+  if @stage is :threaded and recolored.warp != @colors.warp {
+    fail NeedsReplacing { threads: threads_to_replace(@colors.warp, recolored.warp).size }
+  }
+
   @setup = changed
+  @colors = recolored
 }
 
 fn Draft.setup_after(self, change: Edit) -> Setup {

@@ -6,7 +6,7 @@ import server/scenarios {
 }
 import ./earlier
 import ./model { Command, Spelled, changed }
-import ./reader { Shown, read_screen }
+import ./reader { Shown, Threads, read_screen }
 
 with scenarios
 
@@ -399,7 +399,7 @@ test "a weaver who stops reading holds nobody up, and then skips to the latest c
 
 // The draft that both weavers have open, as their screens last showed it, and the threading that
 // each of them has checked.
-data Session { shown: Shown, on_loom: List<Int> = [], checked: Map<Text, List<Int>> = Map() }
+data Session { shown: Shown, on_loom: List<Int> = [], checked: Map<Text, Threads> = Map() }
 
 // The weaver has to get the model's answer, and the watcher the same screen if anything changed.
 fn Session.expect_model(edit self, command: Command, weaver: Str, watcher: Str) {
@@ -431,7 +431,7 @@ fn Session.expect_model(edit self, command: Command, weaver: Str, watcher: Str) 
 
 fn Session.expect_on_opening(edit self, weaver: Str) {
   expect read_screen(send(weaver, "open {@shown.name}").trim_prefix("OK\n"), @on_loom) == @shown
-  @checked[weaver] = @shown.threading
+  @checked[weaver] = @shown.threads()
 }
 
 type Event = mark | make_copy | mark_and_copy | restart
@@ -446,7 +446,7 @@ test "every reply and screen agrees with a plain model, through copies and resta
 
     var earlier = List<Session>()
     weavers = ["ana", "ixchel"]
-    session.checked["ana"] = session.shown.threading
+    session.checked["ana"] = session.shown.threads()
     session.expect_on_opening("ixchel")
     for (commands, event) in rounds {
       for at, command in commands {
@@ -465,7 +465,7 @@ test "every reply and screen agrees with a plain model, through copies and resta
         earlier.push(session)
         session.shown = Shown { ..session.shown, name: "d{earlier.size}", is_threaded: false }
         accept_all("ana", ["copy {session.shown.name}"])
-        session.checked["ana"] = session.shown.threading
+        session.checked["ana"] = session.shown.threads()
         session.expect_on_opening("ixchel")
       }
 
@@ -998,5 +998,75 @@ test "colors that are set at once are all kept, on every screen and through a po
     power_loss()
     start([])
     expect has_stripes(send("juana", "open faja"), "a n z", "2b")
+  })
+}
+
+const loom_is_threaded = "ERR threaded: the loom is threaded, and that needs"
+
+// Ana threads a warp that's the same from both ends, and mirrors its cloth.
+fn thread_even_stripes() {
+  accept_all("ana", ["new fija 4 4 4 2", "warp r 2w r", "threaded"])
+  accept_all("ana", ["weft b", "warp r w w", "mirror threads"])
+}
+
+test "a threaded loom keeps its warp's colors, and its weft stays free" {
+  with_server(() => {
+    accept_all("ana", ["new orilla 4 4 4 2", "warp 3r w", "threaded"])
+    lopsided = send("ana", "show")
+    expect send("ana", "mirror threads") == "{loom_is_threaded} 2 threads replaced"
+    expect send("ana", "show") == lopsided
+
+    thread_even_stripes()
+    even = send("ana", "show")
+    expect is_marked_with(even, "1 2 1 2") and face_in(even) == "bwbr rbwb"
+    expect send("ana", "dye threads 1 2 w") == "{loom_is_threaded} 1 thread replaced"
+    expect send("ana", "size 5 2") == "{loom_is_threaded} 1 thread rethreaded"
+    expect send("ana", "show") == even
+  })
+}
+
+test "every other refusal comes before the one for a threaded warp's colors" {
+  with_server(() => {
+    accept_all("ana", ["new faja 2 2 3 2", "threading 1 1 2", "warp r 2w", "threaded"])
+    expect send("ana", "mirror threads") == "{loom_is_threaded} 1 thread rethreaded"
+    expect send("ana", "dye threads 1 4 b") == "ERR outside: that goes past the edge of the cloth"
+    expect send("ana", "threading 3") == "ERR too_small: needs 3 shafts"
+  })
+}
+
+test "another's change to the warp's colors has to be checked, but one to the weft's doesn't" {
+  with_server(() => {
+    accept_all("ana", ["new vista 4 4 4 2", "warp r"])
+    accept_all("ixchel", ["open vista", "dye threads 4 4 w"])
+    expect status("ana", "threaded") == changed
+    expect send("ana", "show").starts_with("OK\ndraft vista\n")
+    accept_all("ixchel", ["weft b"])
+    accept_all("ana", ["threaded"])
+
+    screen = send("ana", "show")
+    expect is_marked_with(screen, "1 2 1 2") and has_stripes(screen, "3r w", "2b")
+  })
+}
+
+test "when dyeing the warp races with the mark, the loom is threaded only in the checked colors" {
+  with_server(() => {
+    accept_all("ana", ["new faja 2 2 2 1"])
+    accept_all("ixchel", ["open faja"])
+    (marked, dyed) = simulate(
+      only: [],
+      () => tasks.all(
+        () => status("ana", "dye threads 2 2 r\nthreaded"),
+        () => status("ixchel", "weft b\ndye threads 1 1 w"),
+      ),
+    )
+
+    saved = send("rosa", "open faja")
+    if marked == "OK\nOK" {
+      expect dyed == "OK\n{loom_is_threaded} 1 thread replaced"
+      expect is_marked_with(saved, "1 2") and has_stripes(saved, "n r", "b")
+    } else {
+      expect marked == "OK\n{changed}" and dyed == "OK\nOK"
+      expect not saved.contains("(threaded)") and has_stripes(saved, "w r", "b")
+    }
   })
 }

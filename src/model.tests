@@ -1,6 +1,6 @@
 // A slow, plain model of one draft and of the list of names, written from README.md and NOTES.md.
 // It uses none of the server's code, and counts from 1 as weavers do.
-import ./reader { Shown, columns_of, weave }
+import ./reader { Shown, Threads, columns_of, weave }
 
 type Small = Int where 1 <= it <= 4
 type Smalls = List<Small> where 1 <= it.size <= 4
@@ -68,9 +68,24 @@ pub type Outcome = refused(reply: Text) | exactly(Shown) | any_setup(Shown, move
 const outside = "ERR outside: that goes past the edge of the cloth"
 pub const changed = "ERR changed: someone else has changed the threading; check it with show"
 
-// `home` is the threading on the real loom, or the draft's own if that's bare. `checked` is the one
-// that the sender has checked.
-pub fn outcome(command: Command, before: Shown, home: [Int], checked: [Int]) -> Outcome {
+// `home` is the threading on the real loom, or the draft's own if that's bare. `checked` is what
+// the sender has checked.
+pub fn outcome(command: Command, before: Shown, home: [Int], checked: Threads) -> Outcome {
+  unlocked = outcome_with_free_colors(command, before, home, checked)
+  replaced = match unlocked {
+    :refused(_) => 0
+    :exactly(after) | :any_setup(after, _) => moves(before.warp.bytes, after.warp.bytes)
+  }
+
+  if before.is_threaded and replaced > 0 { needs(replaced, "replaced") } else { unlocked }
+}
+
+fn outcome_with_free_colors(
+  command: Command,
+  before: Shown,
+  home: [Int],
+  checked: Threads,
+) -> Outcome {
   var after = copy before
   match command {
     :threading(shafts) => after.threading = shafts.map(shaft => Int(shaft))
@@ -112,7 +127,7 @@ pub fn outcome(command: Command, before: Shown, home: [Int], checked: [Int]) -> 
     :paint(block) => return painted(before, 1, 1, picture(block), home)
     :loom(shafts, pedals) => return fitted(Shown { ..before, shafts, pedals }, home)
     :limit(crossings) => after.limit = crossings
-    :threaded if before.threading != checked => return :refused(changed)
+    :threaded if before.threads() != checked => return :refused(changed)
     :threaded => after.is_threaded = true
     :show => {}
   }
@@ -122,7 +137,7 @@ pub fn outcome(command: Command, before: Shown, home: [Int], checked: [Int]) -> 
   }
 
   if before.is_threaded and after.threading != home {
-    return needs_rethreading(moves(home, after.threading))
+    return needs(moves(home, after.threading), "rethreaded")
   }
 
   after.cloth = weave(after.threading, after.ties, after.treadling)
@@ -143,8 +158,8 @@ fn dyed(letters: Str, first: Int, last: Int, letter: Letter) -> Text? {
 }
 
 // The sender's checked threading, once her command has taken the draft from `before` to `after`.
-pub fn checked_after(command: Command, before: Shown, after: Shown, checked: [Int]) -> List<Int> {
-  if command is :show or before.threading == checked { after.threading } else { checked }
+pub fn checked_after(command: Command, before: Shown, after: Shown, checked: Threads) -> Threads {
+  if command is :show or before.threads() == checked { after.threads() } else { checked }
 }
 
 fn painted(before: Shown, row: Int, thread: Int, piece: [Text], home: [Int]) -> Outcome {
@@ -174,10 +189,14 @@ fn fitted(goal: Shown, home: [Int]) -> Outcome {
     }
   }
 
-  if goal.is_threaded and fewest > 0 { needs_rethreading(fewest) } else { :any_setup(goal, fewest) }
+  if goal.is_threaded and fewest > 0 {
+    needs(fewest, "rethreaded")
+  } else {
+    :any_setup(goal, fewest)
+  }
 }
 
-pub fn moves(from: [Int], to: [Int]) -> Int {
+pub fn moves<T: Equal>(from: [T], to: [T]) -> Int {
   List
     .filled_by(max(from.size, to.size), at => from.get(at) != to.get(at))
     .count(is_moved => is_moved)
@@ -192,9 +211,9 @@ fn shortage(loom: Shown, shafts: Int, pedals: Int) -> Text? {
   }
 }
 
-fn needs_rethreading(threads: Int) -> Outcome {
+fn needs(threads: Int, work: Str) -> Outcome {
   count = if threads == 1 { "1 thread" } else { "{threads} threads" }
-  :refused("ERR threaded: the loom is threaded, and that needs {count} rethreaded")
+  :refused("ERR threaded: the loom is threaded, and that needs {count} {work}")
 }
 
 // ## Names

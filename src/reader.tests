@@ -15,6 +15,10 @@ pub data Shown {
   limit: Int,
 }
 
+pub data Threads { shafts: List<Int> = [], colors: Text = "" }
+
+pub fn Shown.threads(self) -> Threads { Threads { shafts: @threading, colors: @warp } }
+
 // `on_loom` is the threading on the real loom, and is empty if that's bare. Every line of the
 // screen has to be accounted for.
 pub fn read_screen(text: Str, on_loom: [Int]) -> Shown {

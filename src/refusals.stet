@@ -1,6 +1,6 @@
 // The wording of each refusal: a code for programs, and then the reason for people.
 import error
-import ./draft { NeedsRethreading }
+import ./draft { NeedsReplacing, NeedsRethreading }
 import ./loom { LoomTooSmall }
 import ./state { CatalogError, max_drafts }
 
@@ -18,6 +18,10 @@ pub fn loom_too_small(needed: LoomTooSmall) -> Text {
 
 pub fn needs_rethreading(needed: NeedsRethreading) -> Text {
   "ERR threaded: the loom is threaded, and that needs {needed.threads.with_noun("thread")} rethreaded"
+}
+
+pub fn needs_replacing(needed: NeedsReplacing) -> Text {
+  "ERR threaded: the loom is threaded, and that needs {needed.threads.with_noun("thread")} replaced"
 }
 
 pub fn catalog_error(reason: CatalogError) -> Text {

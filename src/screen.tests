@@ -43,7 +43,7 @@ fn letters(colors: [Color]) -> Text { colors.map(color => "{Char(color)}").join(
 // Draws a copy of a threaded draft with another threading and other colors, and reads it back.
 fn expect_true_screen(edit rng: random.Rng, on_loom: Setup, threading: List<Size>, limit: Int) {
   var original = Draft("first", on_loom)
-  original.mark_threaded(copy original.setup.threading)
+  original.mark_threaded(original.warp())
   var draft = original.unmarked_copy("second")
   draft.apply(:threading(threading))
   warp = random_colors(edit rng, threading.size)

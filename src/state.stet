@@ -1,7 +1,7 @@
 // The saved drafts, and the rules that every change to them has to follow.
 import server/saved_state
 import server/store
-import ./draft { Draft }
+import ./draft { Draft, Warp }
 import ./edits { Edit }
 import ./name { Name, Spelling, with_plain_apostrophes }
 
@@ -24,17 +24,16 @@ pub const database = saved_state.Database<State>.new()
 
 pub State is saved_state.Stored {
   fn rules(before: State, after: State, edit tx: saved_state.Tx) {
-    threading_is_kept =
-      after.drafts.all_changes(before.drafts, (_, was, now) => keeps_threading(was, now))
-    kept = tx.keeps_rule("a threaded loom keeps its mark and its threading", threading_is_kept)
+    warp_is_kept = after.drafts.all_changes(before.drafts, (_, was, now) => keeps_warp(was, now))
+    kept = tx.keeps_rule("a threaded loom keeps its mark and its warp", warp_is_kept)
     proved require kept
   }
 }
 
-fn keeps_threading(before: Draft?, after: Draft?) -> Bool {
+fn keeps_warp(before: Draft?, after: Draft?) -> Bool {
   was = before else return true
   if was.stage is not :threaded { return true }
-  after is some(now) and now.stage is :threaded and now.setup.threading == was.setup.threading
+  after is some(now) and now.stage is :threaded and now.warp() == was.warp()
 }
 
 pub type CatalogError = missing | none_open | deleted | name_taken | full | threaded
@@ -136,21 +135,21 @@ pub fn State.update<E>(edit self, handle: Handle, change: fn(edit Draft) fails E
   _ = @drafts.update(handle.name, change)
 }
 
-// Makes a weaver's edit, and returns the threading that she has checked once it's made.
-pub fn State.apply(edit self, handle: Handle, change: Edit, checked: [Size]) -> List<Size> {
+// Makes a weaver's edit, and returns the warp that she has checked once it's made.
+pub fn State.apply(edit self, handle: Handle, change: Edit, checked: Warp) -> Warp {
   // She knows what her own edit does, but it doesn't vouch for anyone else's.
   claim if succeeds {
     (old self).draft(handle) is some(before)
       and @draft(handle) is some(after)
-      and result == if before.setup.threading == checked { after.setup.threading } else { checked }
+      and result == if before.warp() == checked { after.warp() } else { checked }
   }
 
-  was_checked = @threading(handle) == checked
+  was_checked = @warp(handle) == checked
   @update(handle, draft => draft.apply(change))
-  if was_checked { @threading(handle) } else { checked }
+  if was_checked { @warp(handle) } else { checked }
 }
 
-fn State.threading(self, handle: Handle) -> List<Size> {
+fn State.warp(self, handle: Handle) -> Warp {
   draft = @draft(handle) else fail CatalogError.deleted
-  draft.setup.threading
+  draft.warp()
 }

@@ -1,22 +1,33 @@
+import ./cloth { Direction }
 import ./loom { Loom }
 import ./name { parse_name }
 import ./setup { plain_weave }
 
 fn typed(word: Str) -> Spelling { parse_name(word) else panic("{word} isn't a name") }
 
+const checked = Warp { threading: [0, 1], colors: ['n', 'n'] }
+
 fn sample(threads: Int, is_threaded: Bool, id: Str = "first") -> Draft {
   var draft = Draft(id, plain_weave(Loom { shafts: 2, pedals: 2 }, threads, 2))
-  if is_threaded { draft.mark_threaded(copy draft.setup.threading) }
+  if is_threaded { draft.mark_threaded(draft.warp()) }
   draft
 }
 
 test "the store's rule stops a threaded draft from being rethreaded, unmarked or removed" {
   threaded = sample(4, is_threaded: true)
-  expect keeps_threading(threaded, threaded)
-  expect keeps_threading(sample(5, is_threaded: false), threaded)
-  expect not keeps_threading(threaded, sample(5, is_threaded: true))
-  expect not keeps_threading(threaded, sample(4, is_threaded: false))
-  expect not keeps_threading(threaded, none)
+  expect keeps_warp(threaded, threaded)
+  expect keeps_warp(sample(5, is_threaded: false), threaded)
+  expect not keeps_warp(threaded, sample(5, is_threaded: true))
+  expect not keeps_warp(threaded, sample(4, is_threaded: false))
+  expect not keeps_warp(threaded, none)
+}
+
+test "the store's rule lets a threaded draft have other colors in its weft, but not in its warp" {
+  direction = each(Direction.all)
+  var recolored = sample(4, is_threaded: false)
+  recolored.apply(:stripe(direction, ['n', 'r']))
+  recolored.mark_threaded(recolored.warp())
+  expect keeps_warp(sample(4, is_threaded: true), recolored) == (direction is :rows)
 }
 
 test "a full catalog refuses a new draft or a copy, until one is deleted" {
@@ -35,8 +46,8 @@ test "a draft that has just been deleted can't be edited or copied" {
   var state = State {}
   handle = state.add("faja", sample(2, is_threaded: false))
   state.delete(typed("faja"))
-  expect state.update(handle, draft => draft.mark_threaded([0, 1])) fails :deleted
-  expect state.apply(handle, :size(1, 1), [0, 1]) fails :deleted
+  expect state.update(handle, draft => draft.mark_threaded(checked)) fails :deleted
+  expect state.apply(handle, :size(1, 1), checked) fails :deleted
   expect state.add_copy(handle, "corte", "second") fails :deleted
   expect state.names().is_empty()
 }
@@ -49,8 +60,8 @@ test "nor can one that takes its name be reached in its place, even if the first
   _ = state.add("faja", successor)
 
   expect state.draft(handle) is none
-  expect state.update(handle, draft => draft.mark_threaded([0, 1])) fails :deleted
-  expect state.apply(handle, :size(1, 1), [0, 1]) fails :deleted
+  expect state.update(handle, draft => draft.mark_threaded(checked)) fails :deleted
+  expect state.apply(handle, :size(1, 1), checked) fails :deleted
   expect state.add_copy(handle, "corte", "third") fails :deleted
   expect state.draft(state.open(typed("faja"))) == successor
 }

@@ -6,7 +6,7 @@ import tasks
 import server/listener
 import server/rules
 import ./cloth { OutsideCloth }
-import ./draft { Draft, NeedsRethreading, ThreadingChanged }
+import ./draft { Draft, NeedsReplacing, NeedsRethreading, ThreadingChanged, Warp }
 import ./loom { LoomTooSmall }
 import ./name { Name }
 import ./protocol { ParseError, Request }
@@ -30,8 +30,10 @@ pub const options: listener.Options = listener.Options {
 // The draft that a weaver has open. Each command that asks for a screen starts a new View.
 data View {
   handle: Handle,
-  shown: Draft? = none,      // the version that was last sent to their screen
-  checked: List<Size> = [],  // the threading on the screen they asked for, with their own edits
+  shown: Draft? = none,  // the version that was last sent to their screen
+
+  // The warp on the screen that they asked for, with their own edits.
+  checked: Warp = Warp { threading: [], colors: [] },
 }
 
 pub fn handle_connection(edit connection: listener.Connection) {
@@ -53,6 +55,7 @@ pub fn handle_connection(edit connection: listener.Connection) {
         CatalogError(reason) => refusals.catalog_error(reason)
         OutsideCloth(_) => refusals.outside_cloth
         NeedsRethreading(needed) => refusals.needs_rethreading(needed)
+        NeedsReplacing(needed) => refusals.needs_replacing(needed)
         ThreadingChanged(_) => refusals.threading_changed
         LoomTooSmall(needed) => refusals.loom_too_small(needed)
         error.Error(failure) => {
@@ -94,7 +97,7 @@ fn follow(edit connection: listener.Connection, edit view: View) -> List<u8>? {
       send_screen(edit connection, view.handle.name, draft)
 
       // Only the first screen was asked for, and the weaver may not read the others.
-      if view.shown is none { view.checked = draft.setup.threading }
+      if view.shown is none { view.checked = draft.warp() }
       view.shown = draft
     }
 

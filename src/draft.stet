@@ -1,7 +1,7 @@
 // One design for one loom, and the edits that weavers make to it.
 import server/store
 import ./cloth { Cloth, Length, OutsideCloth }
-import ./colors { Color, Colors, Face, is_mirrored_face, replacements }
+import ./colors { Color, Colors, Face, is_mirrored_face, natural, replacements }
 import ./edits { Edit }
 import ./fit
 import ./loom { Loom, LoomTooSmall }
@@ -10,8 +10,8 @@ import ./setup { Sequence, Setup, moves, repeated }
 // The shaft and the color of each thread, which is what a weaver checks against the real loom.
 pub data Warp { threading: List<Size>, colors: List<Color> } where threading.size == colors.size
 
-// What is on the real loom: nothing yet, this draft's own threading, or an earlier draft's.
-pub type Stage = bare | threaded | to_rethread(from: Sequence)
+// What is on the real loom: nothing yet, this draft's own warp, or an earlier draft's.
+pub type Stage = bare | threaded | to_rethread(from: Warp)
 
 pub type Draft {
   pub readonly setup: Setup,
@@ -29,12 +29,20 @@ pub Draft is store.Row {
 
   fn upgrade(take old: DraftV1) -> Draft {
     colors = Colors.natural_for(old.setup)
-    Draft { setup: old.setup, colors, stage: old.stage, float_limit: old.float_limit, id: old.id }
+    stage: Stage = match old.stage {
+      :bare => :bare
+      :threaded => :threaded
+      :to_rethread(threading) =>
+        :to_rethread(Warp { threading, colors: List.filled(threading.size, natural) })
+    }
+
+    Draft { setup: old.setup, colors, stage, float_limit: old.float_limit, id: old.id }
   }
 }
 
 // A draft as it was saved before yarn had colors.
-data DraftV1 { setup: Setup, stage: Stage = :bare, float_limit: Length = 5, id: Text = "" }
+data DraftV1 { setup: Setup, stage: StageV1 = :bare, float_limit: Length = 5, id: Text = "" }
+type StageV1 = bare | threaded | to_rethread(from: Sequence)
 
 pub DraftV1 is store.Row
 
@@ -84,7 +92,7 @@ pub fn Draft.unmarked_copy(self, id: Str) -> Draft {
   claim result.is_copy_of(self) and result.id == id
 
   if @stage is not :threaded { return Draft { ..self, id } }
-  Draft { ..self, id, stage: :to_rethread(@setup.threading) }
+  Draft { ..self, id, stage: :to_rethread(@warp()) }
 }
 
 pub spec fn Draft.is_copy_of(self, original: Draft) -> Bool {
@@ -92,7 +100,7 @@ pub spec fn Draft.is_copy_of(self, original: Draft) -> Bool {
     and @colors == original.colors
     and @float_limit == original.float_limit
     and if original.stage is :threaded {
-      @stage is :to_rethread(from) and from == original.setup.threading
+      @stage is :to_rethread(from) and from == original.warp()
     } else {
       @stage == original.stage
     }
@@ -102,13 +110,13 @@ fn Draft.on_loom(self) -> [Size]? {
   match @stage {
     :bare => none
     :threaded => @setup.threading
-    :to_rethread(threading) => threading
+    :to_rethread(from) => from.threading
   }
 }
 
 // The threading to stay close to: what's on the real loom, or the draft's own if that's bare.
 spec fn Draft.home(self) -> [Size] {
-  if @stage is :to_rethread(from) { from } else { @setup.threading }
+  if @stage is :to_rethread(from) { from.threading } else { @setup.threading }
 }
 
 // The threads that aren't on the real loom as this draft has them.
@@ -117,13 +125,29 @@ pub fn Draft.rethreading(self) -> List<Size> {
     result.has(thread) == match @stage {
       :bare => thread < @setup.threading.size
       :threaded => false
-      :to_rethread(from) => from.get(thread) != @setup.threading.get(thread)
+      :to_rethread(from) => from.threading.get(thread) != @setup.threading.get(thread)
     }
   }
 
   claim is_ascending(result)
 
   threads_to_change(@on_loom() else [], @setup.threading)
+}
+
+// The threads on the real loom that need another color tied on.
+pub fn Draft.replacing(self) -> List<Size> {
+  claim every thread: Size {
+    result.has(thread)
+      == (@stage is :to_rethread(from)
+        and thread < from.threading.size
+        and thread < @setup.threading.size
+        and from.colors[thread] != @colors.warp[thread])
+  }
+
+  claim is_ascending(result)
+
+  :to_rethread(from) = @stage else return []
+  threads_to_replace(from.colors, @colors.warp)
 }
 
 pub spec fn is_ascending(threads: [Size]) -> Bool {

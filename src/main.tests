@@ -399,17 +399,17 @@ test "a weaver who stops reading holds nobody up, and then skips to the latest c
 
 // The draft that both weavers have open, as their screens last showed it, and the threading that
 // each of them has checked.
-data Session { shown: Shown, on_loom: List<Int> = [], checked: Map<Text, Threads> = Map() }
+data Session { shown: Shown, on_loom: Threads = Threads {}, checked: Map<Text, Threads> = Map() }
 
 // The weaver has to get the model's answer, and the watcher the same screen if anything changed.
 fn Session.expect_model(edit self, command: Command, weaver: Str, watcher: Str) {
-  home = if @on_loom.is_empty() { @shown.threading } else { @on_loom }
+  home = if @on_loom.shafts.is_empty() { @shown.threading } else { @on_loom.shafts }
   outcome = model.outcome(command, @shown, home, @checked[weaver])
   reply = send(weaver, command.line())
   (answer, screen) = reply.cut('\n')
   expect receive(watcher) == if command is :show { "" } else { screen else "" }
 
-  if command is :threaded and answer == "OK" { @on_loom = @shown.threading }
+  if command is :threaded and answer == "OK" { @on_loom = @shown.threads() }
   after = if screen is some(text) { read_screen(text, @on_loom) } else { @shown }
   match outcome {
     :refused(refusal) => expect reply == refusal
@@ -441,7 +441,7 @@ test "every reply and screen agrees with a plain model, through copies and resta
 ) {
   with_server(() => {
     var session = Session {
-      shown: read_screen(send("ana", "new d0 3 3 4 3").trim_prefix("OK\n"), []),
+      shown: read_screen(send("ana", "new d0 3 3 4 3").trim_prefix("OK\n"), Threads {}),
     }
 
     var earlier = List<Session>()
@@ -1068,5 +1068,46 @@ test "when dyeing the warp races with the mark, the loom is threaded only in the
       expect marked == "OK\n{changed}" and dyed == "OK\nOK"
       expect not saved.contains("(threaded)") and has_stripes(saved, "w r", "b")
     }
+  })
+}
+
+test "a copy lists the threads to replace, even in natural yarn and after a restart" {
+  with_server(() => {
+    thread_even_stripes()
+    accept_all("ana", ["copy otra", "dye threads 2 4 r", "thread 3 3"])
+    wider = send("ana", "size 6 2")
+    expect has_stripes(wider, "6r", "2b")
+    expect wider.ends_with("\nrethread 3 (at 3 5-6)\nreplace 2 (at 2-3)\nend")
+
+    accept_all("ana", ["warp n"])
+    natural = send("ana", "weft n")
+    for word in ["warp", "weft", "face", "yarn"] { expect not natural.contains("\n{word}") }
+    expect natural.ends_with("\nreplace 4 (at 1-4)\nend")
+
+    if each(true, false) { power_loss() } else { send_sigterm() }
+    start([])
+    expect send("rosa", "open otra") == natural
+    expect send("rosa", "threaded").ends_with("\nrethread 0\nend")
+  })
+}
+
+test "a loom that was threaded before yarn had colors has a natural warp, and its copy knows that" {
+  with_earlier_drafts(["vieja", "nueva", "movida"], () => {
+    accept_all("ana", ["open vieja"])
+    expect send("ana", "warp r n") == "{loom_is_threaded} 2 threads replaced"
+
+    accept_all("ana", ["weft b", "open nueva"])
+    screen = send("ana", "warp r n")
+    expect has_stripes(screen, "r n r n", "2n")
+    expect screen.contains("\nyarn n threads 2 rows 2\nyarn r threads 2 rows 0\nloose ")
+    expect screen.ends_with("\nrethread 0\nreplace 2 (at 1 3)\nend")
+
+    // This copy was saved with fewer threads than the loom has.
+    accept_all("ana", ["open movida", "warp r"])
+    expect send("ana", "size 5 1").ends_with("\nreplace 4 (at 1-4)\nend")
+
+    power_loss()
+    start([])
+    expect send("rosa", "open nueva") == screen
   })
 }

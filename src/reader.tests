@@ -19,9 +19,9 @@ pub data Threads { shafts: List<Int> = [], colors: Text = "" }
 
 pub fn Shown.threads(self) -> Threads { Threads { shafts: @threading, colors: @warp } }
 
-// `on_loom` is the threading on the real loom, and is empty if that's bare. Every line of the
+// `on_loom` has the threads on the real loom, and is empty if that's bare. Every line of the
 // screen has to be accounted for.
-pub fn read_screen(text: Str, on_loom: [Int]) -> Shown {
+pub fn read_screen(text: Str, on_loom: Threads) -> Shown {
   var lines = text.lines().map(line => "{line}")
   title = lines.remove(0)
   name = "{title.words().list()[1]}"
@@ -76,7 +76,7 @@ pub fn read_screen(text: Str, on_loom: [Int]) -> Shown {
     expect lines.remove(0) == line
   }
 
-  expect_rethreading(lines.remove(0), on_loom, threading)
+  expect_work(edit lines, on_loom, Threads { shafts: threading, colors: warp })
   expect lines == ["end"]
   Shown { name, is_threaded, shafts, pedals, threading, ties, treadling, warp, weft, cloth, limit }
 }
@@ -173,11 +173,19 @@ fn described(lines: [Text], limit: Int, noun: Str, crosses: Str, face: u8) -> Li
   listed
 }
 
-fn expect_rethreading(line: Str, on_loom: [Int], threading: [Int]) {
-  all = List.filled_by(max(on_loom.size, threading.size), at => at + 1)
-  moved = all.filter(thread => on_loom.get(thread - 1) != threading.get(thread - 1))
+fn expect_work(edit lines: List<Text>, on_loom: Threads, wanted: Threads) {
+  all = List.filled_by(max(on_loom.shafts.size, wanted.shafts.size), at => at + 1)
+  moved = all.filter(thread => on_loom.shafts.get(thread - 1) != wanted.shafts.get(thread - 1))
+  expect_threads(lines.remove(0), "rethread", moved)
+
+  in_both = all.first_items(min(on_loom.shafts.size, wanted.shafts.size))
+  replaced = in_both.filter(thread => on_loom.colors[thread - 1] != wanted.colors[thread - 1])
+  if not replaced.is_empty() { expect_threads(lines.remove(0), "replace", replaced) }
+}
+
+fn expect_threads(line: Str, work: Str, threads: [Int]) {
   (count, places) = line.trim_suffix(")").cut_text(" (at ")
-  expect count == "rethread {moved.size}"
+  expect count == "{work} {threads.size}"
 
   var listed = List<Int>()
   for range in (places else "").words() {
@@ -186,5 +194,5 @@ fn expect_rethreading(line: Str, on_loom: [Int], threading: [Int]) {
     for thread in number(first)..=number(last else first) { listed.push(thread) }
   }
 
-  expect listed == moved
+  expect listed == threads
 }

@@ -27,7 +27,9 @@ pub fn render(name: Name, draft: Draft) -> Text {
   add_cloth(edit screen, cloth, loose)
   if is_colored { add_face(edit screen, draft) }
   add_loose(edit screen, loose, draft.float_limit)
-  add_rethreading(edit screen, draft.rethreading())
+  add_threads(edit screen, "rethread", draft.rethreading())
+  replacing = draft.replacing()
+  if not replacing.is_empty() { add_threads(edit screen, "replace", replacing) }
   screen + "end\n"
 }
 
@@ -130,10 +132,10 @@ fn add_longest_floats(edit screen: Text, yarn: Yarn, loose: [Loose]) {
   }
 }
 
-fn add_rethreading(edit screen: Text, threads: [Size]) {
+fn add_threads(edit screen: Text, work: Str, threads: [Size]) {
   proved require is_ascending(threads)
 
-  screen.add("rethread {threads.size}")
+  screen.add("{work} {threads.size}")
   if not threads.is_empty() { screen.add(" (at {ranges(threads)})") }
   screen.push('\n')
 }

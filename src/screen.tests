@@ -1,7 +1,7 @@
 import random
 import ./fit
 import ./loom { Loom }
-import ./reader { read_screen }
+import ./reader { Threads, read_screen }
 import ./samples { cloth_of, largest_setup, random_colors }
 import ./setup { plain_weave }
 
@@ -43,6 +43,8 @@ fn letters(colors: [Color]) -> Text { colors.map(color => "{Char(color)}").join(
 // Draws a copy of a threaded draft with another threading and other colors, and reads it back.
 fn expect_true_screen(edit rng: random.Rng, on_loom: Setup, threading: List<Size>, limit: Int) {
   var original = Draft("first", on_loom)
+  old_warp = random_colors(edit rng, on_loom.threading.size)
+  original.apply(:stripe(:threads, old_warp))
   original.mark_threaded(original.warp())
   var draft = original.unmarked_copy("second")
   draft.apply(:threading(threading))
@@ -52,7 +54,8 @@ fn expect_true_screen(edit rng: random.Rng, on_loom: Setup, threading: List<Size
   draft.apply(:stripe(:rows, weft))
   draft.float_limit = limit
 
-  shown = read_screen(render("faja", draft), from_one(on_loom.threading))
+  old_threads = Threads { shafts: from_one(on_loom.threading), colors: letters(old_warp) }
+  shown = read_screen(render("faja", draft), old_threads)
   expect (shown.name, shown.is_threaded, shown.limit) == ("faja", false, limit)
   expect (shown.shafts, shown.pedals) == (on_loom.loom.shafts, on_loom.loom.pedals)
   expect shown.threading == from_one(threading) and shown.treadling == from_one(on_loom.treadling)

@@ -31,39 +31,6 @@ pub fn Cloth.columns(self) -> List<Line> {
   List.filled_by(@width, thread => @rows.map(row => row[thread]))
 }
 
-// A piece of cloth to paint over another, with its top left corner at this row and thread.
-pub data Patch { row: Size, thread: Size, piece: Cloth }
-
-pub spec fn Patch.fits_on(self, cloth: Cloth) -> Bool {
-  @row + @piece.rows.size <= cloth.rows.size and @thread + @piece.width <= cloth.width
-}
-
-// Whether this cloth shows the patch, and is `other` everywhere else.
-pub spec fn Cloth.is_painting_of(self, other: Cloth, patch: Patch) -> Bool {
-  @width == other.width and @rows.size == other.rows.size and every row in 0..@rows.size {
-    every thread in 0..@width {
-      @rows[row][thread]
-        == (patch.piece.rows.get(row - patch.row)?.get(thread - patch.thread)
-          else other.rows[row][thread])
-    }
-  }
-}
-
-pub fn Cloth.painted(self, patch: Patch) -> Cloth {
-  claim succeeds == patch.fits_on(self)
-  claim if succeeds { result.is_painting_of(self, patch) }
-
-  bottom = patch.row + patch.piece.rows.size
-  right = patch.thread + patch.piece.width
-  if bottom > @rows.size or right > @width { fail OutsideCloth {} }
-
-  Cloth(@width, List.filled_by(@rows.size, at => {
-    row = @rows[at]
-    if at < patch.row or at >= bottom { return row }
-    row[..patch.thread] + patch.piece.rows[at - patch.row] + row[right..]
-  }))
-}
-
 // Mirroring the threads swaps left and right, and mirroring the rows swaps top and bottom.
 pub type Direction = threads | rows
 

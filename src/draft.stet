@@ -5,6 +5,7 @@ import ./colors { Color, Colors, Face, is_mirrored_face, natural, replacements }
 import ./edits { Edit }
 import ./fit
 import ./loom { Loom, LoomTooSmall }
+import ./patch { NoSuchYarn }
 import ./setup { Sequence, Setup, moves, repeated }
 
 // The shaft and the color of each thread, which is what a weaver checks against the real loom.
@@ -191,7 +192,7 @@ pub fn Draft.apply(edit self, change: Edit) {
   claim if @stage is :threaded { @colors.warp == (old @colors).warp }
 
   // An accepted edit does what it says, and no more.
-  claim if succeeds { change.leads_to(old @setup, @setup) }
+  claim if succeeds { change.leads_to(old @setup, old @colors, @setup) }
   claim if succeeds { change.leads_to_colors(old @colors, @colors) }
   claim @float_limit == old @float_limit and @id == old @id
 
@@ -205,11 +206,26 @@ pub fn Draft.apply(edit self, change: Edit) {
     is_mirrored_face(@face(), (old self).face(), direction)
   }
 
-  // It's refused if it goes past the cloth's edge, or else if it needs more than the loom has.
+  // An accepted painting shows each color that was painted.
+  claim if succeeds and change is :paint(patch) {
+    every row, shown in @face() {
+      every thread, color in shown {
+        if patch.stroke_at(row, thread) is some(:color(painted)) { color == painted }
+      }
+    }
+  }
+
+  // It's refused if it goes past the cloth's edge, or else if it paints a color that isn't there,
+  // or else if it needs more than the loom has.
   claim (fails OutsideCloth) == not change.is_within(old @setup)
-  claim if change.is_within(old @setup) {
+  claim (fails NoSuchYarn) == (change.is_within(old @setup) and not change.has_yarn(old @colors))
+  claim if fails NoSuchYarn(missing) {
+    change is :paint(patch) and missing.is_first_in(patch, @colors)
+  }
+
+  claim if change.is_within(old @setup) and change.has_yarn(old @colors) {
     loom = change.loom_after(old @setup)
-    needs = change.needs(old @setup)
+    needs = change.needs(old @setup, old @colors)
     if needs.shafts > loom.shafts or needs.pedals > loom.pedals {
       fails LoomTooSmall(needed) and needed.is_shortage(loom, needs.shafts, needs.pedals)
     } else {
@@ -221,9 +237,9 @@ pub fn Draft.apply(edit self, change: Edit) {
   // that would do.
   claim if fails NeedsRethreading(needed) {
     needed.threads > 0
-      and change.moves_at_least(@setup, @setup.threading, needed.threads)
+      and change.moves_at_least(@setup, @colors, @setup.threading, needed.threads)
       and any after: Setup {
-        change.leads_to(@setup, after)
+        change.leads_to(@setup, @colors, after)
           and moves(@setup.threading, after.threading) == needed.threads
       }
   }
@@ -232,7 +248,7 @@ pub fn Draft.apply(edit self, change: Edit) {
   claim if fails NeedsReplacing(needed) {
     needed.threads > 0
       and (any after: Setup {
-        change.leads_to(@setup, after) and after.threading == @setup.threading
+        change.leads_to(@setup, @colors, after) and after.threading == @setup.threading
       })
       and any after: Colors {
         change.leads_to_colors(@colors, after)
@@ -243,7 +259,7 @@ pub fn Draft.apply(edit self, change: Edit) {
   // Where the server chooses the setup, none would need less rethreading.
   claim if succeeds and change is :paint(_) | :loom(_) {
     home = (old self).home()
-    change.moves_at_least(old @setup, home, moves(home, @setup.threading))
+    change.moves_at_least(old @setup, old @colors, home, moves(home, @setup.threading))
   }
 
   // With that threading, none would retie fewer pedals, or as few with fewer rows moved.
@@ -268,11 +284,11 @@ pub fn Draft.apply(edit self, change: Edit) {
 }
 
 fn Draft.setup_after(self, change: Edit) -> Setup {
-  claim if succeeds { change.leads_to(@setup, result) }
+  claim if succeeds { change.leads_to(@setup, @colors, result) }
   claim if succeeds
       and (@stage is :threaded or change is :paint(_) | :loom(_))
       and change is not :mirror(:rows) {
-    change.moves_at_least(@setup, @home(), moves(@home(), result.threading))
+    change.moves_at_least(@setup, @colors, @home(), moves(@home(), result.threading))
   }
 
   match change {
@@ -289,7 +305,7 @@ fn Draft.setup_after(self, change: Edit) -> Setup {
       @refit(mirrored.weave(), @setup.loom)
     }
     :mirror(direction) => @setup.mirrored(direction)
-    :paint(patch) => @refit(@setup.weave().painted(patch), @setup.loom)
+    :paint(patch) => @refit(patch.painted_on(@setup.weave(), @colors), @setup.loom)
     :loom(loom) => @refit(@setup.weave(), loom)
     :stripe(_, _) | :dye(_, _) => @setup
   }

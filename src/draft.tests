@@ -1,5 +1,5 @@
 import random
-import ./cloth { Patch }
+import ./patch { Patch, Stroke }
 import ./samples { SmallSetup, cloth_of, fewest_moves, largest_setup, threading_can_weave, twill }
 
 const four_by_four = Loom { shafts: 4, pedals: 4 }
@@ -10,9 +10,12 @@ fn threaded(take setup: Setup) -> Draft {
   draft
 }
 
-fn paint_all(goal: SmallSetup) -> Edit {
-  :paint(Patch { row: 0, thread: 0, piece: goal.build().weave() })
+fn painting_of(cloth: Cloth) -> Edit {
+  strokes = cloth.rows.map(row => row.map(is_up => if is_up { Stroke.warp } else { Stroke.weft }))
+  :paint(Patch { row: 0, thread: 0, width: cloth.width, strokes })
 }
+
+fn paint_all(goal: SmallSetup) -> Edit { painting_of(goal.build().weave()) }
 
 test "a threaded loom takes any painting that its threading can weave" (
   before: SmallSetup,
@@ -39,15 +42,13 @@ test "the largest threaded loom takes new ties and rows by painting, and counts 
   var rng = random.new(1)
   var draft = threaded(largest_setup(edit rng))
   goal = largest_setup(edit rng).with_threading(draft.setup.threading)
-  draft.apply(:paint(Patch { row: 0, thread: 0, piece: goal.weave() }))
+  draft.apply(painting_of(goal.weave()))
   expect draft.setup.weave() == goal.weave()
 
   var threading = copy goal.threading
   for thread in [0, 500, 999] { threading[thread] = (threading[thread] + 1) % 64 }
   piece = goal.with_threading(threading).weave()
-  expect draft.apply(:paint(Patch { row: 0, thread: 0, piece })) fails NeedsRethreading {
-    threads: 3,
-  }
+  expect draft.apply(painting_of(piece)) fails NeedsRethreading { threads: 3 }
 }
 
 test "a threaded loom is mirrored by its pedals, if that's possible" {

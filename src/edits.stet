@@ -1,9 +1,10 @@
 // The edits that weavers make, and what each one means. Draft.apply is proved against these
 // definitions, so they say what an edit has to do without sharing the code that does it.
-import ./cloth { Cloth, Direction, Length, OutsideCloth, Patch }
+import ./cloth { Cloth, Direction, Length, OutsideCloth }
 import ./colors { Color, ColorOrder, Colors, Dye }
 import ./fit
 import ./loom { Loom }
+import ./patch { NoSuchYarn, Patch }
 import ./setup { Sequence, Setup, moves }
 
 pub type Edit =
@@ -20,7 +21,7 @@ pub type Edit =
   | dye(Direction, Dye)
 
 // Whether `after` has the edit made, and all that the edit isn't about left as it was.
-pub spec fn Edit.leads_to(self, before: Setup, after: Setup) -> Bool {
+pub spec fn Edit.leads_to(self, before: Setup, colors: Colors, after: Setup) -> Bool {
   same_threading = after.threading == before.threading
   same_ties = after.tie_up == before.tie_up
   same_treadling = after.treadling == before.treadling
@@ -39,7 +40,7 @@ pub spec fn Edit.leads_to(self, before: Setup, after: Setup) -> Bool {
       and repeats(after.treadling, before.treadling, rows)
       and same_ties
     :mirror(direction) => after.weave().is_mirror_of(before.weave(), direction)
-    :paint(patch) => after.weave().is_painting_of(before.weave(), patch)
+    :paint(patch) => patch.leads_to(before.weave(), colors, after.weave())
     :loom(_) => after.weaves(before.weave())
     :stripe(_, _) | :dye(_, _) => same_threading and same_ties and same_treadling
   }
@@ -65,9 +66,15 @@ pub spec fn Edit.leads_to_colors(self, before: Colors, after: Colors) -> Bool {
 }
 
 // Whether every way to make the edit leaves at least that many threads off their `home` shafts.
-pub spec fn Edit.moves_at_least(self, before: Setup, home: [Size], threads: Int) -> Bool {
+pub spec fn Edit.moves_at_least(
+  self,
+  before: Setup,
+  colors: Colors,
+  home: [Size],
+  threads: Int,
+) -> Bool {
   every after: Setup {
-    if @leads_to(before, after) { moves(home, after.threading) >= threads }
+    if @leads_to(before, colors, after) { moves(home, after.threading) >= threads }
   }
 }
 
@@ -114,11 +121,19 @@ pub spec fn Edit.is_within(self, before: Setup) -> Bool {
   }
 }
 
+// Whether each color that the edit paints is on a yarn at that crossing.
+pub spec fn Edit.has_yarn(self, colors: Colors) -> Bool {
+  if self is :paint(patch) { patch.has_yarn(colors) } else { true }
+}
+
 pub spec data Needs { shafts: Int, pedals: Int }
 
 // An edit of the setup is taken literally, so naming the sixth shaft needs six. An edit of the
 // cloth needs whatever the cloth does.
-pub spec fn Edit.needs(self, before: Setup) -> Needs fails OutsideCloth {
+pub spec fn Edit.needs(self, before: Setup, colors: Colors) -> Needs
+    fails OutsideCloth | NoSuchYarn {
+  require colors.warp.size == before.threading.size and colors.weft.size == before.treadling.size
+
   match self {
     :threading(shafts) => Needs { shafts: highest_number(shafts), pedals: 0 }
     :thread(_, shaft) => Needs { shafts: shaft + 1, pedals: 0 }
@@ -126,7 +141,7 @@ pub spec fn Edit.needs(self, before: Setup) -> Needs fails OutsideCloth {
     :press(_, pedal) => Needs { shafts: 0, pedals: pedal + 1 }
     :tie(pedal, shafts) => Needs { shafts: highest_number(shafts), pedals: pedal + 1 }
     :size(_, _) | :mirror(_) | :stripe(_, _) | :dye(_, _) => Needs { shafts: 0, pedals: 0 }
-    :paint(patch) => needs_of(before.weave().painted(patch))
+    :paint(patch) => needs_of(patch.painted_on(before.weave(), colors))
     :loom(_) => needs_of(before.weave())
   }
 }

@@ -5,7 +5,7 @@ import server/scenarios {
   write_bytes,
 }
 import ./earlier
-import ./model { Command, Spelled, changed }
+import ./model { Command, Corner, Mark, Spelled, Stripes, changed }
 import ./reader { Shown, Threads, read_screen }
 
 with scenarios
@@ -439,9 +439,12 @@ type Event = mark | make_copy | mark_and_copy | restart
 test "every reply and screen agrees with a plain model, through copies and restarts" (
   rounds: [([Command; 6], Event); 4],
 ) {
+  is_plaid = each(false, true)
   with_server(() => {
+    accept_all("ana", ["new d0 3 3 4 3"])
+    if is_plaid { accept_all("ana", ["warp r 2w r", "weft w r n"]) }
     var session = Session {
-      shown: read_screen(send("ana", "new d0 3 3 4 3").trim_prefix("OK\n"), Threads {}),
+      shown: read_screen(send("ana", "show").trim_prefix("OK\n"), Threads {}),
     }
 
     var earlier = List<Session>()
@@ -1109,5 +1112,46 @@ test "a loom that was threaded before yarn had colors has a natural warp, and it
     power_loss()
     start([])
     expect send("rosa", "open nueva") == screen
+  })
+}
+
+test "a painted color puts its yarn on top, and leaves the crossing alone if both yarns have it" {
+  with_server(() => {
+    accept_all("ana", ["new pinta 4 4 4 2", "warp r", "weft w r"])
+    screen = send("ana", "paint 1 1 wr#. rrrr")
+    expect cloth_in(screen) == ".##. .#.#" and face_in(screen) == "wrrw rrrr"
+
+    expect send("ana", "paint 1 2 rb wr") == "ERR color: no yarn at row 1 thread 3 has that color"
+    expect send("ana", "paint 1 4 bb") == "ERR outside: that goes past the edge of the cloth"
+    expect send("ana", "show") == screen
+  })
+}
+
+test "a painting is refused for a missing color before it's refused for the loom's size" {
+  with_server(() => {
+    accept_all("ana", ["new dos 2 2 4 2", "warp r"])
+    before = send("ana", "weft w r")
+    expect send("ana", "paint 1 1 wr#. rrrr") == "ERR too_small: needs 4 shafts"
+    expect send("ana", "paint 1 1 wr#. rrrb")
+      == "ERR color: no yarn at row 2 thread 4 has that color"
+    expect send("ana", "show") == before
+  })
+}
+
+test "paintings in color on any plaid agree with the plain model, whether or not it's threaded" (
+  warp: Stripes,
+  weft: Stripes,
+  paintings: [(Corner, Corner, [[Mark; 2]; 2]); 8],
+) {
+  is_threaded = each(false, true)
+  with_server(() => {
+    screen = send("ana", "new faja 3 3 4 3").trim_prefix("OK\n")
+    var session = Session { shown: read_screen(screen, Threads {}) }
+    for weaver in ["ana", "ixchel"] { session.expect_on_opening(weaver) }
+
+    var commands: List<Command> = [:warp(warp), :weft(weft)]
+    if is_threaded { commands.push(:threaded) }
+    for (row, thread, block) in paintings { commands.push(:paint_colors(row, thread, block)) }
+    for command in commands { session.expect_model(command, "ana", "ixchel") }
   })
 }

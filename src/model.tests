@@ -4,8 +4,11 @@ import ./reader { Shown, Threads, columns_of, weave }
 
 type Small = Int where 1 <= it <= 4
 type Smalls = List<Small> where 1 <= it.size <= 4
+pub type Corner = Int where 1 <= it <= 2
 type Letter = n | r | w
-type Stripes = List<(Small, Letter)> where 1 <= it.size <= 3
+pub data Stripe { count: Small, letter: Letter }
+pub type Stripes = List<Stripe> where 1 <= it.size <= 3
+pub type Mark = yarn(is_warp: Bool) | color(Letter)
 
 pub type Command =
   | threading(Smalls)
@@ -22,6 +25,7 @@ pub type Command =
   | dye_rows(Small, Small, Letter)
   | dab(row: Small, thread: Small, is_warp_on_top: Bool)
   | paint([[Bool; 3]; 2])
+  | paint_colors(row: Corner, thread: Corner, block: [[Mark; 2]; 2])
   | loom(Small, Small)
   | limit(Small)
   | threaded
@@ -30,7 +34,7 @@ pub type Command =
 fn spaced(numbers: [Small]) -> Text { numbers.map(number => "{number}").join(" ") }
 
 fn typed(stripes: Stripes) -> Text {
-  stripes.map(((count, letter)) => "{count}{letter.name}").join(" ")
+  stripes.map(stripe => "{stripe.count}{stripe.letter.name}").join(" ")
 }
 
 fn symbol(is_warp_on_top: Bool) -> Text {
@@ -38,6 +42,17 @@ fn symbol(is_warp_on_top: Bool) -> Text {
 }
 
 fn picture(block: [[Bool; 3]; 2]) -> List<Text> { block.map(row => row.map(symbol).join("")) }
+
+fn colored_picture(block: [[Mark; 2]; 2]) -> List<Text> {
+  block.map(row => row.map(mark => mark.text()).join(""))
+}
+
+fn Mark.text(self) -> Text {
+  match self {
+    :yarn(is_warp) => symbol(is_warp)
+    :color(letter) => letter.name
+  }
+}
 
 pub fn Command.line(self) -> Text {
   match self {
@@ -55,6 +70,7 @@ pub fn Command.line(self) -> Text {
     :dye_rows(first, last, letter) => "dye rows {first} {last} {letter.name}"
     :dab(row, thread, is_warp_on_top) => "paint {row} {thread} {symbol(is_warp_on_top)}"
     :paint(block) => "paint 1 1 {picture(block).join(" ")}"
+    :paint_colors(row, thread, block) => "paint {row} {thread} {colored_picture(block).join(" ")}"
     :loom(shafts, pedals) => "loom {shafts} {pedals}"
     :limit(crossings) => "limit {crossings}"
     :threaded => "threaded"
@@ -125,6 +141,8 @@ fn outcome_with_free_colors(
     :dab(row, thread, is_warp_on_top) =>
       return painted(before, row, thread, [symbol(is_warp_on_top)], home)
     :paint(block) => return painted(before, 1, 1, picture(block), home)
+    :paint_colors(row, thread, block) =>
+      return painted(before, row, thread, colored_picture(block), home)
     :loom(shafts, pedals) => return fitted(Shown { ..before, shafts, pedals }, home)
     :limit(crossings) => after.limit = crossings
     :threaded if before.threads() != checked => return :refused(changed)
@@ -149,7 +167,7 @@ fn outcome_with_free_colors(
 fn backward(letters: Str) -> Text { letters.bytes.reversed().utf8_lossy() }
 
 fn spelled_out(stripes: Stripes) -> Text {
-  stripes.map(((count, letter)) => letter.name.repeat(count)).join("")
+  stripes.map(stripe => stripe.letter.name.repeat(stripe.count)).join("")
 }
 
 fn dyed(letters: Str, first: Int, last: Int, letter: Letter) -> Text? {
@@ -168,6 +186,22 @@ fn painted(before: Shown, row: Int, thread: Int, piece: [Text], home: [Int]) -> 
     line = before.cloth.get(row - 1 + at) else return :refused(outside)
     rest = line.slice(thread - 1 + crossings.size, line.size) else return :refused(outside)
     after.cloth[row - 1 + at] = "{line[..thread - 1]}{crossings}{rest}"
+  }
+
+  for at in 0..after.cloth.size {
+    var crossings = ""
+    for across, mark in after.cloth[at].bytes {
+      crossings.push(match (mark == before.warp[across], mark == before.weft[at]) {
+        (true, true) => before.cloth[at][across]
+        (true, false) => '#'
+        (false, true) => '.'
+        (false, false) if mark is '#' | '.' => mark
+        (false, false) =>
+          return :refused("ERR color: no yarn at row {at + 1} thread {across + 1} has that color")
+      })
+    }
+
+    after.cloth[at] = crossings
   }
 
   fitted(after, home)

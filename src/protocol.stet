@@ -1,9 +1,10 @@
 // Parses the lines that weavers send.
-import ./cloth { Cloth, Length, Patch, max_length }
+import ./cloth { Length, max_length }
 import ./colors { Color, ColorOrder, Dye }
 import ./edits { Edit }
 import ./loom { Loom, PartCount, max_parts }
 import ./name { Name, Spelling, max_name_length, parse_name }
+import ./patch { Patch, Stroke }
 import ./setup { Sequence }
 
 pub type Request =
@@ -38,7 +39,7 @@ table Verb  | arguments: Str                    | summary: Str {
   warp      | "STRIPE..."                       | "color every thread, as in: warp 8r w 4b"
   weft      | "STRIPE..."                       | "color every row, as in: weft 2b 2w"
   dye       | "threads|rows FIRST LAST COLOR"   | "give a range one color, from a to z"
-  paint     | "ROW THREAD PATTERN..."           | "paint rows: # warp on top, . weft"
+  paint     | "ROW THREAD PATTERN..."           | "paint rows: # warp on top, . weft, or a color"
   loom      | "SHAFTS PEDALS"                   | "weave the same cloth on another loom"
   threaded  | ""                                | "mark the loom as threaded, for good"
   limit     | "CROSSINGS"                       | "say how far a thread may lie loose"
@@ -94,11 +95,8 @@ fn read_edit(verb: Verb, words: [Str]) -> Edit {
     (:weft, [_, ..]) => :stripe(:rows, read_stripes(words))
     (:dye, ["threads", first, last, color]) => :dye(:threads, read_dye(first, last, color))
     (:dye, ["rows", first, last, color]) => :dye(:rows, read_dye(first, last, color))
-    (:paint, [row, thread, _, ..]) => :paint(Patch {
-      row: read_index(row),
-      thread: read_index(thread),
-      piece: read_cloth(words[2..]),
-    })
+    (:paint, [row, thread, _, ..]) =>
+      :paint(read_patch(read_index(row), read_index(thread), words[2..]))
     (:loom, [shafts, pedals]) => :loom(read_loom(shafts, pedals))
     else => fail ParseError.usage(verb.usage())
   }
@@ -182,21 +180,23 @@ fn read_dye(first_word: Str, last_word: Str, color: Str) -> Dye {
 }
 
 // Each word is a row.
-fn read_cloth(words: [Str]) -> Cloth {
+fn read_patch(row: Size, thread: Size, words: [Str]) -> Patch {
   height = to_length(words.size)
   width = to_length(words[0].size)
-  rows = List.filled_by(height, at => words[at].bytes.map(read_crossing))
-  if rows.any(row => row.size != width) {
+  strokes = List.filled_by(height, at => words[at].bytes.map(read_stroke))
+  if strokes.any(line => line.size != width) {
     fail ParseError.usage("the patterns must all be the same length")
   }
 
-  Cloth(width, rows)
+  Patch { row, thread, width, strokes }
 }
 
-fn read_crossing(symbol: u8) -> Bool {
+const stroke_hint = "a pattern has # for warp on top and . for weft on top, or colors from a to z"
+
+fn read_stroke(symbol: u8) -> Stroke {
   match symbol {
-    '#' => true
-    '.' => false
-    else => fail ParseError.usage("a pattern has # for warp on top and . for weft on top")
+    '#' => :warp
+    '.' => :weft
+    else => :color(Color.of(symbol) else fail ParseError.usage(stroke_hint))
   }
 }

@@ -27,7 +27,10 @@ test "each kind of mistake is explained" {
     ("dye threads 0 1 r", "numbers start at 1"),
     ("dye warp 1 2 r", "dye threads|rows FIRST LAST COLOR"),
     ("paint 1 1 ## #", "the patterns must all be the same length"),
-    ("paint 1 1 #ñ", "a pattern has # for warp on top and . for weft on top"),
+    (
+      "paint 1 1 #ñ",
+      "a pattern has # for warp on top and . for weft on top, or colors from a to z",
+    ),
   ] {
     expect parse(line) fails :usage(hint) and hint == expected
   }

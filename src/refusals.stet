@@ -2,12 +2,17 @@
 import error
 import ./draft { NeedsReplacing, NeedsRethreading }
 import ./loom { LoomTooSmall }
+import ./patch { NoSuchYarn }
 import ./state { CatalogError, max_drafts }
 
 pub const outside_cloth = "ERR outside: that goes past the edge of the cloth"
 
 pub const threading_changed =
   "ERR changed: someone else has changed the threading; check it with show"
+
+pub fn no_such_yarn(missing: NoSuchYarn) -> Text {
+  "ERR color: no yarn at row {missing.row + 1} thread {missing.thread + 1} has that color"
+}
 
 pub fn loom_too_small(needed: LoomTooSmall) -> Text {
   var parts = List<Text>()

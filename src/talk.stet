@@ -9,6 +9,7 @@ import ./cloth { OutsideCloth }
 import ./draft { Draft, NeedsReplacing, NeedsRethreading, ThreadingChanged, Warp }
 import ./loom { LoomTooSmall }
 import ./name { Name }
+import ./patch { NoSuchYarn }
 import ./protocol { ParseError, Request }
 import ./refusals
 import ./screen
@@ -54,6 +55,7 @@ pub fn handle_connection(edit connection: listener.Connection) {
         ParseError(:usage(hint)) => "ERR usage: {hint}"
         CatalogError(reason) => refusals.catalog_error(reason)
         OutsideCloth(_) => refusals.outside_cloth
+        NoSuchYarn(missing) => refusals.no_such_yarn(missing)
         NeedsRethreading(needed) => refusals.needs_rethreading(needed)
         NeedsReplacing(needed) => refusals.needs_replacing(needed)
         ThreadingChanged(_) => refusals.threading_changed

@@ -44,9 +44,13 @@ pub data YarnCount { color: Color, threads: Size, rows: Size }
 // The yarn to prepare, in alphabetical order.
 pub fn Colors.yarn_counts(self) -> List<YarnCount> {
   claim every color in @warp + @weft { result.any(yarn => yarn.color == color) }
-  claim result.all_distinct(yarn => yarn.color)
+  claim every later, yarn in result {
+    every earlier in 0..later { result[earlier].color < yarn.color }
+  }
+
   claim every yarn in result {
-    yarn.threads == @warp.count(color => color == yarn.color)
+    yarn.threads + yarn.rows > 0
+      and yarn.threads == @warp.count(color => color == yarn.color)
       and yarn.rows == @weft.count(color => color == yarn.color)
   }
 

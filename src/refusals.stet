@@ -26,7 +26,9 @@ pub fn needs_rethreading(needed: NeedsRethreading) -> Text {
 }
 
 pub fn needs_replacing(needed: NeedsReplacing) -> Text {
-  "ERR threaded: the loom is threaded, and that needs {needed.threads.with_noun("thread")} replaced"
+  // This avoids with_noun, which would put a comma in 1000.
+  noun = if needed.threads == 1 { "thread" } else { "threads" }
+  "ERR threaded: the loom is threaded, and that needs {needed.threads} {noun} replaced"
 }
 
 pub fn catalog_error(reason: CatalogError) -> Text {

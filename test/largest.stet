@@ -9,14 +9,16 @@ const parts = 64
 
 fn read_line(edit weaver: listener.Connection) -> Text { weaver.read_line(1 << 16).utf8_lossy() }
 
-// Reads one screen, and returns the rows of its cloth.
+// Reads one screen, and returns the rows of its cloth, and then any of its face.
 fn read_cloth(edit weaver: listener.Connection) -> List<Text> {
   var rows = List<Text>()
   loop {
     line = read_line(edit weaver)
     if line == "end" { return rows }
     words = line.words().list()
-    if words is [_, row, ..] and row[0] is '#' | '.' { rows.push(row) }
+    if words is [number, row, ..] and number[0].is_digit() and row[0] is '#' | '.' | 'a'..='z' {
+      rows.push(row)
+    }
   }
 }
 
@@ -44,14 +46,20 @@ fn picture(is_warp_on_top: fn(Int, Int) -> Bool) -> List<Text> {
 
 fn paint(rows: [Text]) -> Text { "paint 1 1 {rows.join(" ")}" }
 
-fn edit_largest_draft(edit weavers: List<listener.Connection>) {
+// The first weaver starts a draft, and the others open it. Returns its cloth.
+fn start_draft(edit weavers: List<listener.Connection>, name: Str) -> List<Text> {
   plain = picture((row, thread) => (row + thread) % 2 == 0)
   for at in 0..weavers.size {
-    line = if at == 0 { "new corte {parts} {parts} {length} {length}" } else { "open corte" }
+    line = if at == 0 { "new {name} {parts} {parts} {length} {length}" } else { "open {name}" }
     ask(edit weavers[at], line, "OK")
     expect_cloth(edit weavers[at], plain)
   }
 
+  plain
+}
+
+fn edit_largest_draft(edit weavers: List<listener.Connection>) {
+  _ = start_draft(edit weavers, "corte")
   diagonal = picture((row, thread) => row == thread)
   ask(edit weavers[0], paint(diagonal), "ERR too_small: needs 1000 shafts and 1000 pedals")
 
@@ -62,6 +70,50 @@ fn edit_largest_draft(edit weavers: List<listener.Connection>) {
 
   mirrored = picture((row, thread) => (row + length - 1 - thread) % parts < 20)
   change(edit weavers, "mirror threads", mirrored)
+}
+
+fn face_of(cloth: [Text], warp: Str, weft: Str) -> List<Text> {
+  List.filled_by(length, row => {
+    colors = List.filled_by(length, at => if cloth[row][at] == '#' { warp[at] } else { weft[row] })
+    colors.utf8_lossy()
+  })
+}
+
+fn color_largest_draft(edit weavers: List<listener.Connection>) {
+  plain = start_draft(edit weavers, "cuadros")
+
+  // These lines have about as many stripes as fit, and the second's add up to 174 million rows.
+  warp = "rw".repeat(length / 2)
+  change(
+    edit weavers,
+    "warp{" r w".repeat(262_000)}",
+    plain + face_of(plain, warp, "n".repeat(length)),
+  )
+  change(
+    edit weavers,
+    "weft{" 1000b".repeat(174_000)}",
+    plain + face_of(plain, warp, "b".repeat(length)),
+  )
+  weft = "b" + "g".repeat(length - 1)
+  change(edit weavers, "dye rows 2 {length} g", plain + face_of(plain, warp, weft))
+
+  twill = picture((row, thread) => (row + thread) % parts < 20)
+  face = face_of(twill, warp, weft)
+  change(edit weavers, paint(face), twill + face)
+  ask(
+    edit weavers[0],
+    paint(face[..length - 1] + ["{face[length - 1][..length - 1]}z"]),
+    "ERR color: no yarn at row 1000 thread 1000 has that color",
+  )
+
+  mirrored = (twill + face).map(row => row.bytes.reversed().utf8_lossy())
+  change(edit weavers, "mirror threads", mirrored)
+  change(edit weavers, "threaded", mirrored)
+  ask(
+    edit weavers[0],
+    "mirror threads",
+    "ERR threaded: the loom is threaded, and that needs 1000 threads replaced",
+  )
 }
 
 fn main() {
@@ -75,6 +127,7 @@ fn main() {
   sockets = List.filled_by(20, _ => net.connect("127.0.0.1", port))
   var weavers = sockets.map(socket => listener.wrap_outgoing(socket.id(), 60s))
   edit_largest_draft(edit weavers)
+  color_largest_draft(edit weavers)
 
   if exec.stop(server, :term, 10s) is not :exited(0) { panic("the server didn't stop cleanly") }
 }

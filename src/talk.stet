@@ -16,12 +16,12 @@ import ./screen
 import ./setup
 import ./state { CatalogError, Handle, database }
 
-const max_line_size = 1 << 20      // enough to paint all of the largest cloth at once
-const max_screen_memory = 4 << 20  // The largest cloth has a million crossings.
+const max_line_size = 1 << 20       // enough to paint all of the largest cloth at once
+const max_picture_memory = 4 << 20  // The largest cloth has a million crossings.
 
 pub const options: listener.Options = listener.Options {
   files_per_connection: 0,
-  memory_per_connection: max_screen_memory,
+  memory_per_connection: max_picture_memory,  // Once it's drawn, even a colored screen is 2 MB.
   limits: tasks.Limits { cpu: :per_slice(10s), memory: 64 << 20 },
   idle_timeout: 10m,
   read_timeout: 1m,
@@ -116,7 +116,8 @@ fn follow(edit connection: listener.Connection, edit view: View) -> List<u8>? {
 
 // One edit has every watcher draw a screen, so that's kept off the core that serves the commands.
 fn send_screen(edit connection: listener.Connection, name: Name, draft: Draft) {
-  connection.reserve_memory(max_screen_memory)
+  pictures = if draft.colors.are_natural() { 1 } else { 2 }  // the cloth, and perhaps its face
+  connection.reserve_memory(pictures * max_picture_memory)
   text = cores.compute(() => screen.render(name, draft)) else fail listener.EndReason.aborted
   connection.send(text)
 }

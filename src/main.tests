@@ -5,7 +5,7 @@ import server/scenarios {
   write_bytes,
 }
 import ./earlier
-import ./model { Command, Corner, Mark, Spelled, Stripes, changed }
+import ./model { Command, Corner, Mark, Spelled, Stripe, Stripes, changed }
 import ./reader { Shown, Threads, read_screen }
 
 with scenarios
@@ -439,18 +439,18 @@ type Event = mark | make_copy | mark_and_copy | restart
 test "every reply and screen agrees with a plain model, through copies and restarts" (
   rounds: [([Command; 6], Event); 4],
 ) {
-  is_plaid = each(false, true)
+  stripes: Stripes = [Stripe { count: 1, letter: :r }, Stripe { count: 2, letter: :w }]
+  plaid: List<Command> = if each(false, true) { [:warp(stripes), :weft(stripes)] } else { [] }
   with_server(() => {
-    accept_all("ana", ["new d0 3 3 4 3"])
-    if is_plaid { accept_all("ana", ["warp r 2w r", "weft w r n"]) }
     var session = Session {
-      shown: read_screen(send("ana", "show").trim_prefix("OK\n"), Threads {}),
+      shown: read_screen(send("ana", "new d0 3 3 4 3").trim_prefix("OK\n"), Threads {}),
     }
 
     var earlier = List<Session>()
     weavers = ["ana", "ixchel"]
     session.checked["ana"] = session.shown.threads()
     session.expect_on_opening("ixchel")
+    for command in plaid { session.expect_model(command, "ana", "ixchel") }
     for (commands, event) in rounds {
       for at, command in commands {
         session.expect_model(command, weavers[at % 2], weavers[1 - at % 2])

@@ -5,7 +5,7 @@ import ./reader { Shown, Threads, columns_of, weave }
 type Small = Int where 1 <= it <= 4
 type Smalls = List<Small> where 1 <= it.size <= 4
 pub type Corner = Int where 1 <= it <= 2
-type Letter = n | r | w
+pub type Letter = n | r | w
 pub data Stripe { count: Small, letter: Letter }
 pub type Stripes = List<Stripe> where 1 <= it.size <= 3
 pub type Mark = yarn(is_warp: Bool) | color(Letter)

@@ -1,7 +1,7 @@
 # Notes
 
 ## Open questions about the spec
-None.
+- Should the refusal `1,000 threads rethreaded` lose its comma? Every other number is plain, including `1000 threads replaced`. It's kept, since no ticket has asked to change it.
 
 ## Rules that must always hold
 1. The cloth that I see is the cloth that the setup weaves, and the face shows the color of the yarn on top at every crossing.

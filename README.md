@@ -1,6 +1,6 @@
 # Shared Foot Loom Draft
 
-A TCP server where weavers design cloth together. Edit the loom's setup and the cloth follows. Paint the cloth and the server finds a setup for it, with as little rethreading as possible. Everyone who has the draft open sees the change, the overlong loose threads and the rethreading.
+A TCP server where weavers design cloth together. Edit the loom's setup and the cloth follows. Paint the cloth and the server finds a setup for it, with as little rethreading as possible. Everyone who has the draft open sees the change, the overlong loose threads and the rethreading. Give the yarn colors, and they see the colored cloth too.
 
     stet build
     tmp/main --listen 127.0.0.1:9000 --data data
@@ -40,6 +40,36 @@ That paints a diamond, repeats it and marks the loom as threaded, and then moves
 
 A *thread* runs down the cloth (the warp) and a *row* across it (the weft). `#` is warp on top and `.` is weft on top. A `!` after a row or under a thread marks it as loose for too long, on the face or the back.
 
+## Colors
+Each thread and row has a color, which is one letter from `a` to `z`. It starts as `n`, for natural.
+
+    new cuadros 4 4 7 2
+    warp 3r w
+    weft b w
+
+A *stripe* is a letter, with an optional count of 1 to 1000 before it. If any yarn isn't `n`, the screen also has the stripes, the *face* (the color on top at each crossing) and the yarn to prepare:
+
+    treadling 1 2
+    warp 3r w 3r
+    weft b w
+         1
+       1 #.#.#.#
+       2 .#.#.#.
+    face
+         1
+       1 rbrbrbr
+       2 wrwwwrw
+    yarn b threads 0 rows 1
+    yarn r threads 6 rows 0
+    yarn w threads 1 rows 1
+    loose 0 (limit 5)
+
+When the number of threads or rows changes, their colors are repeated or cut. `mirror` reverses them, and `copy` keeps them.
+
+In a `paint` pattern, a letter puts the yarn of that color on top, and recolors nothing. If both yarns have it, the crossing stays as it was. If neither has, the painting gets `ERR color`, which ranks after `outside` and before `too_small`.
+
+A new color is tied on to the old thread, so it isn't rethreading. `threaded` locks the warp's colors, and leaves the weft free. An edit that would change them is refused with the number of threads to replace, if nothing else refuses it first. In a copy, a line such as `replace 2 (at 2-3)` follows `rethread` if any threads that both the draft and the loom have differ in color.
+
 ## Commands
 
 | Command | What it does |
@@ -52,7 +82,9 @@ A *thread* runs down the cloth (the warp) and a *row* across it (the weft). `#` 
 | `threading SHAFT...`, `thread THREAD SHAFT` | Sets the shaft of every thread, or of one |
 | `treadling PEDAL...`, `press ROW PEDAL` | Sets the pedal of every row, or of one |
 | `tie PEDAL [SHAFT...]` | Sets which shafts a pedal lifts |
-| `paint ROW THREAD PATTERN...` | Paints a block from that corner, with a word of `#` and `.` for each row |
+| `warp STRIPE...`, `weft STRIPE...` | Colors every thread, or every row. The stripes repeat from the first, and are cut at the edge |
+| `dye threads FIRST LAST COLOR`, `dye rows FIRST LAST COLOR` | Colors that range, with both ends included |
+| `paint ROW THREAD PATTERN...` | Paints a block from that corner, with a word of `#`, `.` and colors for each row |
 | `size THREADS ROWS` | Repeats the pattern to that size, or cuts it down |
 | `mirror threads`, `mirror rows` | Swaps left and right, or top and bottom |
 | `loom SHAFTS PEDALS` | Puts the same cloth on a loom of another size |
@@ -63,13 +95,15 @@ A *thread* runs down the cloth (the warp) and a *row* across it (the weft). `#` 
 The reply is `OK`, or `OK n` followed by n lines, or `ERR code: reason`, such as:
 
     ERR too_small: needs 5 shafts and 6 pedals
+    ERR color: no yarn at row 1 thread 3 has that color
     ERR threaded: the loom is threaded, and that needs 3 threads rethreaded
+    ERR threaded: the loom is threaded, and that needs 1 thread replaced
 
 `OK` means that the change is on disk. After an `ERR` no draft has changed, unless it's `ERR unconfirmed`, which means that the server can't tell. A line that's too long or doesn't start with a command closes the connection. Between replies, the server sends a screen (from `draft` to `end`) when the open draft changes, or the line `deleted NAME`.
 
 Any `ERR` to a line that begins with `new`, `open` or `copy` leaves you with no draft open, so that your next lines can't reach the wrong one. If one was open, the line `closed NAME` follows, and its screens stop. Other refusals leave it open.
 
-Your *checked* threading is the one on the screen that answered your latest `new`, `open`, `copy` or `show`. When you edit a draft that has it, the result becomes your checked threading. Screens that you didn't ask for don't count. If the draft has any other threading, `threaded` gets `ERR changed`, even if the draft is already marked. Send `show`, compare it with the real loom, and mark it again.
+Your *checked* threading is the one on the screen that answered your latest `new`, `open`, `copy` or `show`, and includes the warp's colors. When you edit a draft that has it, the result becomes your checked threading. Screens that you didn't ask for don't count. If the draft has any other threading, `threaded` gets `ERR changed`, even if the draft is already marked. Send `show`, compare it with the real loom, and mark it again.
 
 In a name, `'`, `ʼ` (U+02BC) and `’` (U+2019) are the same letter, and a new name is kept with `'`. Drafts that were saved under an earlier build keep their names, even two that differ only in apostrophes. Type the apostrophes as `list` shows them to get that draft. Any others get the first such draft in the list.
 
@@ -80,6 +114,7 @@ In a name, `'`, `ʼ` (U+02BC) and `’` (U+2019) are the same letter, and a new 
 - A copy counts its rethreading from what was on the loom when it was made, and doesn't learn of later marks.
 - The server chooses the threading before the ties, so its reties need not be the fewest possible.
 - The number needed in `ERR too_small` allows for rethreading, so a threaded loom may need more.
+- Drafts that were saved before yarn had colors open as all natural. Those earlier builds can't open the data once this one has, so copy the data folder first if you may want to go back.
 
 ## What's proved
 These hold for every loom and cloth that the server takes. They are about the code that edits and copies drafts, and the lists that a screen is drawn from. Getting a typed command to that code, and its answer to the screen, is only tested. They assume that the store's library works as it says.
@@ -92,30 +127,41 @@ These hold for every loom and cloth that the server takes. They are about the co
 - An accepted painting gives a setup that weaves just what was painted, and the old cloth around it. After `loom`, the cloth is as it was.
 - An edit changes only the draft that was opened, and not a later one of the same name. This relies on the store never giving out the same id twice.
 
+**Colors**
+- The face has the color of the yarn on top at every crossing.
+- An accepted painting shows each color that was painted, and leaves a crossing as it was if both yarns have that color.
+- An accepted mirror gives exactly the mirrored face, on a threaded loom too.
+- `warp` and `weft` repeat their colors to the cloth's edge, and `dye` colors just its range. None of them changes the setup. Spelling out a stripe such as `8r` is only tested.
+- `size`, `threading` and `treadling` repeat or cut the colors, `mirror` reverses them, and the other edits of the setup or cloth leave them alone.
+
 **Names**
 - Looking up a saved name finds that very draft. With other apostrophes, it finds a draft whose name differs only in those.
 - A new draft or a copy is refused if its name differs from a saved one only in apostrophes.
 - Which characters count as apostrophes, reading a typed name, keeping a new one with `'` and taking the first of several spellings are only tested.
 
 **Refusals**
-- An edit is refused just when it goes past the cloth's edge, needs more than the loom has, or can't be made with a threaded loom's threading. A refused edit leaves the draft as it was.
+- An edit is refused just when it goes past the cloth's edge, paints a color that neither yarn has there, needs more than the loom has, can't be made with a threaded loom's threading, or would change a threaded warp's colors. The first of those is the reason given. A refused edit leaves the draft as it was.
+- A missing color is reported at its first crossing in reading order, and a change to a threaded warp's colors with the true number of threads.
 - A loom that's too small is refused with the true number. For `paint` and `loom`, that many shafts and pedals are enough, and no setup weaves the cloth with fewer. That number allows for rethreading, so a threaded loom may need more. For an edit of the setup, it's the highest one named.
-- `threaded` is refused, with nothing changed, just when the draft's threading isn't the checked one. An edit moves the checked threading along just when the draft had it. Taking it from the right screen, and keeping it between commands, is only tested.
-- Once a loom is marked as threaded, no command alters its threading, removes the mark or deletes the draft. This is also checked before every save.
+- `threaded` is refused, with nothing changed, just when the draft's threading or warp colors aren't the checked ones. An edit moves the checked threading along just when the draft had it. Taking it from the right screen, and keeping it between commands, is only tested.
+- Once a loom is marked as threaded, no command alters its threading or its warp's colors, removes the mark or deletes the draft. This is also checked before every save.
 
 **What weavers are told**
 - The search for loose threads finds each row and thread that has an overlong stretch, once, and no other. It gives the longest stretch, and whether warp or weft is on top there.
-- The threads to rethread are exactly those that differ from what's on the loom, in order.
-- A copy has its draft's setup and limit, remembers what's on the loom, and changes no other draft.
+- The threads to rethread are exactly those whose shafts differ from what's on the loom, in order.
+- The threads to replace are exactly those that both a copy and the loom have, in different colors, in order.
+- The yarn list has each color that's used and no other, alphabetically, with its true numbers of threads and rows.
+- A copy has its draft's setup, colors and limit, remembers the shafts and colors on the loom, and changes no other draft.
 
 ## What's checked on every call
 Choosing *which* shaft or pedal weaves what is left to a library's solver, which isn't proved. Its answer is checked on every call, and a bad one would end that weaver's connection with nothing changed. That this never happens is only tested, up to the largest loom. So the rules above for `paint`, `loom` and a threaded loom's `mirror threads` rely on that check, and so do these, which are proved of any answer that passes it:
 - `paint` and `loom` leave the least rethreading that any setup could. With the threading that they choose, no setup reties fewer pedals, or as few with fewer rows moved. Another threading that's just as close might retie fewer.
-- A threaded loom takes every painting, mirror and change of loom that its threading and pedals can weave. When it's the threading that can't, the refusal gives the least rethreading that would do.
+- A threaded loom takes every painting, mirror and change of loom that its threading and pedals can weave, apart from a mirror that would change the warp's colors. When it's the threading that can't, the refusal gives the least rethreading that would do.
 
 ## What's only tested
 - Reading commands, starting a draft in plain weave, setting the limit and wording replies. Generated commands from two weavers are compared with a plain model, on looms of up to 4 shafts and pedals.
-- Drawing the screen. Screens up to the largest are read back, to check that the printed setup weaves the printed cloth, and that the marks, counts and rethreading belong to it.
+- Drawing the screen. Screens up to the largest are read back, to check that the printed setup weaves the printed cloth, and that the face, marks, counts and lists of threads belong to it.
 - Keeping everyone's screen current, telling them of a deletion, closing the draft after a refused `new`, `open` or `copy`, simultaneous edits, and the limits on drafts, lines and silence.
-- Recovery from crashes and disk faults, including a draft's limit and a copy's memory of the loom.
+- Recovery from crashes and disk faults, including a draft's colors and limit, and a copy's memory of the loom.
+- Opening drafts that earlier builds saved.
 - The last tiebreaks between setups, such as leaving the pedals alone when rethreading is enough, and taking a free pedal before one that's tied.

@@ -1,7 +1,8 @@
 # Notes
 
 ## Open questions about the spec
-- Should the refusal `1,000 threads rethreaded` lose its comma? Every other number is plain, including `1000 threads replaced`. It's kept, since no ticket has asked to change it.
+- Is it right that `undo` is refused when it would alter a threaded loom, as after `thread 1 3` and `threaded`? The ticket says that `threaded` doesn't use up the step, but rule 5 outranks it. So that `undo` gets `ERR threaded`, as any other edit would.
+- Should a weaver have to `show` between `undo` and `threaded`? Today `undo` moves her checked threading as any edit does. But it may take back someone else's edit, so she can mark a threading that she has seen only after her `undo`, or not at all if she sends both at once.
 
 ## Rules that must always hold
 1. The cloth that I see is the cloth that the setup weaves, and the face shows the color of the yarn on top at every crossing.
@@ -15,6 +16,8 @@
 9. When my `threaded` is answered `OK`, the locked threading and warp colors are the ones that I checked, however the commands cross.
 10. After a refused `new`, `open` or `copy`, I change no draft's contents until I've opened one.
 11. Every draft in the list can be opened by the name shown there.
+12. After an accepted `undo`, the setup and the colors are exactly as they were before the latest edit.
+13. Two accepted `undo`s in a row leave the draft as it was.
 
 ## Other rules
 - The mark is permanent. To plan the loom's next cloth, copy the draft. The copy isn't marked, and remembers what is on the loom.
@@ -25,8 +28,11 @@
 - Only the colors within the cloth are kept. So a cloth that grows repeats those, and not the stripes as they were typed.
 - A row has one pedal and a thread one shaft, so a cloth needs a pedal for each different row and a shaft for each different column.
 - Each draft has its own limit for loose threads, which starts at 5 crossings.
-- There's no sign-in, so anyone who can connect may edit. There's no undo, and a threaded draft holds its name and its place in the catalog for good.
-- `paint` and `loom` choose the threading closest to what's on the real loom, or to the draft's own if the loom is bare. So in a copy they may undo a move by hand that the cloth doesn't need.
+- There's no sign-in, so anyone who can connect may edit. A threaded draft holds its name and its place in the catalog for good.
+- An edit counts for `undo` if it changes the setup or the colors, even if the cloth looks the same.
+- An `undo` that a threaded loom refuses takes back no part of the edit, and keeps the step until the next edit replaces it.
+- Numbers in replies have no commas.
+- `paint` and `loom` choose the threading closest to what's on the real loom, or to the draft's own if the loom is bare. So in a copy they may reverse a move by hand that the cloth doesn't need.
 - If a painting can be woven by that least rethreading alone, the ties and the treadling are left as they are.
 - Otherwise the threading is chosen before the ties, so reties need not be the fewest possible.
 - With that threading, they retie as few pedals as they can, and after that keep as many rows on their pedals as they can. A pedal that falls out of use keeps its ties.

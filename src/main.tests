@@ -1028,6 +1028,14 @@ test "a threaded loom keeps its warp's colors, and its weft stays free" {
   })
 }
 
+test "a refusal counts a thousand threads without a comma" {
+  with_server(() => {
+    accept_all("ana", ["new ancha 4 4 1000 2", "threaded"])
+    expect send("ana", "threading{" 3".repeat(1_000)}")
+      == "{loom_is_threaded} 1000 threads rethreaded"
+  })
+}
+
 test "every other refusal comes before the one for a threaded warp's colors" {
   with_server(() => {
     accept_all("ana", ["new faja 2 2 3 2", "threading 1 1 2", "warp r 2w", "threaded"])

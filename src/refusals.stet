@@ -22,13 +22,17 @@ pub fn loom_too_small(needed: LoomTooSmall) -> Text {
 }
 
 pub fn needs_rethreading(needed: NeedsRethreading) -> Text {
-  "ERR threaded: the loom is threaded, and that needs {needed.threads.with_noun("thread")} rethreaded"
+  loom_is_threaded(needed.threads, "rethreaded")
 }
 
 pub fn needs_replacing(needed: NeedsReplacing) -> Text {
+  loom_is_threaded(needed.threads, "replaced")
+}
+
+fn loom_is_threaded(threads: Size, work: Str) -> Text {
   // This avoids with_noun, which would put a comma in 1000.
-  noun = if needed.threads == 1 { "thread" } else { "threads" }
-  "ERR threaded: the loom is threaded, and that needs {needed.threads} {noun} replaced"
+  noun = if threads == 1 { "thread" } else { "threads" }
+  "ERR threaded: the loom is threaded, and that needs {threads} {noun} {work}"
 }
 
 pub fn catalog_error(reason: CatalogError) -> Text {

@@ -14,6 +14,10 @@ pub data Warp { threading: List<Size>, colors: List<Color> } where threading.siz
 // What is on the real loom: nothing yet, this draft's own warp, or an earlier draft's.
 pub type Stage = bare | threaded | to_rethread(from: Warp)
 
+// All of a draft that an edit can change, and so all that `undo` puts back.
+pub data Design { setup: Setup, colors: Colors }
+  where colors.warp.size == setup.threading.size and colors.weft.size == setup.treadling.size
+
 pub type Draft {
   pub readonly setup: Setup,
   pub readonly colors: Colors,
@@ -22,6 +26,9 @@ pub type Draft {
 
   // This tells a draft from any other that has had its name. It's empty in those saved without one.
   pub readonly id: Text = "",
+
+  // The design as it was before the latest edit that changed it, if there has been one.
+  pub readonly previous: Design? = none,
 }
   claim @colors.warp.size == @setup.threading.size and @colors.weft.size == @setup.treadling.size
 
@@ -49,6 +56,12 @@ pub DraftV1 is store.Row
 
 pub fn Draft.new(id: Str, take setup: Setup) -> Draft {
   Draft { id, colors: Colors.natural_for(setup), setup }
+}
+
+pub fn Draft.design(self) -> Design {
+  claim result.setup == @setup and result.colors == @colors
+
+  Design { setup: @setup, colors: @colors }
 }
 
 pub fn Draft.face(self) -> Face {
@@ -83,6 +96,7 @@ pub fn Draft.mark_threaded(edit self, checked: Warp) {
   claim if succeeds { @stage is :threaded and @warp() == checked }
   claim if fails { self == old self }
   claim @setup == old @setup and @colors == old @colors and @float_limit == old @float_limit
+  claim @previous == old @previous
 
   if @warp() != checked { fail ThreadingChanged {} }
   @stage = :threaded
@@ -92,14 +106,15 @@ pub fn Draft.mark_threaded(edit self, checked: Warp) {
 pub fn Draft.unmarked_copy(self, id: Str) -> Draft {
   claim result.is_copy_of(self) and result.id == id
 
-  if @stage is not :threaded { return Draft { ..self, id } }
-  Draft { ..self, id, stage: :to_rethread(@warp()) }
+  stage: Stage = if @stage is :threaded { :to_rethread(@warp()) } else { @stage }
+  Draft { ..self, id, stage, previous: none }
 }
 
 pub spec fn Draft.is_copy_of(self, original: Draft) -> Bool {
   @setup == original.setup
     and @colors == original.colors
     and @float_limit == original.float_limit
+    and @previous is none
     and if original.stage is :threaded {
       @stage is :to_rethread(from) and from == original.warp()
     } else {
@@ -183,6 +198,8 @@ pub data NeedsRethreading { threads: Size }
 // The loom is threaded, and the edit would mean tying another color on to this many threads.
 pub data NeedsReplacing { threads: Size }
 
+pub data NothingToUndo {}
+
 pub fn Draft.apply(edit self, change: Edit) {
   claim if fails { self == old self }
 
@@ -192,9 +209,13 @@ pub fn Draft.apply(edit self, change: Edit) {
   claim if @stage is :threaded { @colors.warp == (old @colors).warp }
 
   // An accepted edit does what it says, and no more.
-  claim if succeeds { change.leads_to(old @setup, old @colors, @setup) }
-  claim if succeeds { change.leads_to_colors(old @colors, @colors) }
+  claim if succeeds { change.leads_to(old self, @setup) }
+  claim if succeeds { change.leads_to_colors(old self, @colors) }
   claim @float_limit == old @float_limit and @id == old @id
+
+  // An edit becomes the one to take back, unless it leaves the design as it was.
+  claim @previous
+    == if @design() == (old self).design() { old @previous } else { some((old self).design()) }
 
   // Mirroring reverses the setup itself, unless that would alter a threaded loom.
   claim if change is :mirror(direction) and (direction is :rows or @stage is not :threaded) {
@@ -216,15 +237,18 @@ pub fn Draft.apply(edit self, change: Edit) {
   }
 
   // It's refused if it goes past the cloth's edge, or else if it paints a color that isn't there,
-  // or else if it needs more than the loom has.
+  // or has no edit to take back, or else if it needs more than the loom has.
   claim (fails OutsideCloth) == not change.is_within(old @setup)
   claim (fails NoSuchYarn) == (change.is_within(old @setup) and not change.has_yarn(old @colors))
   claim if fails NoSuchYarn(missing) {
     change is :paint(patch) and missing.is_first_in(patch, @colors)
   }
 
-  claim if change.is_within(old @setup) and change.has_yarn(old @colors) {
-    loom = change.loom_after(old @setup)
+  claim (fails NothingToUndo) == (change is :undo and old @previous is none)
+  claim if change.is_within(old @setup)
+      and change.has_yarn(old @colors)
+      and not fails NothingToUndo(_) {
+    loom = change.loom_after(old self)
     needs = change.needs(old @setup, old @colors)
     if needs.shafts > loom.shafts or needs.pedals > loom.pedals {
       fails LoomTooSmall(needed) and needed.is_shortage(loom, needs.shafts, needs.pedals)
@@ -237,10 +261,9 @@ pub fn Draft.apply(edit self, change: Edit) {
   // that would do.
   claim if fails NeedsRethreading(needed) {
     needed.threads > 0
-      and change.moves_at_least(@setup, @colors, @setup.threading, needed.threads)
+      and change.moves_at_least(self, @setup.threading, needed.threads)
       and any after: Setup {
-        change.leads_to(@setup, @colors, after)
-          and moves(@setup.threading, after.threading) == needed.threads
+        change.leads_to(self, after) and moves(@setup.threading, after.threading) == needed.threads
       }
   }
 
@@ -248,10 +271,10 @@ pub fn Draft.apply(edit self, change: Edit) {
   claim if fails NeedsReplacing(needed) {
     needed.threads > 0
       and (any after: Setup {
-        change.leads_to(@setup, @colors, after) and after.threading == @setup.threading
+        change.leads_to(self, after) and after.threading == @setup.threading
       })
       and any after: Colors {
-        change.leads_to_colors(@colors, after)
+        change.leads_to_colors(self, after)
           and replacements(@colors.warp, after.warp) == needed.threads
       }
   }
@@ -259,7 +282,7 @@ pub fn Draft.apply(edit self, change: Edit) {
   // Where the server chooses the setup, none would need less rethreading.
   claim if succeeds and change is :paint(_) | :loom(_) {
     home = (old self).home()
-    change.moves_at_least(old @setup, old @colors, home, moves(home, @setup.threading))
+    change.moves_at_least(old self, home, moves(home, @setup.threading))
   }
 
   // With that threading, none would retie fewer pedals, or as few with fewer rows moved.
@@ -279,16 +302,18 @@ pub fn Draft.apply(edit self, change: Edit) {
     fail NeedsReplacing { threads: threads_to_replace(@colors.warp, recolored.warp).size }
   }
 
+  if changed == @setup and recolored == @colors { return }
+  @previous = @design()
   @setup = changed
   @colors = recolored
 }
 
 fn Draft.setup_after(self, change: Edit) -> Setup {
-  claim if succeeds { change.leads_to(@setup, @colors, result) }
+  claim if succeeds { change.leads_to(self, result) }
   claim if succeeds
       and (@stage is :threaded or change is :paint(_) | :loom(_))
       and change is not :mirror(:rows) {
-    change.moves_at_least(@setup, @colors, @home(), moves(@home(), result.threading))
+    change.moves_at_least(self, @home(), moves(@home(), result.threading))
   }
 
   match change {
@@ -308,11 +333,12 @@ fn Draft.setup_after(self, change: Edit) -> Setup {
     :paint(patch) => @refit(patch.painted_on(@setup.weave(), @colors), @setup.loom)
     :loom(loom) => @refit(@setup.weave(), loom)
     :stripe(_, _) | :dye(_, _) => @setup
+    :undo => @design_to_restore().setup
   }
 }
 
 fn Draft.colors_after(self, change: Edit) -> Colors {
-  claim if succeeds { change.leads_to_colors(@colors, result) }
+  claim if succeeds { change.leads_to_colors(self, result) }
 
   match change {
     :stripe(direction, pattern) => @colors.striped(direction, pattern)
@@ -322,8 +348,11 @@ fn Draft.colors_after(self, change: Edit) -> Colors {
     :size(threads, rows) => @colors.resized(threads, rows)
     :mirror(direction) => @colors.mirrored(direction)
     :thread(_, _) | :press(_, _) | :tie(_, _) | :paint(_) | :loom(_) => @colors
+    :undo => @design_to_restore().colors
   }
 }
+
+fn Draft.design_to_restore(self) -> read Design { @previous else fail NothingToUndo {} }
 
 fn Draft.refit(self, cloth: Cloth, loom: Loom) -> Setup {
   claim if succeeds { fit.moves_fewest_threads(result, cloth, @home()) }

@@ -2,6 +2,7 @@
 // definitions, so they say what an edit has to do without sharing the code that does it.
 import ./cloth { Cloth, Direction, Length, OutsideCloth }
 import ./colors { Color, ColorOrder, Colors, Dye }
+import ./draft { Draft }
 import ./fit
 import ./loom { Loom }
 import ./patch { NoSuchYarn, Patch }
@@ -19,13 +20,15 @@ pub type Edit =
   | loom(Loom)
   | stripe(Direction, ColorOrder)
   | dye(Direction, Dye)
+  | undo
 
 // Whether `after` has the edit made, and all that the edit isn't about left as it was.
-pub spec fn Edit.leads_to(self, before: Setup, colors: Colors, after: Setup) -> Bool {
+pub spec fn Edit.leads_to(self, draft: Draft, after: Setup) -> Bool {
+  before = draft.setup
   same_threading = after.threading == before.threading
   same_ties = after.tie_up == before.tie_up
   same_treadling = after.treadling == before.treadling
-  after.loom == @loom_after(before) and match self {
+  after.loom == @loom_after(draft) and match self {
     :threading(shafts) => after.threading == shafts and same_ties and same_treadling
     :thread(thread, shaft) => has_one_changed(after.threading, before.threading, thread, shaft)
       and same_ties
@@ -40,14 +43,16 @@ pub spec fn Edit.leads_to(self, before: Setup, colors: Colors, after: Setup) -> 
       and repeats(after.treadling, before.treadling, rows)
       and same_ties
     :mirror(direction) => after.weave().is_mirror_of(before.weave(), direction)
-    :paint(patch) => patch.leads_to(before.weave(), colors, after.weave())
+    :paint(patch) => patch.leads_to(before.weave(), draft.colors, after.weave())
     :loom(_) => after.weaves(before.weave())
     :stripe(_, _) | :dye(_, _) => same_threading and same_ties and same_treadling
+    :undo => draft.previous is some(previous) and after == previous.setup
   }
 }
 
 // The same for the yarn's colors.
-pub spec fn Edit.leads_to_colors(self, before: Colors, after: Colors) -> Bool {
+pub spec fn Edit.leads_to_colors(self, draft: Draft, after: Colors) -> Bool {
+  before = draft.colors
   same_warp = after.warp == before.warp
   same_weft = after.weft == before.weft
   match self {
@@ -62,24 +67,23 @@ pub spec fn Edit.leads_to_colors(self, before: Colors, after: Colors) -> Bool {
     :mirror(:threads) => after.warp == before.warp.reversed() and same_weft
     :mirror(:rows) => after.weft == before.weft.reversed() and same_warp
     :thread(_, _) | :press(_, _) | :tie(_, _) | :paint(_) | :loom(_) => same_warp and same_weft
+    :undo => draft.previous is some(previous) and after == previous.colors
   }
 }
 
 // Whether every way to make the edit leaves at least that many threads off their `home` shafts.
-pub spec fn Edit.moves_at_least(
-  self,
-  before: Setup,
-  colors: Colors,
-  home: [Size],
-  threads: Int,
-) -> Bool {
+pub spec fn Edit.moves_at_least(self, draft: Draft, home: [Size], threads: Int) -> Bool {
   every after: Setup {
-    if @leads_to(before, colors, after) { moves(home, after.threading) >= threads }
+    if @leads_to(draft, after) { moves(home, after.threading) >= threads }
   }
 }
 
-pub spec fn Edit.loom_after(self, before: Setup) -> Loom {
-  if self is :loom(loom) { loom } else { before.loom }
+pub spec fn Edit.loom_after(self, draft: Draft) -> Loom {
+  match self {
+    :loom(loom) => loom
+    :undo if draft.previous is some(previous) => previous.setup.loom
+    else => draft.setup.loom
+  }
 }
 
 spec fn has_one_changed(after: [Size], before: [Size], changed: Int, part: Int) -> Bool {
@@ -117,7 +121,7 @@ pub spec fn Edit.is_within(self, before: Setup) -> Bool {
     :dye(:threads, dye) => dye.last < before.threading.size
     :dye(:rows, dye) => dye.last < before.treadling.size
     :threading(_) | :treadling(_) | :tie(_, _) | :size(_, _) | :mirror(_) | :loom(_) => true
-    :stripe(_, _) => true
+    :stripe(_, _) | :undo => true
   }
 }
 
@@ -140,7 +144,7 @@ pub spec fn Edit.needs(self, before: Setup, colors: Colors) -> Needs
     :treadling(pedals) => Needs { shafts: 0, pedals: highest_number(pedals) }
     :press(_, pedal) => Needs { shafts: 0, pedals: pedal + 1 }
     :tie(pedal, shafts) => Needs { shafts: highest_number(shafts), pedals: pedal + 1 }
-    :size(_, _) | :mirror(_) | :stripe(_, _) | :dye(_, _) => Needs { shafts: 0, pedals: 0 }
+    :size(_, _) | :mirror(_) | :stripe(_, _) | :dye(_, _) | :undo => Needs { shafts: 0, pedals: 0 }
     :paint(patch) => needs_of(patch.painted_on(before.weave(), colors))
     :loom(_) => needs_of(before.weave())
   }

@@ -41,6 +41,7 @@ table Verb  | arguments: Str                    | summary: Str {
   dye       | "threads|rows FIRST LAST COLOR"   | "give a range one color, from a to z"
   paint     | "ROW THREAD PATTERN..."           | "paint rows: # warp on top, . weft, or a color"
   loom      | "SHAFTS PEDALS"                   | "weave the same cloth on another loom"
+  undo      | ""                                | "take back the latest edit, whoever made it"
   threaded  | ""                                | "mark the loom as threaded, for good"
   limit     | "CROSSINGS"                       | "say how far a thread may lie loose"
   help      | ""                                | "list the commands"
@@ -98,6 +99,7 @@ fn read_edit(verb: Verb, words: [Str]) -> Edit {
     (:paint, [row, thread, _, ..]) =>
       :paint(read_patch(read_index(row), read_index(thread), words[2..]))
     (:loom, [shafts, pedals]) => :loom(read_loom(shafts, pedals))
+    (:undo, []) => :undo
     else => fail ParseError.usage(verb.usage())
   }
 }

@@ -7,6 +7,8 @@ import ./state { CatalogError, max_drafts }
 
 pub const outside_cloth = "ERR outside: that goes past the edge of the cloth"
 
+pub const nothing_to_undo = "ERR no_undo: there's no edit to take back"
+
 pub const threading_changed =
   "ERR changed: someone else has changed the threading; check it with show"
 

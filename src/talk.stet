@@ -6,7 +6,7 @@ import tasks
 import server/listener
 import server/rules
 import ./cloth { OutsideCloth }
-import ./draft { Draft, NeedsReplacing, NeedsRethreading, ThreadingChanged, Warp }
+import ./draft { Draft, NeedsReplacing, NeedsRethreading, NothingToUndo, ThreadingChanged, Warp }
 import ./loom { LoomTooSmall }
 import ./name { Name }
 import ./patch { NoSuchYarn }
@@ -58,6 +58,7 @@ pub fn handle_connection(edit connection: listener.Connection) {
         NoSuchYarn(missing) => refusals.no_such_yarn(missing)
         NeedsRethreading(needed) => refusals.needs_rethreading(needed)
         NeedsReplacing(needed) => refusals.needs_replacing(needed)
+        NothingToUndo(_) => refusals.nothing_to_undo
         ThreadingChanged(_) => refusals.threading_changed
         LoomTooSmall(needed) => refusals.loom_too_small(needed)
         error.Error(failure) => {

@@ -5,7 +5,7 @@ import server/scenarios {
   write_bytes,
 }
 import ./earlier
-import ./model { Command, Corner, Mark, Spelled, Stripe, Stripes, changed }
+import ./model { Command, Corner, Mark, Spelled, Stripe, Stripes, changed, no_undo }
 import ./reader { Shown, Threads, read_screen }
 
 with scenarios
@@ -400,12 +400,17 @@ test "a weaver who stops reading holds nobody up, and then skips to the latest c
 
 // The draft that both weavers have open, as their screens last showed it, and the threading that
 // each of them has checked.
-data Session { shown: Shown, on_loom: Threads = Threads {}, checked: Map<Text, Threads> = Map() }
+data Session {
+  shown: Shown,
+  on_loom: Threads = Threads {},
+  checked: Map<Text, Threads> = Map(),
+  history: List<Shown> = [],  // the screen from before each edit that counts for undo
+}
 
 // The weaver has to get the model's answer, and the watcher the same screen if anything changed.
 fn Session.expect_model(edit self, command: Command, weaver: Str, watcher: Str) {
   home = if @on_loom.shafts.is_empty() { @shown.threading } else { @on_loom.shafts }
-  outcome = model.outcome(command, @shown, home, @checked[weaver])
+  outcome = model.outcome(command, @shown, home, @checked[weaver], @history)
   reply = send(weaver, command.line())
   (answer, screen) = reply.cut('\n')
   expect receive(watcher) == if command is :show { "" } else { screen else "" }
@@ -427,6 +432,7 @@ fn Session.expect_model(edit self, command: Command, weaver: Str, watcher: Str) 
   }
 
   @checked[weaver] = model.checked_after(command, @shown, after, @checked[weaver])
+  if model.counts_for_undo(command, @shown, after) { @history.push(@shown) }
   @shown = after
 }
 
@@ -468,6 +474,7 @@ test "every reply and screen agrees with a plain model, through copies and resta
       if event is :make_copy | :mark_and_copy {
         earlier.push(session)
         session.shown = Shown { ..session.shown, name: "d{earlier.size}", is_threaded: false }
+        session.history.clear()
         accept_all("ana", ["copy {session.shown.name}"])
         session.checked["ana"] = session.shown.threads()
         session.expect_on_opening("ixchel")
@@ -1167,8 +1174,6 @@ test "paintings in color on any plaid agree with the plain model, whether or not
 
 // ## Undo
 
-const no_undo = "ERR no_undo: there's no edit to take back"
-
 test "anyone can take back a slip on every screen, and a second undo brings it back" {
   with_server(() => {
     accept_all("ana", ["new faja 4 4 8 2", "threading 1 2 3 4 1 2 3 4", "warp 2k 4r 2k"])
@@ -1278,5 +1283,26 @@ test "a threaded loom's other edits can be taken back, from before the mark or a
     accept_all("ana", lines)
     expect send("ana", "undo")
       == before.replace("faja", "faja (threaded)").replace("rethread 4 (at 1-4)", "rethread 0")
+  })
+}
+
+test "undo agrees with the plain model, whichever two commands came before it" (
+  pairs: [(Command, Command); 4],
+) {
+  is_marked_between = each(false, true)
+  with_server(() => {
+    for at, (first, second) in pairs {
+      screen = send("ana", "new d{at} 3 3 4 3").trim_prefix("OK\n")
+      var session = Session { shown: read_screen(screen, Threads {}) }
+      for weaver in ["ana", "ixchel"] { session.expect_on_opening(weaver) }
+
+      var commands: List<Command> = [first, second]
+      if is_marked_between { commands.push(:threaded) }
+      for command in commands { session.expect_model(command, "ana", "ixchel") }
+      session.expect_model(:undo, "ixchel", "ana")
+      for command in [Command.undo, :undo, :threaded] {
+        session.expect_model(command, "ana", "ixchel")
+      }
+    }
   })
 }

@@ -27,6 +27,7 @@ pub type Command =
   | paint([[Bool; 3]; 2])
   | paint_colors(row: Corner, thread: Corner, block: [[Mark; 2]; 2])
   | loom(Small, Small)
+  | undo
   | limit(Small)
   | threaded
   | show
@@ -72,6 +73,7 @@ pub fn Command.line(self) -> Text {
     :paint(block) => "paint 1 1 {picture(block).join(" ")}"
     :paint_colors(row, thread, block) => "paint {row} {thread} {colored_picture(block).join(" ")}"
     :loom(shafts, pedals) => "loom {shafts} {pedals}"
+    :undo => "undo"
     :limit(crossings) => "limit {crossings}"
     :threaded => "threaded"
     :show => "show"
@@ -82,12 +84,19 @@ pub fn Command.line(self) -> Text {
 pub type Outcome = refused(reply: Text) | exactly(Shown) | any_setup(Shown, moves: Int)
 
 const outside = "ERR outside: that goes past the edge of the cloth"
+pub const no_undo = "ERR no_undo: there's no edit to take back"
 pub const changed = "ERR changed: someone else has changed the threading; check it with show"
 
 // `home` is the threading on the real loom, or the draft's own if that's bare. `checked` is what
-// the sender has checked.
-pub fn outcome(command: Command, before: Shown, home: [Int], checked: Threads) -> Outcome {
-  unlocked = outcome_with_free_colors(command, before, home, checked)
+// the sender has checked. `history` has the screen from before each edit that counts.
+pub fn outcome(
+  command: Command,
+  before: Shown,
+  home: [Int],
+  checked: Threads,
+  history: [Shown],
+) -> Outcome {
+  unlocked = outcome_with_free_colors(command, before, home, checked, history)
   replaced = match unlocked {
     :refused(_) => 0
     :exactly(after) | :any_setup(after, _) => moves(before.warp.bytes, after.warp.bytes)
@@ -101,6 +110,7 @@ fn outcome_with_free_colors(
   before: Shown,
   home: [Int],
   checked: Threads,
+  history: [Shown],
 ) -> Outcome {
   var after = copy before
   match command {
@@ -144,13 +154,17 @@ fn outcome_with_free_colors(
     :paint_colors(row, thread, block) =>
       return painted(before, row, thread, colored_picture(block), home)
     :loom(shafts, pedals) => return fitted(Shown { ..before, shafts, pedals }, home)
+    :undo => {
+      earlier = history.last() else return :refused(no_undo)
+      after = Shown { ..earlier, is_threaded: before.is_threaded, limit: before.limit }
+    }
     :limit(crossings) => after.limit = crossings
     :threaded if before.threads() != checked => return :refused(changed)
     :threaded => after.is_threaded = true
     :show => {}
   }
 
-  if shortage(before, after.threading.max() else 0, after.treadling.max() else 0) is some(reply) {
+  if shortage(after, after.threading.max() else 0, after.treadling.max() else 0) is some(reply) {
     return :refused(reply)
   }
 
@@ -178,6 +192,11 @@ fn dyed(letters: Str, first: Int, last: Int, letter: Letter) -> Text? {
 // The sender's checked threading, once her command has taken the draft from `before` to `after`.
 pub fn checked_after(command: Command, before: Shown, after: Shown, checked: Threads) -> Threads {
   if command is :show or before.threads() == checked { after.threads() } else { checked }
+}
+
+// Whether a command that took the draft from `before` to `after` is now the one to take back.
+pub fn counts_for_undo(command: Command, before: Shown, after: Shown) -> Bool {
+  command is not :limit(_) | :threaded | :show and after != before
 }
 
 fn painted(before: Shown, row: Int, thread: Int, piece: [Text], home: [Int]) -> Outcome {

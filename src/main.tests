@@ -1306,3 +1306,66 @@ test "undo agrees with the plain model, whichever two commands came before it" (
     }
   })
 }
+
+test "when two weavers undo at once, the second brings the edit back" {
+  with_server(() => {
+    accept_all("ana", ["new faja 2 2 2 1", "size 3 1"])
+    accept_all("ixchel", ["open faja"])
+    replies = simulate(only: [], () => tasks.map(["ana", "ixchel"], who => status(who, "undo")))
+    expect replies == ["OK", "OK"]
+    expect cloth_in(send("rosa", "open faja")) == "#.#"
+    expect cloth_in(send("rosa", "undo")) == "#."
+  })
+}
+
+test "when undo races with another's edit, it takes back whichever edit is then the latest" {
+  with_server(() => {
+    accept_all("ana", ["new faja 2 2 2 1", "size 3 1"])
+    accept_all("ixchel", ["open faja"])
+    replies = simulate(
+      only: [],
+      () => tasks.all(() => status("ana", "undo"), () => status("ixchel", "press 1 2")),
+    )
+    expect replies == ("OK", "OK")
+    cloths = (cloth_in(send("rosa", "open faja")), cloth_in(send("rosa", "undo")))
+    expect cloths == (".#", "#.") or cloths == ("#.#", ".#.")
+  })
+}
+
+test "when undoing a threading races with the mark, just one of them is accepted" {
+  with_server(() => {
+    accept_all("ana", ["new faja 2 2 2 1", "thread 1 2"])
+    accept_all("ixchel", ["open faja"])
+    (marked, undone) = simulate(
+      only: [],
+      () => tasks.all(() => status("ana", "threaded"), () => status("ixchel", "undo")),
+    )
+
+    saved = send("rosa", "open faja")
+    if marked == "OK" {
+      expect undone == "{loom_is_threaded} 1 thread rethreaded" and is_marked_with(saved, "2 2")
+    } else {
+      expect marked == changed and undone == "OK"
+      expect not saved.contains("(threaded)") and threading_in(saved) == ["1", "2"]
+    }
+  })
+}
+
+test "a weaver can mark the threading after her own undo, but has to check another's" {
+  with_server(() => {
+    accept_all("ana", ["new faja 4 4 4 2", "thread 1 3"])
+    accept_all("ixchel", ["open faja", "undo"])
+    expect status("ana", "threaded") == changed
+    expect is_marked_with(send("ixchel", "threaded"), "1 2 1 2")
+  })
+}
+
+test "whatever fails, an edit or an undo is kept together with its step, or neither is" {
+  (line, edited) = each(("size 4 1", "#.##"), ("undo", "#."))
+  with_server(() => {
+    accept_all("ana", ["new faja 2 2 2 1", "size 3 1"])
+    reply = simulate(() => status("ana", line))
+    cloths = (cloth_in(send("rosa", "open faja")), cloth_in(send("rosa", "undo")))
+    expect cloths == (edited, "#.#") or (cloths == ("#.#", "#.") and reply != "OK")
+  })
+}

@@ -4,6 +4,7 @@ import server/scenarios {
   DiskFault, checkpoint, close, power_loss, run_command, send_sigterm, set_disk_fault, start, wait,
   write_bytes,
 }
+import ./before_undo
 import ./earlier
 import ./model { Command, Corner, Mark, Spelled, Stripe, Stripes, changed, no_undo }
 import ./reader { Shown, Threads, read_screen }
@@ -820,14 +821,22 @@ test "a new draft or a copy is kept with the plain apostrophe, whichever was typ
 
 // Starts the server on drafts of those names, as an earlier build saved them.
 fn with_earlier_drafts(names: [Text], scenario: fn()) {
+  with_data_from("earlier", names.map(name => "\"{name}\"").join(" "), scenario)
+}
+
+fn run_old_build(program: Str) -> u8 {
+  if program == "earlier" { earlier.save_drafts() } else { before_undo.save_draft() }
+}
+
+// Starts the server on what that program saved.
+fn with_data_from(program: Str, arguments: Str, scenario: fn()) {
   scenarios.run(
     main,
     autostart: false,
     settings: ["--listen", "127.0.0.1:8090"],
-    other_programs: _ => earlier.save_drafts() catch e { panic("{e}") },
+    other_programs: name => run_old_build(name) catch e { panic("{e}") },
     () => {
-      expect run_command(names.map(name => "\"{name}\"").join(" "), program: "earlier").exit_code
-        == 0
+      expect run_command(arguments, program: program).exit_code == 0
       start([])
       scenario()
     },
@@ -1367,5 +1376,47 @@ test "whatever fails, an edit or an undo is kept together with its step, or neit
     reply = simulate(() => status("ana", line))
     cloths = (cloth_in(send("rosa", "open faja")), cloth_in(send("rosa", "undo")))
     expect cloths == (edited, "#.#") or (cloths == ("#.#", "#.") and reply != "OK")
+  })
+}
+
+test "a draft that was saved before there was undo has no step until it's edited" {
+  with_data_from("before_undo", "", () => {
+    expected = """
+      OK
+      draft vieja
+      loom 4 4
+      threading 1 2 1 2
+      tie 1 1
+      tie 2 2
+      treadling 1 2
+      warp r w r w
+      weft 2n
+           1
+         1 #.#.
+         2 .#.#
+      face
+           1
+         1 rnrn
+         2 nwnw
+      yarn n threads 0 rows 2
+      yarn r threads 2 rows 0
+      yarn w threads 2 rows 0
+      loose 0 (limit 5)
+      rethread 4 (at 1-4)
+      end
+      """
+    expect send("ana", "open vieja") == expected
+    expect send("ana", "undo") == no_undo
+    accept_all("ana", ["mirror threads"])
+    expect send("ana", "undo") == expected
+  })
+}
+
+test "nor has one that was saved before yarn had colors" {
+  with_earlier_drafts(["movida"], () => {
+    before = send("ana", "open movida")
+    expect send("ana", "undo") == no_undo
+    accept_all("ana", ["size 5 2"])
+    expect send("ana", "undo") == before
   })
 }

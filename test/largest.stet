@@ -70,6 +70,7 @@ fn edit_largest_draft(edit weavers: List<listener.Connection>) {
 
   mirrored = picture((row, thread) => (row + length - 1 - thread) % parts < 20)
   change(edit weavers, "mirror threads", mirrored)
+  change(edit weavers, "undo", twill)
 }
 
 fn face_of(cloth: [Text], warp: Str, weft: Str) -> List<Text> {
@@ -108,7 +109,14 @@ fn color_largest_draft(edit weavers: List<listener.Connection>) {
 
   mirrored = (twill + face).map(row => row.bytes.reversed().utf8_lossy())
   change(edit weavers, "mirror threads", mirrored)
+  change(edit weavers, "size 1 1", [mirrored[0][..1], mirrored[length][..1]])
+  change(edit weavers, "undo", mirrored)
   change(edit weavers, "threaded", mirrored)
+  ask(
+    edit weavers[0],
+    "undo",
+    "ERR threaded: the loom is threaded, and that needs 999 threads rethreaded",
+  )
   ask(
     edit weavers[0],
     "mirror threads",

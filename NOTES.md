@@ -2,7 +2,7 @@
 
 ## Open questions about the spec
 - Is it right that `undo` is refused when it would alter a threaded loom, as after `thread 1 3` and `threaded`? The ticket says that `threaded` doesn't use up the step, but rule 5 outranks it. So that `undo` gets `ERR threaded`, as any other edit would.
-- Should a weaver have to `show` between `undo` and `threaded`? Today `undo` moves her checked threading as any edit does. But it may take back someone else's edit, so she can mark a threading that she has seen only after her `undo`, or not at all if she sends both at once.
+- Should a weaver have to `show` between `undo` and `threaded`? Today `undo` moves her checked threading as any edit does. But if someone else slips and undoes it just before she sends `undo` and `threaded` together, her `undo` brings the slip back, and her mark locks it.
 
 ## Rules that must always hold
 1. The cloth that I see is the cloth that the setup weaves, and the face shows the color of the yarn on top at every crossing.

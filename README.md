@@ -70,6 +70,13 @@ In a `paint` pattern, a letter puts the yarn of that color on top, and recolors 
 
 A new color is tied on to the old thread, so it isn't rethreading. `threaded` locks the warp's colors, and leaves the weft free. An edit that would change them is refused with the number of threads to replace, if nothing else refuses it first. In a copy, a line such as `replace 2 (at 2-3)` follows `rethread` if any threads that both the draft and the loom have differ in color.
 
+## Undo
+`undo` puts the open draft's loom size, threading, ties, treadling and colors back as they were before its latest edit, whoever made it. The edits are the commands from `threading` to `undo` in the table below. So there's just one step, and a second `undo` brings the edit back.
+
+Other commands don't count, and nor does an edit that was refused or changed nothing. Each draft has its own step, which survives a restart. A new draft or a copy has none until it's edited, and gets `ERR no_undo`.
+
+Like any edit, `undo` can't alter a threaded loom's threading or its warp's colors. So after `thread 1 3` and `threaded`, it gets `ERR threaded`.
+
 ## Commands
 
 | Command | What it does |
@@ -77,7 +84,7 @@ A new color is tied on to the old thread, so it isn't rethreading. `threaded` lo
 | `list` | Lists the drafts |
 | `new NAME SHAFTS PEDALS THREADS ROWS` | Starts a draft in plain weave, and opens it |
 | `open NAME` | Shows a draft, and follows its changes |
-| `copy NAME` | Copies the open draft without its threaded mark, and opens the copy |
+| `copy NAME` | Copies the open draft without its threaded mark or its step to undo, and opens the copy |
 | `delete NAME` | Deletes a draft that isn't threaded |
 | `threading SHAFT...`, `thread THREAD SHAFT` | Sets the shaft of every thread, or of one |
 | `treadling PEDAL...`, `press ROW PEDAL` | Sets the pedal of every row, or of one |
@@ -88,6 +95,7 @@ A new color is tied on to the old thread, so it isn't rethreading. `threaded` lo
 | `size THREADS ROWS` | Repeats the pattern to that size, or cuts it down |
 | `mirror threads`, `mirror rows` | Swaps left and right, or top and bottom |
 | `loom SHAFTS PEDALS` | Puts the same cloth on a loom of another size |
+| `undo` | Takes back the draft's latest edit |
 | `limit CROSSINGS` | Sets how far a thread may lie loose in this draft. A new draft starts at 5 |
 | `threaded` | Marks the loom as threaded, if the draft has the threading that you checked. This can't be undone, so `copy` the draft to plan another threading |
 | `show`, `help`, `quit` | Draws the screen again, lists the commands, or leaves |
@@ -103,18 +111,20 @@ The reply is `OK`, or `OK n` followed by n lines, or `ERR code: reason`, such as
 
 Any `ERR` to a line that begins with `new`, `open` or `copy` leaves you with no draft open, so that your next lines can't reach the wrong one. If one was open, the line `closed NAME` follows, and its screens stop. Other refusals leave it open.
 
-Your *checked* threading is the one on the screen that answered your latest `new`, `open`, `copy` or `show`, and includes the warp's colors. When you edit a draft that has it, the result becomes your checked threading. Screens that you didn't ask for don't count. If the draft has any other threading, `threaded` gets `ERR changed`, even if the draft is already marked. Send `show`, compare it with the real loom, and mark it again.
+Your *checked* threading is the one on the screen that answered your latest `new`, `open`, `copy` or `show`, and includes the warp's colors. When you edit a draft that has it, even by `undo`, the result becomes your checked threading. Screens that you didn't ask for don't count. If the draft has any other threading, `threaded` gets `ERR changed`, even if the draft is already marked. Send `show`, compare it with the real loom, and mark it again.
 
 In a name, `'`, `ʼ` (U+02BC) and `’` (U+2019) are the same letter, and a new name is kept with `'`. Drafts that were saved under an earlier build keep their names, even two that differ only in apostrophes. Type the apostrophes as `list` shows them to get that draft. Any others get the first such draft in the list.
 
 ## Limits
 - The server holds 10,000 drafts, each of up to 1,000 threads and 1,000 rows, on looms of up to 64 shafts and 64 pedals. A line can take 1 MiB.
 - A row has one pedal, so two can't be pressed at once.
-- There's no undo. Anyone who can connect can edit a draft, mark it for good, or delete one that isn't marked.
+- `undo` goes back just one edit, and doesn't bring back a deleted draft.
+- Anyone who can connect can edit a draft, mark it for good, or delete one that isn't marked.
 - A copy counts its rethreading from what was on the loom when it was made, and doesn't learn of later marks.
 - The server chooses the threading before the ties, so its reties need not be the fewest possible.
 - The number needed in `ERR too_small` allows for rethreading, so a threaded loom may need more.
 - Drafts that were saved before yarn had colors open as all natural. Those earlier builds can't open the data once this one has, so copy the data folder first if you may want to go back.
+- Drafts that were saved before there was `undo` have no step until they're edited. Once one has a step, those builds refuse the data too.
 
 ## What's proved
 These hold for every loom and cloth that the server takes. They are about the code that edits and copies drafts, and the lists that a screen is drawn from. Getting a typed command to that code, and its answer to the screen, is only tested. They assume that the store's library works as it says.
@@ -134,13 +144,18 @@ These hold for every loom and cloth that the server takes. They are about the co
 - `warp` and `weft` repeat their colors to the cloth's edge, and `dye` colors just its range. None of them changes the setup. Spelling out a stripe such as `8r` is only tested.
 - `size`, `threading` and `treadling` repeat or cut the colors, `mirror` reverses them, and the other edits of the setup or cloth leave them alone.
 
+**Undo**
+- After an edit that changes the setup or the colors, `undo` is accepted, and puts both back exactly. It leaves the mark and the limit alone.
+- If an `undo` is accepted then so is a second, and the two leave the draft as it was.
+- The step stays as it was after `threaded`, and after an edit that was refused or changed nothing. A copy has no step.
+
 **Names**
 - Looking up a saved name finds that very draft. With other apostrophes, it finds a draft whose name differs only in those.
 - A new draft or a copy is refused if its name differs from a saved one only in apostrophes.
 - Which characters count as apostrophes, reading a typed name, keeping a new one with `'` and taking the first of several spellings are only tested.
 
 **Refusals**
-- An edit is refused just when it goes past the cloth's edge, paints a color that neither yarn has there, needs more than the loom has, can't be made with a threaded loom's threading, or would change a threaded warp's colors. The first of those is the reason given. A refused edit leaves the draft as it was.
+- An edit is refused just when it goes past the cloth's edge, paints a color that neither yarn has there, is an `undo` with nothing to take back, needs more than the loom has, can't be made with a threaded loom's threading, or would change a threaded warp's colors. The first of those is the reason given. A refused edit leaves the draft as it was.
 - A missing color is reported at its first crossing in reading order, and a change to a threaded warp's colors with the true number of threads.
 - A loom that's too small is refused with the true number. For `paint` and `loom`, that many shafts and pedals are enough, and no setup weaves the cloth with fewer. That number allows for rethreading, so a threaded loom may need more. For an edit of the setup, it's the highest one named.
 - `threaded` is refused, with nothing changed, just when the draft's threading or warp colors aren't the checked ones. An edit moves the checked threading along just when the draft had it. Taking it from the right screen, and keeping it between commands, is only tested.
@@ -162,6 +177,6 @@ Choosing *which* shaft or pedal weaves what is left to a library's solver, which
 - Reading commands, starting a draft in plain weave, setting the limit and wording replies. Generated commands from two weavers are compared with a plain model, on looms of up to 4 shafts and pedals.
 - Drawing the screen. Screens up to the largest are read back, to check that the printed setup weaves the printed cloth, and that the face, marks, counts and lists of threads belong to it.
 - Keeping everyone's screen current, telling them of a deletion, closing the draft after a refused `new`, `open` or `copy`, simultaneous edits, and the limits on drafts, lines and silence.
-- Recovery from crashes and disk faults, including a draft's colors and limit, and a copy's memory of the loom.
-- Opening drafts that earlier builds saved.
+- Recovery from crashes and disk faults, including a draft's colors, limit and step to undo, and a copy's memory of the loom.
+- Opening drafts that earlier builds saved, and that those and new drafts have no step to undo.
 - The last tiebreaks between setups, such as leaving the pedals alone when rethreading is enough, and taking a free pedal before one that's tied.

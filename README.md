@@ -145,8 +145,8 @@ These hold for every loom and cloth that the server takes. They are about the co
 - `size`, `threading` and `treadling` repeat or cut the colors, `mirror` reverses them, and the other edits of the setup or cloth leave them alone.
 
 **Undo**
-- After an edit that changes the setup or the colors, `undo` is accepted, and puts both back exactly. It leaves the mark and the limit alone.
-- If an `undo` is accepted then so is a second, and the two leave the draft as it was.
+- Straight after an edit that changes the setup or the colors, `undo` is accepted. An accepted `undo` puts both back exactly. It leaves the mark and the limit alone.
+- If an `undo` is accepted then so is a second straight after it, and the two leave the draft as it was.
 - The step stays as it was after `threaded`, and after an edit that was refused or changed nothing. A copy has no step.
 
 **Names**

@@ -127,13 +127,13 @@ In a name, `'`, `ʼ` (U+02BC) and `’` (U+2019) are the same letter, and a new 
 - Drafts that were saved before there was `undo` have no step until they're edited. Once one has a step, those builds refuse the data too.
 
 ## What's proved
-These hold for every loom and cloth that the server takes. They are about the code that edits and copies drafts, and the lists that a screen is drawn from. Getting a typed command to that code, and its answer to the screen, is only tested. They assume that the store's library works as it says.
+These hold for every loom and cloth that the server takes. They are about the code that edits and copies drafts, and the lists that a screen is drawn from. Getting a typed command to that code, saving the edited draft and putting it on the screen are only tested. The proofs assume that the store's library works as it says.
 
 **Cloth and setup**
 - The cloth has warp on top exactly where the row's pedal lifts the thread's shaft.
 - No setup uses a shaft or a pedal that its loom lacks.
 - The mirrored setup weaves exactly the mirrored cloth.
-- `threading`, `thread`, `treadling`, `press`, `tie` and `size` do what the table says, and leave the rest of the draft alone.
+- `threading`, `thread`, `treadling`, `press`, `tie` and `size` do what the table says, and leave the rest of the setup alone. The *setup* is the loom's size, the threading, the ties and the treadling.
 - An accepted painting gives a setup that weaves just what was painted, and the old cloth around it. After `loom`, the cloth is as it was.
 - An edit changes only the draft that was opened, and not a later one of the same name. This relies on the store never giving out the same id twice.
 
@@ -145,9 +145,10 @@ These hold for every loom and cloth that the server takes. They are about the co
 - `size`, `threading` and `treadling` repeat or cut the colors, `mirror` reverses them, and the other edits of the setup or cloth leave them alone.
 
 **Undo**
-- Straight after an edit that changes the setup or the colors, `undo` is accepted. An accepted `undo` puts both back exactly. It leaves the mark and the limit alone.
+- Straight after an edit that changes the setup or the colors, `undo` is accepted.
+- An accepted `undo` puts the setup and the colors back exactly as they were before the latest edit, whoever made it. It leaves the threaded mark and the limit for loose threads alone.
 - If an `undo` is accepted then so is a second straight after it, and the two leave the draft as it was.
-- The step stays as it was after `threaded`, and after an edit that was refused or changed nothing. A copy has no step.
+- `threaded` doesn't change which edit there is to take back, and nor does an edit that was refused or changed nothing. A fresh copy has none to take back.
 
 **Names**
 - Looking up a saved name finds that very draft. With other apostrophes, it finds a draft whose name differs only in those.
@@ -155,22 +156,28 @@ These hold for every loom and cloth that the server takes. They are about the co
 - Which characters count as apostrophes, reading a typed name, keeping a new one with `'` and taking the first of several spellings are only tested.
 
 **Refusals**
-- An edit is refused just when it goes past the cloth's edge, paints a color that neither yarn has there, is an `undo` with nothing to take back, needs more than the loom has, can't be made with a threaded loom's threading, or would change a threaded warp's colors. The first of those is the reason given. A refused edit leaves the draft as it was.
-- A missing color is reported at its first crossing in reading order, and a change to a threaded warp's colors with the true number of threads.
-- A loom that's too small is refused with the true number. For `paint` and `loom`, that many shafts and pedals are enough, and no setup weaves the cloth with fewer. That number allows for rethreading, so a threaded loom may need more. For an edit of the setup, it's the highest one named.
-- `threaded` is refused, with nothing changed, just when the draft's threading or warp colors aren't the checked ones. An edit moves the checked threading along just when the draft had it. Taking it from the right screen, and keeping it between commands, is only tested.
+- A refused edit leaves the draft as it was.
+- An edit is refused just when one of these holds, and the first that does is the reason given:
+  1. It goes past the cloth's edge.
+  2. It paints a color that neither yarn has there. The first such crossing in reading order is named.
+  3. It's an `undo` with nothing to take back.
+  4. It needs more shafts or pedals than the loom has.
+  5. The loom is threaded, and the edit can't be made with that threading.
+  6. The loom is threaded, and the edit would change the warp's colors. The true number of threads to replace is given.
+- When the loom is too small, the number needed is true. For `paint` and `loom`, it's the fewest shafts and pedals that any setup could use, so a threaded loom may need more. For other edits, it's the highest shaft or pedal named.
+- `threaded` is refused, with nothing changed, just when the draft's threading or warp colors aren't your checked ones. Your own edit, even an `undo`, updates those just when the draft still had them. So `threaded` can lock the result of your `undo` before you've seen it. Taking them from the right screen, and keeping them between commands, is only tested.
 - Once a loom is marked as threaded, no command alters its threading or its warp's colors, removes the mark or deletes the draft. This is also checked before every save.
 
 **What weavers are told**
-- The search for loose threads finds each row and thread that has an overlong stretch, once, and no other. It gives the longest stretch, and whether warp or weft is on top there.
-- The threads to rethread are exactly those whose shafts differ from what's on the loom, in order.
+- The search for loose threads finds each row and thread that has an overlong stretch, once, and no other. It gives the longest stretch, and whether warp or weft is on top there. A stretch ends at the cloth's edge, even if the next repeat would continue it. Giving the search the draft's cloth and limit is only tested.
+- A copy has its draft's setup, colors and limit, and changes no other draft. It remembers the shafts and colors that were on the loom when it was made, and the next two rules compare with those.
+- The threads to rethread are exactly those to move, add or take out, in order. That's all of them if the loom is bare, and none in a threaded draft.
 - The threads to replace are exactly those that both a copy and the loom have, in different colors, in order.
 - The yarn list has each color that's used and no other, alphabetically, with its true numbers of threads and rows.
-- A copy has its draft's setup, colors and limit, remembers the shafts and colors on the loom, and changes no other draft.
 
 ## What's checked on every call
 Choosing *which* shaft or pedal weaves what is left to a library's solver, which isn't proved. Its answer is checked on every call, and a bad one would end that weaver's connection with nothing changed. That this never happens is only tested, up to the largest loom. So the rules above for `paint`, `loom` and a threaded loom's `mirror threads` rely on that check, and so do these, which are proved of any answer that passes it:
-- `paint` and `loom` leave the least rethreading that any setup could. With the threading that they choose, no setup reties fewer pedals, or as few with fewer rows moved. Another threading that's just as close might retie fewer.
+- `paint` and `loom` leave the least rethreading that any setup could, counted from what's on the loom, or from the draft's own threading if the loom is bare. With the threading that they choose, no setup reties fewer pedals, or as few with fewer rows moved. Another threading that's just as close might retie fewer.
 - A threaded loom takes every painting, mirror and change of loom that its threading and pedals can weave, apart from a mirror that would change the warp's colors. When it's the threading that can't, the refusal gives the least rethreading that would do.
 
 ## What's only tested

@@ -1420,3 +1420,58 @@ test "nor has one that was saved before yarn had colors" {
     expect send("ana", "undo") == before
   })
 }
+
+// ## Marking after an undo or a refused edit
+
+const unchecked = "ERR unchecked: check the draft with show first"
+
+fn is_marked(name: Str) -> Bool { send("rosa", "open {name}").contains(" (threaded)\n") }
+
+test "an undo that brings another's slip back can't be marked unseen" {
+  with_server(() => {
+    accept_all("ana", ["new q 4 4 8 2", "threading 1 2 3 4 1 2 3 4"])
+    accept_all("ixchel", ["open q", "threading 4 4", "undo"])
+    accept_all("ana", ["undo"])
+    expect status("ana", "threaded") == unchecked
+    expect not is_marked("q")
+
+    accept_all("ana", ["undo", "show"])
+    expect is_marked_with(send("ana", "threaded"), "1 2 3 4 1 2 3 4")
+    expect status("ixchel", "threaded") == unchecked
+    accept_all("ixchel", ["show", "threaded"])
+  })
+}
+
+test "nor can one that brings her own slip back, and that refusal outranks another's change" {
+  with_server(() => {
+    accept_all("ana", ["new r 4 4 8 2"])
+    accept_all("ixchel", ["open r"])
+    accept_all("ana", ["threading 4 4"])
+    for weaver in ["ixchel", "ana"] { accept_all(weaver, ["undo"]) }
+    expect status("ana", "threaded") == unchecked
+
+    accept_all("ixchel", ["thread 1 1"])
+    expect status("ana", "threaded") == unchecked
+    accept_all("ana", ["delete r"])
+  })
+}
+
+test "a weaver's refused edit stops her mark, but not another's, and other refusals don't" {
+  with_server(() => {
+    accept_all("ana", ["new faja 3 3 6 6"])
+    expect status("ana", "paint 1 1 ##...# .##.## ..###. #..#.. ..###. .##.##")
+      == "ERR too_small: needs 4 shafts and 4 pedals"
+    accept_all("ana", ["size 19 6", "limit 3"])
+    expect status("ana", "threaded") == unchecked
+
+    accept_all("ana", ["open faja"])
+    expect status("ana", "paint 1 1 #?").starts_with("ERR usage: ")
+    expect status("ana", "threaded") == unchecked
+
+    accept_all("ana", ["show"])
+    accept_all("ixchel", ["open faja"])
+    expect status("ixchel", "thread 1 9") == "ERR too_small: needs 9 shafts"
+    expect status("ana", "limit x").starts_with("ERR usage: ")
+    accept_all("ana", ["threaded"])
+  })
+}

@@ -6,7 +6,7 @@ import server/scenarios {
 }
 import ./before_undo
 import ./earlier
-import ./model { Command, Corner, Mark, Spelled, Stripe, Stripes, changed, no_undo }
+import ./model { Command, Corner, Mark, Spelled, Stripe, Stripes, changed, no_undo, unchecked }
 import ./reader { Shown, Threads, read_screen }
 
 with scenarios
@@ -404,7 +404,7 @@ test "a weaver who stops reading holds nobody up, and then skips to the latest c
 data Session {
   shown: Shown,
   on_loom: Threads = Threads {},
-  checked: Map<Text, Threads> = Map(),
+  checked: Map<Text, Threads?> = Map(),
   history: List<Shown> = [],  // the screen from before each edit that counts for undo
 }
 
@@ -432,7 +432,7 @@ fn Session.expect_model(edit self, command: Command, weaver: Str, watcher: Str) 
     }
   }
 
-  @checked[weaver] = model.checked_after(command, @shown, after, @checked[weaver])
+  @checked[weaver] = model.checked_after(command, answer != "OK", @shown, after, @checked[weaver])
   if model.counts_for_undo(command, @shown, after) { @history.push(@shown) }
   @shown = after
 }
@@ -674,14 +674,16 @@ test "editing a threading doesn't count as checking it, even once the draft is m
   })
 }
 
-test "a weaver who works alone can mark her draft after an edit that was refused or not saved" {
+test "a weaver has to look before she marks her draft after an edit that was refused or not saved" {
   with_server(() => {
     accept_all("ana", ["new faja 4 4 4 4", "thread 1 3"])
     expect status("ana", "thread 2 5") == "ERR too_small: needs 5 shafts"
+    expect status("ana", "threaded\nshow") == "{unchecked}\nOK"
     set_disk_fault(each(DiskFault.full, DiskFault.error))
     expect status("ana", "thread 2 4").starts_with("ERR")
     set_disk_fault(:ok)
     wait(1s)
+    expect status("ana", "threaded\nshow") == "{unchecked}\nOK"
     expect is_marked_with(send("ana", "threaded"), "3 2 1 2")
   })
 }
@@ -1309,7 +1311,7 @@ test "undo agrees with the plain model, whichever two commands came before it" (
       if is_marked_between { commands.push(:threaded) }
       for command in commands { session.expect_model(command, "ana", "ixchel") }
       session.expect_model(:undo, "ixchel", "ana")
-      for command in [Command.undo, :undo, :threaded] {
+      for command in [Command.undo, :undo, :threaded, :show, :threaded] {
         session.expect_model(command, "ana", "ixchel")
       }
     }
@@ -1360,11 +1362,12 @@ test "when undoing a threading races with the mark, just one of them is accepted
   })
 }
 
-test "a weaver can mark the threading after her own undo, but has to check another's" {
+test "a weaver has to check the threading after her own undo, and after another's" {
   with_server(() => {
     accept_all("ana", ["new faja 4 4 4 2", "thread 1 3"])
     accept_all("ixchel", ["open faja", "undo"])
     expect status("ana", "threaded") == changed
+    expect status("ixchel", "threaded\nshow") == "{unchecked}\nOK"
     expect is_marked_with(send("ixchel", "threaded"), "1 2 1 2")
   })
 }
@@ -1423,8 +1426,6 @@ test "nor has one that was saved before yarn had colors" {
 
 // ## Marking after an undo or a refused edit
 
-const unchecked = "ERR unchecked: check the draft with show first"
-
 fn is_marked(name: Str) -> Bool { send("rosa", "open {name}").contains(" (threaded)\n") }
 
 test "an undo that brings another's slip back can't be marked unseen" {
@@ -1473,5 +1474,58 @@ test "a weaver's refused edit stops her mark, but not another's, and other refus
     expect status("ixchel", "thread 1 9") == "ERR too_small: needs 9 shafts"
     expect status("ana", "limit x").starts_with("ERR usage: ")
     accept_all("ana", ["threaded"])
+  })
+}
+
+// The commands come from `help`, so one that's added later is tried too, and is taken for an edit.
+test "whatever the command and however it's refused, just an undo or a refused edit stops the mark" {
+  arguments = each("", "1", "9", "1 1", "9 9", "1 1 r", "r", "rows", "rows 1 1 r", "1 2 3 4 x")
+  disk = each(DiskFault.ok, DiskFault.full)
+  with_server(() => {
+    verbs = send("ana", "help").lines()[1..].map(line => "{line.cut(' ').0}")
+    for verb in verbs.filter(verb => verb is not "new" | "open" | "copy" | "quit") {
+      accept_all("ana", ["new {verb} 4 4 4 2", "press 1 2"])
+      set_disk_fault(disk, optional: true)
+      is_refused = status("ana", " {verb.upper_ascii()} {arguments}").starts_with("ERR")
+      set_disk_fault(:ok)
+      wait(1s)
+
+      is_edit = verb is not "list" | "delete" | "show" | "threaded" | "limit" | "help"
+      is_stopped = verb == "undo" or (is_edit and is_refused)
+      expect status("ana", "threaded") == if is_stopped { unchecked } else { "OK" }
+      expect is_marked(verb) == not is_stopped
+    }
+  })
+}
+
+test "only a screen that she asks for lets her mark again, whatever anyone sends meanwhile" (
+  meanwhile: [(Command, Command); 3],
+) {
+  cause = each("undo", "thread 1 9")
+  look = each("show", "open faja", "copy corte", "new corte 2 2 2 2")
+  with_server(() => {
+    accept_all("ana", ["new faja 4 4 4 2", "press 1 2"])
+    accept_all("ixchel", ["open faja"])
+    _ = send("ana", cause)
+    for (own, other) in meanwhile {
+      _ = send("ixchel", other.line())
+      if own is not :show { _ = send("ana", own.line()) }
+      before = send("ixchel", "show")
+      expect status("ana", "list\nshow x\nthreaded").ends_with("\n{unchecked}")
+      expect send("ixchel", "show") == before
+    }
+
+    accept_all("ana", [look, "threaded"])
+  })
+}
+
+test "when two weavers undo and mark at once, neither locks the draft" {
+  with_server(() => {
+    accept_all("ana", ["new faja 4 4 8 2", "threading 4 4"])
+    accept_all("ixchel", ["open faja"])
+    replies =
+      simulate(only: [], () => tasks.map(["ana", "ixchel"], who => status(who, "undo\nthreaded")))
+    expect replies.all(reply => reply == "OK\n{unchecked}")
+    expect not is_marked("faja")
   })
 }

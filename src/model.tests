@@ -86,14 +86,15 @@ pub type Outcome = refused(reply: Text) | exactly(Shown) | any_setup(Shown, move
 const outside = "ERR outside: that goes past the edge of the cloth"
 pub const no_undo = "ERR no_undo: there's no edit to take back"
 pub const changed = "ERR changed: someone else has changed the threading; check it with show"
+pub const unchecked = "ERR unchecked: check the draft with show first"
 
 // `home` is the threading on the real loom, or the draft's own if that's bare. `checked` is what
-// the sender has checked. `history` has the screen from before each edit that counts.
+// the sender has checked, if anything. `history` has the screen from before each edit that counts.
 pub fn outcome(
   command: Command,
   before: Shown,
   home: [Int],
-  checked: Threads,
+  checked: Threads?,
   history: [Shown],
 ) -> Outcome {
   unlocked = outcome_with_free_colors(command, before, home, checked, history)
@@ -109,7 +110,7 @@ fn outcome_with_free_colors(
   command: Command,
   before: Shown,
   home: [Int],
-  checked: Threads,
+  checked: Threads?,
   history: [Shown],
 ) -> Outcome {
   var after = copy before
@@ -159,6 +160,7 @@ fn outcome_with_free_colors(
       after = Shown { ..earlier, is_threaded: before.is_threaded, limit: before.limit }
     }
     :limit(crossings) => after.limit = crossings
+    :threaded if checked is none => return :refused(unchecked)
     :threaded if before.threads() != checked => return :refused(changed)
     :threaded => after.is_threaded = true
     :show => {}
@@ -190,13 +192,23 @@ fn dyed(letters: Str, first: Int, last: Int, letter: Letter) -> Text? {
 }
 
 // The sender's checked threading, once her command has taken the draft from `before` to `after`.
-pub fn checked_after(command: Command, before: Shown, after: Shown, checked: Threads) -> Threads {
-  if command is :show or before.threads() == checked { after.threads() } else { checked }
+pub fn checked_after(
+  command: Command,
+  is_refused: Bool,
+  before: Shown,
+  after: Shown,
+  checked: Threads?,
+) -> Threads? {
+  if command is :show { return after.threads() }
+  if command is :undo or (command.is_edit() and is_refused) { return none }
+  if before.threads() == checked { after.threads() } else { checked }
 }
+
+fn Command.is_edit(self) -> Bool { self is not :limit(_) | :threaded | :show }
 
 // Whether a command that took the draft from `before` to `after` is now the one to take back.
 pub fn counts_for_undo(command: Command, before: Shown, after: Shown) -> Bool {
-  command is not :limit(_) | :threaded | :show and after != before
+  command.is_edit() and after != before
 }
 
 fn painted(before: Shown, row: Int, thread: Int, piece: [Text], home: [Int]) -> Outcome {

@@ -1,8 +1,7 @@
 # Notes
 
 ## Open questions about the spec
-- Is it right that `undo` is refused when it would alter a threaded loom, as after `thread 1 3` and `threaded`? The ticket says that `threaded` doesn't use up the step, but rule 5 outranks it. So that `undo` gets `ERR threaded`, as any other edit would.
-- Should a weaver have to `show` between `undo` and `threaded`? Today `undo` moves her checked threading as any edit does. But if someone else slips and undoes it just before she sends `undo` and `threaded` together, her `undo` brings the slip back, and her mark locks it.
+- Should `threaded` get `ERR unchecked` when no draft is open? An edit that gets `ERR none_open` is a refused edit too, but `show` can't help there. So that `threaded` gets `ERR none_open`, or `ERR missing` if it crosses with the draft's deletion.
 
 ## Rules that must always hold
 1. The cloth that I see is the cloth that the setup weaves, and the face shows the color of the yarn on top at every crossing.
@@ -18,6 +17,7 @@
 11. Every draft in the list can be opened by the name shown there.
 12. After an accepted `undo`, the setup and the colors are exactly as they were before the latest edit.
 13. Two accepted `undo`s in a row leave the draft as it was.
+14. After my `undo` or my refused edit, I can't mark the loom until I've asked for a screen.
 
 ## Other rules
 - The mark is permanent. To plan the loom's next cloth, copy the draft. The copy isn't marked, and remembers what is on the loom.
@@ -45,7 +45,7 @@
 - A loose stretch is counted up to the cloth's edge, and doesn't wrap around to the next repeat.
 - Every loose row and thread is counted and marked. The five worst of each are also described, by their longest stretch.
 - An edit applies to the latest version of the draft, even if the weaver hadn't seen it yet. A slow reader skips to the latest screen, and one who holds up a screen for a minute is disconnected.
-- `threaded` compares the shafts and the warp's colors themselves, so a change that has since been put back doesn't stop it. Only an edit that's answered `OK` moves the checked threading.
+- `threaded` compares the shafts and the warp's colors themselves, so a change that has since been put back doesn't stop it.
 - With no draft open, `delete NAME` still works, since it names its draft.
 - A line that's too long closes the connection with no `closed NAME`, even if it begins with `new`, `open` or `copy`.
 - A command that crosses with the deletion of the open draft is refused with `ERR missing` or `ERR none_open`. If a refusal closes the draft first, the weaver is told `closed NAME` and not `deleted NAME`. A new draft of the same name has to be opened afresh.

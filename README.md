@@ -111,7 +111,9 @@ The reply is `OK`, or `OK n` followed by n lines, or `ERR code: reason`, such as
 
 Any `ERR` to a line that begins with `new`, `open` or `copy` leaves you with no draft open, so that your next lines can't reach the wrong one. If one was open, the line `closed NAME` follows, and its screens stop. Other refusals leave it open.
 
-Your *checked* threading is the one on the screen that answered your latest `new`, `open`, `copy` or `show`, and includes the warp's colors. When you edit a draft that has it, even by `undo`, the result becomes your checked threading. Screens that you didn't ask for don't count. If the draft has any other threading, `threaded` gets `ERR changed`, even if the draft is already marked. Send `show`, compare it with the real loom, and mark it again.
+Your *checked* threading is the one on the screen that answered your latest `new`, `open`, `copy` or `show`, and includes the warp's colors. When you edit a draft that has it, the result becomes your checked threading. Screens that you didn't ask for don't count. If the draft has any other threading, `threaded` gets `ERR changed`, even if the draft is already marked. Send `show`, compare it with the real loom, and mark it again.
+
+Once you've sent any `undo`, or got any `ERR` to a line that begins with an edit's word, you have no checked threading. Your `threaded` then gets `ERR unchecked`, and not `ERR changed`, even if the draft is already marked. That lasts until your next accepted `new`, `open`, `copy` or `show`, whatever you edit meanwhile. Other commands' refusals don't count, and other weavers aren't affected.
 
 In a name, `'`, `ʼ` (U+02BC) and `’` (U+2019) are the same letter, and a new name is kept with `'`. Drafts that were saved under an earlier build keep their names, even two that differ only in apostrophes. Type the apostrophes as `list` shows them to get that draft. Any others get the first such draft in the list.
 
@@ -165,7 +167,7 @@ These hold for every loom and cloth that the server takes. They are about the co
   5. The loom is threaded, and the edit can't be made with that threading.
   6. The loom is threaded, and the edit would change the warp's colors. The true number of threads to replace is given.
 - When the loom is too small, the number needed is true. For `paint` and `loom`, it's the fewest shafts and pedals that any setup could use, so a threaded loom may need more. For other edits, it's the highest shaft or pedal named.
-- `threaded` is refused, with nothing changed, just when the draft's threading or warp colors aren't your checked ones. Your own edit, even an `undo`, updates those just when the draft still had them. So `threaded` can lock the result of your `undo` before you've seen it. Taking them from the right screen, and keeping them between commands, is only tested.
+- `threaded` is refused, with nothing changed, just when you have no checked threading, or else when the draft's threading or warp colors aren't your checked ones. Your accepted `undo` leaves you with none, and no edit gives you one again. Your other edits update them just when the draft still had them. Dropping them after a refused edit, taking them from the right screen, and keeping them between commands, are only tested.
 - Once a loom is marked as threaded, no command alters its threading or its warp's colors, removes the mark or deletes the draft. This is also checked before every save.
 
 **What weavers are told**

@@ -86,18 +86,25 @@ pub fn Draft.warp(self) -> Warp {
   Warp { threading: @setup.threading, colors: @colors.warp }
 }
 
+// The weaver has no checked warp, since she hasn't looked after her undo or her refused edit.
+pub data Unchecked {}
+
 // The draft's warp isn't the one that the weaver checked.
 pub data ThreadingChanged {}
 
 // The mark is for good, so the weaver has to say which warp is on the real loom.
-pub fn Draft.mark_threaded(edit self, checked: Warp) {
+pub fn Draft.mark_threaded(edit self, checked: Warp?) {
   claim succeeds
-    == ((old @setup).threading == checked.threading and (old @colors).warp == checked.colors)
+    == (checked is some(seen)
+      and (old @setup).threading == seen.threading
+      and (old @colors).warp == seen.colors)
+  claim (fails Unchecked) == (checked is none)
   claim if succeeds { @stage is :threaded and @warp() == checked }
   claim if fails { self == old self }
   claim @setup == old @setup and @colors == old @colors and @float_limit == old @float_limit
   claim @previous == old @previous
 
+  if checked is none { fail Unchecked {} }
   if @warp() != checked { fail ThreadingChanged {} }
   @stage = :threaded
 }

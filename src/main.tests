@@ -1510,6 +1510,7 @@ test "only a screen that she asks for lets her mark again, whatever anyone sends
     for (own, other) in meanwhile {
       _ = send("ixchel", other.line())
       if own is not :show { _ = send("ana", own.line()) }
+      _ = receive("ixchel")
       before = send("ixchel", "show")
       expect status("ana", "list\nshow x\nthreaded").ends_with("\n{unchecked}")
       expect send("ixchel", "show") == before

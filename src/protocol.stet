@@ -59,6 +59,16 @@ fn verb_of(line: Str) -> Verb? { Verb.from_name((try line.words().first()).lower
 // Whether the line is meant to open a draft, even if the rest of it can't be parsed.
 pub fn opens_draft(line: Str) -> Bool { verb_of(line) is some(:new | :open | :copy) }
 
+// Whether the line is meant to edit the open draft, even if the rest of it can't be parsed.
+pub fn edits_draft(line: Str) -> Bool {
+  verb = verb_of(line) else return false
+  match verb {
+    :threading | :thread | :treadling | :press | :tie | :size | :mirror => true
+    :warp | :weft | :dye | :paint | :loom | :undo => true
+    :list | :new | :open | :copy | :delete | :show | :threaded | :limit | :help | :quit => false
+  }
+}
+
 pub fn parse(line: Str) -> Request {
   verb = verb_of(line) else fail ParseError.unknown_command
   words = line.words().list()

@@ -9,6 +9,8 @@ pub const outside_cloth = "ERR outside: that goes past the edge of the cloth"
 
 pub const nothing_to_undo = "ERR no_undo: there's no edit to take back"
 
+pub const unchecked = "ERR unchecked: check the draft with show first"
+
 pub const threading_changed =
   "ERR changed: someone else has changed the threading; check it with show"
 

@@ -136,16 +136,20 @@ pub fn State.update<E>(edit self, handle: Handle, change: fn(edit Draft) fails E
 }
 
 // Makes a weaver's edit, and returns the warp that she has checked once it's made.
-pub fn State.apply(edit self, handle: Handle, change: Edit, checked: Warp) -> Warp {
-  // She knows what her own edit does, but it doesn't vouch for anyone else's.
-  claim if succeeds {
+pub fn State.apply(edit self, handle: Handle, change: Edit, checked: Warp?) -> Warp? {
+  // She can't know what an undo brings back, and no later edit makes up for that.
+  claim if succeeds and (change is :undo or checked is none) { result is none }
+
+  // She knows what her other edits do, but they don't vouch for anyone else's.
+  claim if succeeds and change is not :undo {
     (old self).draft(handle) is some(before)
       and @draft(handle) is some(after)
-      and result == if before.warp() == checked { after.warp() } else { checked }
+      and result == if before.warp() == checked { some(after.warp()) } else { checked }
   }
 
   was_checked = @warp(handle) == checked
   @update(handle, draft => draft.apply(change))
+  if change is :undo { return none }
   if was_checked { @warp(handle) } else { checked }
 }
 

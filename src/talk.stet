@@ -6,7 +6,9 @@ import tasks
 import server/listener
 import server/rules
 import ./cloth { OutsideCloth }
-import ./draft { Draft, NeedsReplacing, NeedsRethreading, NothingToUndo, ThreadingChanged, Warp }
+import ./draft {
+  Draft, NeedsReplacing, NeedsRethreading, NothingToUndo, ThreadingChanged, Unchecked, Warp,
+}
 import ./loom { LoomTooSmall }
 import ./name { Name }
 import ./patch { NoSuchYarn }
@@ -33,8 +35,9 @@ data View {
   handle: Handle,
   shown: Draft? = none,  // the version that was last sent to their screen
 
-  // The warp on the screen that they asked for, with their own edits.
-  checked: Warp = Warp { threading: [], colors: [] },
+  // The warp on the screen that they asked for, with their own edits. It's none after their undo or
+  // their refused edit, since the draft may then not be what they think.
+  checked: Warp? = none,
 }
 
 pub fn handle_connection(edit connection: listener.Connection) {
@@ -59,6 +62,7 @@ pub fn handle_connection(edit connection: listener.Connection) {
         NeedsRethreading(needed) => refusals.needs_rethreading(needed)
         NeedsReplacing(needed) => refusals.needs_replacing(needed)
         NothingToUndo(_) => refusals.nothing_to_undo
+        Unchecked(_) => refusals.unchecked
         ThreadingChanged(_) => refusals.threading_changed
         LoomTooSmall(needed) => refusals.loom_too_small(needed)
         error.Error(failure) => {
@@ -66,6 +70,9 @@ pub fn handle_connection(edit connection: listener.Connection) {
           refusals.store_failure(failure)
         }
       }
+
+      // A mark that follows was meant for the draft with that edit made.
+      if protocol.edits_draft(line) and edit view is some(open) { open.checked = none }
 
       // The lines that follow were meant for the draft that couldn't be opened.
       if protocol.opens_draft(line) and view.take() is some(closed) {

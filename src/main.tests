@@ -1499,24 +1499,25 @@ test "whatever the command and however it's refused, just an undo or a refused e
 }
 
 test "only a screen that she asks for lets her mark again, whatever anyone sends meanwhile" (
-  meanwhile: [(Command, Command); 3],
+  rounds: [[(Command, Command); 3]; 4],
 ) {
   cause = each("undo", "thread 1 9")
-  look = each("show", "open faja", "copy corte", "new corte 2 2 2 2")
   with_server(() => {
-    accept_all("ana", ["new faja 4 4 4 2", "press 1 2"])
-    accept_all("ixchel", ["open faja"])
-    _ = send("ana", cause)
-    for (own, other) in meanwhile {
-      _ = send("ixchel", other.line())
-      if own is not :show { _ = send("ana", own.line()) }
-      _ = receive("ixchel")
-      before = send("ixchel", "show")
-      expect status("ana", "list\nshow x\nthreaded").ends_with("\n{unchecked}")
-      expect send("ixchel", "show") == before
-    }
+    for at, look in ["show", "open d1", "copy corte", "new faja 2 2 2 2"] {
+      accept_all("ana", ["new d{at} 4 4 4 2", "press 1 2"])
+      accept_all("ixchel", ["open d{at}"])
+      _ = send("ana", cause)
+      for (own, other) in rounds[at] {
+        _ = send("ixchel", other.line())
+        if own is not :show { _ = send("ana", own.line()) }
+        _ = receive("ixchel")
+        before = send("ixchel", "show")
+        expect status("ana", "list\nshow x\nthreaded").ends_with("\n{unchecked}")
+        expect send("ixchel", "show") == before
+      }
 
-    accept_all("ana", [look, "threaded"])
+      accept_all("ana", [look, "threaded"])
+    }
   })
 }
 

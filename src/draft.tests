@@ -1,6 +1,10 @@
 import random
+import ./cloth { Direction }
+import ./model { carried_on }
 import ./patch { Patch, Stroke }
-import ./samples { SmallSetup, cloth_of, fewest_moves, largest_setup, threading_can_weave, twill }
+import ./samples {
+  SmallSetup, all_sequences, cloth_of, fewest_moves, largest_setup, threading_can_weave, twill,
+}
 
 const four_by_four = Loom { shafts: 4, pedals: 4 }
 
@@ -78,4 +82,17 @@ test "however a copy has been edited, a painting leaves the least rethreading" (
   settled = copy draft
   draft.apply(paint_all(goal))
   expect draft == settled
+}
+
+test "every short order of two shafts, pedals or colors is enlarged as the plain model says" {
+  for order in all_sequences(each(1..=9), 2) {
+    yarn = order.map(part => Color(if part == 0 { 'r' } else { 'w' }))
+    var draft = Draft("first", twill(four_by_four).with_threading(order).with_treadling(order))
+    for direction in Direction.all { draft.apply(:stripe(direction, yarn)) }
+
+    draft.apply(:size(20, 19))
+    expect draft.setup.threading == carried_on(order, 20)
+    expect draft.setup.treadling == carried_on(order, 19)
+    expect draft.colors == Colors { warp: carried_on(yarn, 20), weft: carried_on(yarn, 19) }
+  }
 }

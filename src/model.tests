@@ -4,6 +4,7 @@ import ./reader { Shown, Threads, columns_of, weave }
 
 type Small = Int where 1 <= it <= 4
 type Smalls = List<Small> where 1 <= it.size <= 4
+pub type Span = Int where 1 <= it <= 6  // long enough for two repeats and part of a third
 pub type Corner = Int where 1 <= it <= 2
 pub type Letter = n | r | w
 pub data Stripe { count: Small, letter: Letter }
@@ -16,7 +17,7 @@ pub type Command =
   | treadling(Smalls)
   | press(Small, Small)
   | tie(Small, Smalls)
-  | size(Small, Small)
+  | size(Span, Span)
   | mirror_threads
   | mirror_rows
   | warp(Stripes)
@@ -126,8 +127,8 @@ fn outcome_with_free_colors(
       after.ties[pedal - 1] = Set.of(shafts.map(shaft => Int(shaft))).keys().sorted()
     }
     :size(threads, rows) => {
-      after.threading = List.filled_by(threads, at => before.threading[at % before.threading.size])
-      after.treadling = List.filled_by(rows, at => before.treadling[at % before.treadling.size])
+      after.threading = carried_on(before.threading, threads)
+      after.treadling = carried_on(before.treadling, rows)
     }
     :mirror_threads => {
       after.warp = backward(before.warp)
@@ -141,8 +142,8 @@ fn outcome_with_free_colors(
       after.weft = backward(before.weft)
       after.treadling.reverse()
     }
-    :warp(stripes) => after.warp = spelled_out(stripes)
-    :weft(stripes) => after.weft = spelled_out(stripes)
+    :warp(stripes) => after.warp = spelled_out(stripes, before.warp.size)
+    :weft(stripes) => after.weft = spelled_out(stripes, before.weft.size)
     :dye_threads(first, last, _) | :dye_rows(first, last, _) if first > last =>
       return :refused("ERR usage: FIRST can't be above LAST")
     :dye_threads(first, last, letter) =>
@@ -175,15 +176,27 @@ fn outcome_with_free_colors(
   }
 
   after.cloth = weave(after.threading, after.ties, after.treadling)
-  after.warp = after.warp.repeat(after.threading.size).first_bytes(after.threading.size)
-  after.weft = after.weft.repeat(after.treadling.size).first_bytes(after.treadling.size)
+  after.warp = carried_on(after.warp.bytes, after.threading.size).utf8_lossy()
+  after.weft = carried_on(after.weft.bytes, after.treadling.size).utf8_lossy()
   :exactly(after)
+}
+
+// Continues the shortest repeat that runs through the whole list and is there twice in full, or
+// else repeats the whole list.
+pub fn carried_on<T: Equal + Copy>(list: [T], length: Int) -> List<T> {
+  var repeat = copy list
+  for span in reverse 1..=list.size / 2 {
+    if list.chunks(span).all(chunk => chunk == list[..chunk.size]) { repeat = copy list[..span] }
+  }
+
+  List.filled_by(length, at => repeat[at % repeat.size])
 }
 
 fn backward(letters: Str) -> Text { letters.bytes.reversed().utf8_lossy() }
 
-fn spelled_out(stripes: Stripes) -> Text {
-  stripes.map(stripe => stripe.letter.name.repeat(stripe.count)).join("")
+fn spelled_out(stripes: Stripes, length: Int) -> Text {
+  once = stripes.map(stripe => stripe.letter.name.repeat(stripe.count)).join("")
+  once.repeat(length).first_bytes(length)
 }
 
 fn dyed(letters: Str, first: Int, last: Int, letter: Letter) -> Text? {

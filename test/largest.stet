@@ -38,6 +38,14 @@ fn change(edit weavers: List<listener.Connection>, line: Str, expected: [Text]) 
   for edit weaver in weavers { expect_cloth(edit weaver, expected) }
 }
 
+// The first weaver has to look before her mark is accepted.
+fn check_and_mark(edit weavers: List<listener.Connection>, expected: [Text]) {
+  ask(edit weavers[0], "threaded", "ERR unchecked: check the draft with show first")
+  ask(edit weavers[0], "show", "OK")
+  expect_cloth(edit weavers[0], expected)
+  change(edit weavers, "threaded", expected)
+}
+
 fn picture(is_warp_on_top: fn(Int, Int) -> Bool) -> List<Text> {
   List.filled_by(length, row => {
     List.filled_by(length, thread => if is_warp_on_top(row, thread) { "#" } else { "." }).join("")
@@ -66,7 +74,7 @@ fn edit_largest_draft(edit weavers: List<listener.Connection>) {
   twill = picture((row, thread) => (row + thread) % parts < 20)
   change(edit weavers, paint(twill), twill)
   ask(edit weavers[0], "loom 63 64", "ERR too_small: needs 64 shafts")
-  change(edit weavers, "threaded", twill)
+  check_and_mark(edit weavers, twill)
 
   mirrored = picture((row, thread) => (row + length - 1 - thread) % parts < 20)
   change(edit weavers, "mirror threads", mirrored)
@@ -111,7 +119,7 @@ fn color_largest_draft(edit weavers: List<listener.Connection>) {
   change(edit weavers, "mirror threads", mirrored)
   change(edit weavers, "size 1 1", [mirrored[0][..1], mirrored[length][..1]])
   change(edit weavers, "undo", mirrored)
-  change(edit weavers, "threaded", mirrored)
+  check_and_mark(edit weavers, mirrored)
   ask(
     edit weavers[0],
     "undo",

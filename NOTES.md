@@ -18,6 +18,7 @@
 12. After an accepted `undo`, the setup and the colors are exactly as they were before the latest edit.
 13. Two accepted `undo`s in a row leave the draft as it was.
 14. After my `undo` or my refused edit, I can't mark the loom until I've asked for a screen.
+15. Enlarging a cloth with `size` keeps every thread and row that it had, and never breaks a repeat that was there twice in full.
 
 ## Other rules
 - The mark is permanent. To plan the loom's next cloth, copy the draft. The copy isn't marked, and remembers what is on the loom.
@@ -25,7 +26,7 @@
 - Only a copy of a marked draft, or a copy of such a copy, has threads to replace. A bare loom has none.
 - A stripe's count is written in digits alone, with no sign or comma. A line may have any number of stripes, and a malformed one is refused even if it lies past the cloth's edge.
 - A `dye` whose FIRST is above its LAST gets `ERR usage`, even if it's also past the edge.
-- Only the colors within the cloth are kept. So a cloth that grows repeats those, and not the stripes as they were typed.
+- Only the colors within the cloth are kept. So a cloth that grows continues those, and not the stripes as they were typed.
 - A row has one pedal and a thread one shaft, so a cloth needs a pedal for each different row and a shaft for each different column.
 - Each draft has its own limit for loose threads, which starts at 5 crossings.
 - There's no sign-in, so anyone who can connect may edit. A threaded draft holds its name and its place in the catalog for good.

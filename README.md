@@ -40,6 +40,11 @@ That paints a diamond, repeats it and marks the loom as threaded, and then moves
 
 A *thread* runs down the cloth (the warp) and a *row* across it (the weft). `#` is warp on top and `.` is weft on top. A `!` after a row or under a thread marks it as loose for too long, on the face or the back.
 
+## Enlarging
+When `size` enlarges the cloth, the threading, the treadling, the warp's colors and the weft's colors each continue their own *repeat*. That's the shortest one that runs through the whole list and is there at least twice in full. So `1 2 1 2 1` goes on with `2 1 2`. Colors do the same when `threading` or `treadling` enlarges the cloth.
+
+If no repeat is there twice in full, the whole list repeats. So `1 2 3 4 1 2` goes on with `1 2 3`, and even plain weave of three threads, `1 2 1`, goes on with `1 2 1`. Cut such a cloth down to one whole repeat before you enlarge it.
+
 ## Colors
 Each thread and row has a color, which is one letter from `a` to `z`. It starts as `n`, for natural.
 
@@ -64,7 +69,7 @@ A *stripe* is a letter, with an optional count of 1 to 1000 before it. If any ya
     yarn w threads 1 rows 1
     loose 0 (limit 5)
 
-When the number of threads or rows changes, their colors are repeated or cut. `mirror` reverses them, and `copy` keeps them.
+When the number of threads or rows changes, their colors are continued or cut. `mirror` reverses them, and `copy` keeps them.
 
 In a `paint` pattern, a letter puts the yarn of that color on top, and recolors nothing. If both yarns have it, the crossing stays as it was. If neither has, the painting gets `ERR color`, which ranks after `outside` and before `too_small`.
 
@@ -92,7 +97,7 @@ Like any edit, `undo` can't alter a threaded loom's threading or its warp's colo
 | `warp STRIPE...`, `weft STRIPE...` | Colors every thread, or every row. The stripes repeat from the first, and are cut at the edge |
 | `dye threads FIRST LAST COLOR`, `dye rows FIRST LAST COLOR` | Colors that range, with both ends included |
 | `paint ROW THREAD PATTERN...` | Paints a block from that corner, with a word of `#`, `.` and colors for each row |
-| `size THREADS ROWS` | Repeats the pattern to that size, or cuts it down |
+| `size THREADS ROWS` | Continues the pattern to that size, or cuts it down |
 | `mirror threads`, `mirror rows` | Swaps left and right, or top and bottom |
 | `loom SHAFTS PEDALS` | Puts the same cloth on a loom of another size |
 | `undo` | Takes back the draft's latest edit |
@@ -120,6 +125,7 @@ In a name, `'`, `ʼ` (U+02BC) and `’` (U+2019) are the same letter, and a new 
 ## Limits
 - The server holds 10,000 drafts, each of up to 1,000 threads and 1,000 rows, on looms of up to 64 shafts and 64 pedals. A line can take 1 MiB.
 - A row has one pedal, so two can't be pressed at once.
+- A cloth that grows continues a repeat only if it's there twice in full.
 - `undo` goes back just one edit, and doesn't bring back a deleted draft.
 - Anyone who can connect can edit a draft, mark it for good, or delete one that isn't marked.
 - A copy counts its rethreading from what was on the loom when it was made, and doesn't learn of later marks.
@@ -136,6 +142,7 @@ These hold for every loom and cloth that the server takes. They are about the co
 - No setup uses a shaft or a pedal that its loom lacks.
 - The mirrored setup weaves exactly the mirrored cloth.
 - `threading`, `thread`, `treadling`, `press`, `tie` and `size` do what the table says, and leave the rest of the setup alone. The *setup* is the loom's size, the threading, the ties and the treadling.
+- Enlarging with `size` keeps every thread and row, and breaks no repeat that was in the threading or the treadling twice in full. With no such repeat, the whole list repeats.
 - An accepted painting gives a setup that weaves just what was painted, and the old cloth around it. After `loom`, the cloth is as it was.
 - An edit changes only the draft that was opened, and not a later one of the same name. This relies on the store never giving out the same id twice.
 
@@ -144,7 +151,7 @@ These hold for every loom and cloth that the server takes. They are about the co
 - An accepted painting shows each color that was painted, and leaves a crossing as it was if both yarns have that color.
 - An accepted mirror gives exactly the mirrored face, on a threaded loom too.
 - `warp` and `weft` repeat their colors to the cloth's edge, and `dye` colors just its range. None of them changes the setup. Spelling out a stripe such as `8r` is only tested.
-- `size`, `threading` and `treadling` repeat or cut the colors, `mirror` reverses them, and the other edits of the setup or cloth leave them alone.
+- `size`, `threading` and `treadling` cut the colors, or continue them by the same rule as the threading. `mirror` reverses them, and the other edits of the setup or cloth leave them alone.
 
 **Undo**
 - Straight after an edit that changes the setup or the colors, `undo` is accepted.

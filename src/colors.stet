@@ -1,6 +1,6 @@
 // The colors of a cloth's yarn.
 import ./cloth { Direction, Length, OutsideCloth, max_length }
-import ./setup { Setup, repeated }
+import ./setup { Setup, continued, repeated }
 
 // A color is the letter that weavers type for it.
 pub type Color = u8 where 'a' <= it <= 'z'
@@ -78,7 +78,7 @@ pub fn Colors.dyed(self, direction: Direction, dye: Dye) -> Colors {
 }
 
 pub fn Colors.resized(self, threads: Length, rows: Length) -> Colors {
-  Colors { warp: repeated(@warp, threads), weft: repeated(@weft, rows) }
+  Colors { warp: continued(@warp, threads), weft: continued(@weft, rows) }
 }
 
 pub fn Colors.mirrored(self, direction: Direction) -> Colors {

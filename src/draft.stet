@@ -6,7 +6,7 @@ import ./edits { Edit }
 import ./fit
 import ./loom { Loom, LoomTooSmall }
 import ./patch { NoSuchYarn }
-import ./setup { Sequence, Setup, moves, repeated }
+import ./setup { Sequence, Setup, continued, moves }
 
 // The shaft and the color of each thread, which is what a weaver checks against the real loom.
 pub data Warp { threading: List<Size>, colors: List<Color> } where threading.size == colors.size
@@ -350,8 +350,8 @@ fn Draft.colors_after(self, change: Edit) -> Colors {
   match change {
     :stripe(direction, pattern) => @colors.striped(direction, pattern)
     :dye(direction, dye) => @colors.dyed(direction, dye)
-    :threading(shafts) => Colors { ..@colors, warp: repeated(@colors.warp, shafts.size) }
-    :treadling(pedals) => Colors { ..@colors, weft: repeated(@colors.weft, pedals.size) }
+    :threading(shafts) => Colors { ..@colors, warp: continued(@colors.warp, shafts.size) }
+    :treadling(pedals) => Colors { ..@colors, weft: continued(@colors.weft, pedals.size) }
     :size(threads, rows) => @colors.resized(threads, rows)
     :mirror(direction) => @colors.mirrored(direction)
     :thread(_, _) | :press(_, _) | :tie(_, _) | :paint(_) | :loom(_) => @colors

@@ -106,7 +106,7 @@ spec fn has_range_dyed(after: [Color], before: [Color], dye: Dye) -> Bool {
   }
 }
 
-spec fn repeats<T: Exact>(after: [T], pattern: [T], length: Int) -> Bool {
+pub spec fn repeats<T: Exact>(after: [T], pattern: [T], length: Int) -> Bool {
   after.size == length
     and pattern.size > 0
     and every at, part in after { part == pattern[at % pattern.size] }

@@ -73,6 +73,8 @@ fn edit_largest_draft(edit weavers: List<listener.Connection>) {
 
   twill = picture((row, thread) => (row + thread) % parts < 20)
   change(edit weavers, paint(twill), twill)
+  change(edit weavers, "size 999 999", twill[..999].map(row => "{row[..999]}"))
+  change(edit weavers, "size {length} {length}", twill)
   ask(edit weavers[0], "loom 63 64", "ERR too_small: needs 64 shafts")
   check_and_mark(edit weavers, twill)
 

@@ -1569,3 +1569,30 @@ test "with no repeat that's there twice in full, the whole list repeats" {
     expect has_orders(send("ana", "size 9 2"), "1 2 3 4 1 2 1 2 3", "1 2")
   })
 }
+
+// ## Mirroring a copy
+
+test "a copy of a threaded twill is mirrored by its pedals, and a bare one by its threading" {
+  with_server(() => {
+    accept_all("ana", ["new sarga 4 4 8 4", "threading 1 2 3 4 1 2 3 4"])
+    accept_all("ana", ["tie 1 1 2", "tie 2 2 3", "tie 3 3 4", "tie 4 4 1", "treadling 1 2 3 4"])
+    expect has_orders(send("ana", "mirror threads"), "4 3 2 1 4 3 2 1", "1 2 3 4")
+
+    accept_all("ana", ["mirror threads", "threaded", "copy sarga-2"])
+    screen = send("ana", "mirror threads")
+    expect screen.ends_with("\nrethread 0\nend")
+    expect has_orders(screen, "1 2 3 4 1 2 3 4", "3 2 1 4")
+    expect screen.contains("\ntie 1 1 2\ntie 2 2 3\ntie 3 3 4\ntie 4 1 4\n")
+    expect cloth_in(screen) == "..##..## .##..##. ##..##.. #..##..#"
+  })
+}
+
+test "a copy takes a mirror that its threaded draft would refuse, with the least rethreading" {
+  with_server(() => {
+    accept_all("ana", ["new m 4 4 4 3", "threading 1 1 2 3", "tie 3 3", "treadling 1 2 3"])
+    accept_all("ana", ["warp r 3w", "threaded", "copy n"])
+    screen = send("ana", "mirror threads")
+    expect cloth_in(screen) == "..## .#.. #..." and has_stripes(screen, "3w r", "3n")
+    expect [1, 2].any(at => screen.ends_with("\nrethread 1 (at {at})\nreplace 2 (at 1 4)\nend"))
+  })
+}

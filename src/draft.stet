@@ -224,10 +224,12 @@ pub fn Draft.apply(edit self, change: Edit) {
   claim @previous
     == if @design() == (old self).design() { old @previous } else { some((old self).design()) }
 
-  // Mirroring reverses the setup itself, unless that would alter a threaded loom.
-  claim if change is :mirror(direction) and (direction is :rows or @stage is not :threaded) {
+  // Mirroring reverses the setup itself, unless that would move threads that are on a real loom.
+  claim if change is :mirror(direction) and (direction is :rows or @stage is :bare) {
     succeeds and @setup.is_mirror_of(old @setup, direction)
   }
+
+  claim if change is :mirror(_) and @stage is not :threaded { succeeds }
 
   // Threaded or not, an accepted mirror gives exactly the mirrored face.
   claim if succeeds and change is :mirror(direction) {
@@ -287,15 +289,13 @@ pub fn Draft.apply(edit self, change: Edit) {
   }
 
   // Where the server chooses the setup, none would need less rethreading.
-  claim if succeeds and change is :paint(_) | :loom(_) {
+  claim if succeeds and change.leaves_setup_open(old self) {
     home = (old self).home()
     change.moves_at_least(old self, home, moves(home, @setup.threading))
   }
 
   // With that threading, none would retie fewer pedals, or as few with fewer rows moved.
-  claim if succeeds
-      and (change is :paint(_) | :loom(_)
-        or (@stage is :threaded and change is :mirror(:threads))) {
+  claim if succeeds and change.leaves_setup_open(old self) {
     fit.spares_pedals(@setup, @setup.weave(), old @setup)
   }
 
@@ -318,7 +318,7 @@ pub fn Draft.apply(edit self, change: Edit) {
 fn Draft.setup_after(self, change: Edit) -> Setup {
   claim if succeeds { change.leads_to(self, result) }
   claim if succeeds
-      and (@stage is :threaded or change is :paint(_) | :loom(_))
+      and (@stage is :threaded or change.leaves_setup_open(self))
       and change is not :mirror(:rows) {
     change.moves_at_least(self, @home(), moves(@home(), result.threading))
   }

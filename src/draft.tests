@@ -96,3 +96,19 @@ test "every short order of two shafts, pedals or colors is enlarged as the plain
     expect draft.colors == Colors { warp: carried_on(yarn, 20), weft: carried_on(yarn, 19) }
   }
 }
+
+test "however a copy has been edited, its mirror is the painting of the mirrored cloth" (
+  on_loom: SmallSetup,
+  edited: SmallSetup,
+) {
+  var draft = threaded(on_loom.build()).unmarked_copy("second")
+  draft.apply(paint_all(edited))
+  draft.apply(:threading(edited.build().threading))
+  goal = draft.setup.mirrored(:threads).weave()
+  var painted = copy draft
+  painted.apply(painting_of(goal))
+
+  draft.apply(:mirror(:threads))
+  expect fewest_moves(goal, on_loom.build().threading) == draft.rethreading().size
+  expect draft == painted
+}

@@ -71,6 +71,11 @@ pub spec fn Edit.leads_to_colors(self, draft: Draft, after: Colors) -> Bool {
   }
 }
 
+// Whether the edit only says what cloth to weave, so that the server chooses the setup.
+pub spec fn Edit.leaves_setup_open(self, draft: Draft) -> Bool {
+  self is :paint(_) | :loom(_) or (self is :mirror(:threads) and draft.stage is not :bare)
+}
+
 // Whether every way to make the edit leaves at least that many threads off their `home` shafts.
 pub spec fn Edit.moves_at_least(self, draft: Draft, home: [Size], threads: Int) -> Bool {
   every after: Setup {

@@ -411,7 +411,7 @@ data Session {
 // The weaver has to get the model's answer, and the watcher the same screen if anything changed.
 fn Session.expect_model(edit self, command: Command, weaver: Str, watcher: Str) {
   home = if @on_loom.shafts.is_empty() { @shown.threading } else { @on_loom.shafts }
-  outcome = model.outcome(command, @shown, home, @checked[weaver], @history)
+  outcome = model.outcome(command, @shown, @on_loom.shafts, @checked[weaver], @history)
   reply = send(weaver, command.line())
   (answer, screen) = reply.cut('\n')
   expect receive(watcher) == if command is :show { "" } else { screen else "" }

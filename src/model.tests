@@ -89,16 +89,16 @@ pub const no_undo = "ERR no_undo: there's no edit to take back"
 pub const changed = "ERR changed: someone else has changed the threading; check it with show"
 pub const unchecked = "ERR unchecked: check the draft with show first"
 
-// `home` is the threading on the real loom, or the draft's own if that's bare. `checked` is what
+// `on_loom` is the threading on the real loom, and is empty if that's bare. `checked` is what
 // the sender has checked, if anything. `history` has the screen from before each edit that counts.
 pub fn outcome(
   command: Command,
   before: Shown,
-  home: [Int],
+  on_loom: [Int],
   checked: Threads?,
   history: [Shown],
 ) -> Outcome {
-  unlocked = outcome_with_free_colors(command, before, home, checked, history)
+  unlocked = outcome_with_free_colors(command, before, on_loom, checked, history)
   replaced = match unlocked {
     :refused(_) => 0
     :exactly(after) | :any_setup(after, _) => moves(before.warp.bytes, after.warp.bytes)
@@ -110,10 +110,11 @@ pub fn outcome(
 fn outcome_with_free_colors(
   command: Command,
   before: Shown,
-  home: [Int],
+  on_loom: [Int],
   checked: Threads?,
   history: [Shown],
 ) -> Outcome {
+  home = if on_loom.is_empty() { before.threading[..] } else { on_loom }
   var after = copy before
   match command {
     :threading(shafts) => after.threading = shafts.map(shaft => Int(shaft))
@@ -132,7 +133,7 @@ fn outcome_with_free_colors(
     }
     :mirror_threads => {
       after.warp = backward(before.warp)
-      if before.is_threaded {
+      if not on_loom.is_empty() {
         return fitted(Shown { ..after, cloth: before.cloth.map(row => backward(row)) }, home)
       }
 

@@ -19,6 +19,7 @@
 13. Two accepted `undo`s in a row leave the draft as it was.
 14. After my `undo` or my refused edit, I can't mark the loom until I've asked for a screen.
 15. Enlarging a cloth with `size` keeps every thread and row that it had, and never breaks a repeat that was there twice in full.
+16. In a copy of a threaded draft, `mirror threads` gives exactly the mirrored cloth and face, with the least rethreading that any setup could.
 
 ## Other rules
 - The mark is permanent. To plan the loom's next cloth, copy the draft. The copy isn't marked, and remembers what is on the loom.
@@ -40,6 +41,7 @@
 - An edit of the setup is taken literally. Naming shaft 6 needs 6 shafts, even if a lower one is free.
 - `threading` and `treadling` also set the cloth's width and length.
 - On a threaded loom, the ties, the treadling and the number of rows can still change. Adding or removing threads counts as rethreading.
+- On a bare loom, `mirror threads` reverses the threading. `mirror rows` reverses the treadling on any loom.
 - On a threaded loom, `mirror threads` keeps the threading and gets the mirrored cloth from the pedals, or is refused if they can't weave it, or else if the warp's colors aren't the same from both ends.
 - On a threaded loom, the number of shafts or pedals needed allows for rethreading.
 - A change that needs both a larger loom and rethreading is refused for the loom's size.

@@ -98,7 +98,7 @@ Like any edit, `undo` can't alter a threaded loom's threading or its warp's colo
 | `dye threads FIRST LAST COLOR`, `dye rows FIRST LAST COLOR` | Colors that range, with both ends included |
 | `paint ROW THREAD PATTERN...` | Paints a block from that corner, with a word of `#`, `.` and colors for each row |
 | `size THREADS ROWS` | Continues the pattern to that size, or cuts it down |
-| `mirror threads`, `mirror rows` | Swaps left and right, or top and bottom |
+| `mirror threads`, `mirror rows` | Swaps left and right, or top and bottom. In a copy that remembers what's on the loom, `mirror threads` chooses its setup as painting the mirrored cloth would |
 | `loom SHAFTS PEDALS` | Puts the same cloth on a loom of another size |
 | `undo` | Takes back the draft's latest edit |
 | `limit CROSSINGS` | Sets how far a thread may lie loose in this draft. A new draft starts at 5 |
@@ -140,7 +140,7 @@ These hold for every loom and cloth that the server takes. They are about the co
 **Cloth and setup**
 - The cloth has warp on top exactly where the row's pedal lifts the thread's shaft.
 - No setup uses a shaft or a pedal that its loom lacks.
-- The mirrored setup weaves exactly the mirrored cloth.
+- The mirrored setup weaves exactly the mirrored cloth. A mirror is always accepted unless the draft is marked as threaded.
 - `threading`, `thread`, `treadling`, `press`, `tie` and `size` do what the table says, and leave the rest of the setup alone. The *setup* is the loom's size, the threading, the ties and the treadling.
 - Enlarging with `size` keeps every thread and row, and breaks no repeat that was in the threading or the treadling twice in full. With no such repeat, the whole list repeats.
 - An accepted painting gives a setup that weaves just what was painted, and the old cloth around it. After `loom`, the cloth is as it was.
@@ -185,8 +185,8 @@ These hold for every loom and cloth that the server takes. They are about the co
 - The yarn list has each color that's used and no other, alphabetically, with its true numbers of threads and rows.
 
 ## What's checked on every call
-Choosing *which* shaft or pedal weaves what is left to a library's solver, which isn't proved. Its answer is checked on every call, and a bad one would end that weaver's connection with nothing changed. That this never happens is only tested, up to the largest loom. So the rules above for `paint`, `loom` and a threaded loom's `mirror threads` rely on that check, and so do these, which are proved of any answer that passes it:
-- `paint` and `loom` leave the least rethreading that any setup could, counted from what's on the loom, or from the draft's own threading if the loom is bare. With the threading that they choose, no setup reties fewer pedals, or as few with fewer rows moved. Another threading that's just as close might retie fewer.
+Choosing *which* shaft or pedal weaves what is left to a library's solver, which isn't proved. Its answer is checked on every call, and a bad one would end that weaver's connection with nothing changed. That this never happens is only tested, up to the largest loom. So the rules above for `paint`, `loom` and `mirror threads` on a loom that isn't bare rely on that check, and so do these, which are proved of any answer that passes it:
+- `paint`, `loom` and that `mirror threads` leave the least rethreading that any setup could, counted from what's on the loom, or from the draft's own threading if the loom is bare. With the threading that they choose, no setup reties fewer pedals, or as few with fewer rows moved. Another threading that's just as close might retie fewer.
 - A threaded loom takes every painting, mirror and change of loom that its threading and pedals can weave, apart from a mirror that would change the warp's colors. When it's the threading that can't, the refusal gives the least rethreading that would do.
 
 ## What's only tested
@@ -195,4 +195,4 @@ Choosing *which* shaft or pedal weaves what is left to a library's solver, which
 - Keeping everyone's screen current, telling them of a deletion, closing the draft after a refused `new`, `open` or `copy`, simultaneous edits, and the limits on drafts, lines and silence.
 - Recovery from crashes and disk faults, including a draft's colors, limit and step to undo, and a copy's memory of the loom.
 - Opening drafts that earlier builds saved, and that those and new drafts have no step to undo.
-- The last tiebreaks between setups, such as leaving the pedals alone when rethreading is enough, and taking a free pedal before one that's tied.
+- The last tiebreaks between setups, such as leaving the pedals alone when rethreading is enough, and taking a free pedal before one that's tied, and that a copy's `mirror threads` breaks them as a painting does.

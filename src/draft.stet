@@ -330,8 +330,8 @@ fn Draft.setup_after(self, change: Edit) -> Setup {
     :press(row, pedal) => @setup.with_treadling(replaced(@setup.treadling, row, pedal))
     :tie(pedal, shafts) => @setup.with_ties(pedal, shafts)
     :size(threads, rows) => @setup.resized(threads, rows)
-    // The threading can't be reversed now, but other ties may still weave the mirrored cloth.
-    :mirror(:threads) if @stage is :threaded => {
+    // Reversing the threading would rethread the real loom, whose pedals may be able to do instead.
+    :mirror(:threads) if @stage is not :bare => {
       mirrored = @setup.mirrored(:threads)
       proof fit.no_smaller_loom_will_do(mirrored, mirrored.weave())  // So the loom is large enough.
       @refit(mirrored.weave(), @setup.loom)

@@ -81,6 +81,11 @@ fn edit_largest_draft(edit weavers: List<listener.Connection>) {
   mirrored = picture((row, thread) => (row + length - 1 - thread) % parts < 20)
   change(edit weavers, "mirror threads", mirrored)
   change(edit weavers, "undo", twill)
+
+  ask(edit weavers[0], "copy corte-2", "OK")
+  expect_cloth(edit weavers[0], twill)
+  ask(edit weavers[0], "mirror threads", "OK")
+  expect_cloth(edit weavers[0], mirrored)
 }
 
 fn face_of(cloth: [Text], warp: Str, weft: Str) -> List<Text> {

@@ -1596,3 +1596,21 @@ test "a copy takes a mirror that its threaded draft would refuse, with the least
     expect [1, 2].any(at => screen.ends_with("\nrethread 1 (at {at})\nreplace 2 (at 1 4)\nend"))
   })
 }
+
+// ## Invisible letters
+
+const bad_name = "ERR usage: a name has up to 40 letters, digits, -, _ and '"
+
+test "a name with an invisible letter can't be made, but one that's already saved still works" {
+  hidden = "faja\u{3164}"
+  with_earlier_drafts([hidden], () => {
+    expect send("ana", "list") == "OK 1\n{hidden}"
+    accept_all("ana", ["open {hidden}", "thread 1 3", "copy visible"])
+    expect send("ana", "copy \u{ffa0}") == "{bad_name}\nclosed visible"
+    expect send("ana", "new {hidden} 4 4 4 2") == bad_name
+
+    accept_all("ana", ["delete {hidden}"])
+    expect send("ana", "new {hidden} 4 4 4 2") == bad_name
+    expect send("ana", "list") == "OK 1\nvisible"
+  })
+}

@@ -6,6 +6,10 @@ const max_typed_size = 1_000  // No name takes this many bytes, and normalizing 
 
 pub type Name = Text where 1 <= it.char_count() <= max_name_length and it.chars.all(is_allowed)
 
+// A name that a draft may be given now. A few letters print as blanks, and earlier builds took
+// those too, so a saved Name may still have them.
+pub type NewName = Name where not it.chars.any(unicode.is_default_ignorable)
+
 // Mayan languages write the apostrophe as a letter, as in k'iche'.
 fn is_allowed(char: Char) -> Bool {
   unicode.is_letter(char) or char is '0'..='9' | '-' | '_' | '\''

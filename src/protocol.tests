@@ -1,3 +1,4 @@
+import unicode
 import ./draft { Draft }
 import ./samples { twill }
 import ./screen
@@ -55,4 +56,17 @@ test "any command is refused or leaves a draft that can be drawn" (
     draft.apply(change) catch _ { continue }
     expect screen.render("faja", draft).ends_with("\nend\n")
   }
+}
+
+test "new and copy refuse just the four invisible letters, of all that open and delete take" {
+  (finding, making) = each(("open a_a", "new a_a 2 2 2 2"), ("delete a_a", "copy a_a"))
+  var refused = List<Char>()
+  for code in 0..0x11_0000 {
+    letter = Char.of(u32(code)) else continue
+    if not unicode.is_letter(letter) { continue }
+    _ = parse(finding.replace("_", "{letter}")) catch _ { continue }
+    _ = parse(making.replace("_", "{letter}")) catch _ { refused.push(letter) }
+  }
+
+  expect refused == ['\u{115f}', '\u{1160}', '\u{3164}', '\u{ffa0}']
 }

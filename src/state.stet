@@ -3,7 +3,7 @@ import server/saved_state
 import server/store
 import ./draft { Draft, Warp }
 import ./edits { Edit }
-import ./name { Name, Spelling, with_plain_apostrophes }
+import ./name { Name, NewName, Spelling, with_plain_apostrophes }
 
 pub const max_drafts = 10_000
 
@@ -87,7 +87,7 @@ spec fn State.has_any_spelling_of(self, name: Name) -> Bool {
   }
 }
 
-pub fn State.add(edit self, name: Name, take draft: Draft) -> Handle {
+pub fn State.add(edit self, name: NewName, take draft: Draft) -> Handle {
   claim if (old self).has_any_spelling_of(name) { fails }
 
   if not @names_like(name).is_empty() { fail CatalogError.name_taken }
@@ -97,7 +97,7 @@ pub fn State.add(edit self, name: Name, take draft: Draft) -> Handle {
   handle
 }
 
-pub fn State.add_copy(edit self, from: Handle, name: Name, id: Str) -> Handle {
+pub fn State.add_copy(edit self, from: Handle, name: NewName, id: Str) -> Handle {
   claim if (old self).has_any_spelling_of(name) { fails }
   claim if succeeds {
     (old self).drafts.get(name) is none

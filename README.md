@@ -122,6 +122,8 @@ Once you've sent any `undo`, or got any `ERR` to a line that begins with an edit
 
 In a name, `'`, `ʼ` (U+02BC) and `’` (U+2019) are the same letter, and a new name is kept with `'`. Drafts that were saved under an earlier build keep their names, even two that differ only in apostrophes. Type the apostrophes as `list` shows them to get that draft. Any others get the first such draft in the list.
 
+`new` and `copy` refuse a name with any of the invisible letters U+115F, U+1160, U+3164 and U+FFA0, as they do any other bad name. A draft that was saved under such a name is still listed, and can be opened, edited, copied and deleted by that name.
+
 ## Limits
 - The server holds 10,000 drafts, each of up to 1,000 threads and 1,000 rows, on looms of up to 64 shafts and 64 pedals. A line can take 1 MiB.
 - A row has one pedal, so two can't be pressed at once.
@@ -162,7 +164,8 @@ These hold for every loom and cloth that the server takes. They are about the co
 **Names**
 - Looking up a saved name finds that very draft. With other apostrophes, it finds a draft whose name differs only in those.
 - A new draft or a copy is refused if its name differs from a saved one only in apostrophes.
-- Which characters count as apostrophes, reading a typed name, keeping a new one with `'` and taking the first of several spellings are only tested.
+- A new draft or a copy never gets a name with a character that Unicode's tables list as invisible.
+- Which characters count as apostrophes, which letters those tables list, reading a typed name, keeping a new one with `'` and taking the first of several spellings are only tested.
 
 **Refusals**
 - A refused edit leaves the draft as it was.

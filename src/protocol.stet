@@ -3,15 +3,15 @@ import ./cloth { Length, max_length }
 import ./colors { Color, ColorOrder, Dye }
 import ./edits { Edit }
 import ./loom { Loom, PartCount, max_parts }
-import ./name { Name, Spelling, max_name_length, parse_name }
+import ./name { NewName, Spelling, max_name_length, parse_name }
 import ./patch { Patch, Stroke }
 import ./setup { Sequence }
 
 pub type Request =
   | list
-  | new(name: Name, loom: Loom, threads: Length, rows: Length)
+  | new(name: NewName, loom: Loom, threads: Length, rows: Length)
   | open(Spelling)
-  | copy(Name)
+  | copy(NewName)
   | delete(Spelling)
   | show
   | mark_threaded
@@ -74,15 +74,11 @@ pub fn parse(line: Str) -> Request {
   words = line.words().list()
   match (verb, words[1..]) {
     (:list, []) => :list
-    (:new, [name, shafts, pedals, threads, rows]) => :new(
-      read_name(name).plain,
-      read_loom(shafts, pedals),
-      read_length(threads),
-      read_length(rows),
-    )
+    (:new, [name, shafts, pedals, threads, rows]) =>
+      :new(read_new_name(name), read_loom(shafts, pedals), read_length(threads), read_length(rows))
     (:open, [name]) => :open(read_name(name))
     (:threaded, []) => :mark_threaded
-    (:copy, [name]) => :copy(read_name(name).plain)
+    (:copy, [name]) => :copy(read_new_name(name))
     (:limit, [crossings]) => :set_float_limit(read_float_limit(crossings))
     (:delete, [name]) => :delete(read_name(name))
     (:show, []) => :show
@@ -114,9 +110,12 @@ fn read_edit(verb: Verb, words: [Str]) -> Edit {
   }
 }
 
-fn read_name(word: Str) -> Spelling {
-  parse_name(word)
-    else fail ParseError.usage("a name has up to {max_name_length} letters, digits, -, _ and '")
+const name_hint = "a name has up to {max_name_length} letters, digits, -, _ and '"
+
+fn read_name(word: Str) -> Spelling { parse_name(word) else fail ParseError.usage(name_hint) }
+
+fn read_new_name(word: Str) -> NewName {
+  NewName.of(read_name(word).plain) else fail ParseError.usage(name_hint)
 }
 
 fn read_number(word: Str) -> Int {

@@ -25,7 +25,7 @@ I compared about 350,000 random commands from two weavers with a model of my own
 A folder behind a link works. A second server is refused, and so are edits once the folder or its files have been replaced. A journal that's cut in half is refused after a clean stop. After a kill, the store's library starts with the half that's left, and only logs that it dropped a torn line.
 
 ### For the owner to decide
-Each was tried, and does what README.md or NOTES.md says.
+Each was tried, and did what README.md or NOTES.md said. The owner has since decided them all: 1 is mended, and the rest stay as they are.
 1. **Two weavers who undo the same slip bring it back, and `threaded` can then lock it.** A has checked `threading 1 2 3 4 1 2 3 4`. B slips with `threading 4 4`, and sends `undo`. A sends `undo` and `threaded` together, and gets `OK` twice. The draft is now marked for good with two threads. `undo` and `delete` are refused, and a copy has no step, so the threading has to be typed again under another name. That copy then says `rethread 8`, though the real loom is right. This is the second open question in NOTES.md. `threaded` could need a `show` after an `undo` of someone else's edit.
 2. **Any later edit makes a slip permanent.** A sends `threading 4 4` on a striped cloth, and B sends `weft w` before A can react. A's `undo` gets `OK`, but takes back B's weft, and the threading and stripes are gone. The same happens if A types `threading 2 3` for `thread 2 3`, and then sends `thread 2 4` before she notices. The ticket asks for one step. A few more would cover both.
 3. **A short repeat can hide loose threads.** After `new c 4 4 4 4` and `thread 1 3`, thread 1 is never woven in, but the screen says `loose 0 (limit 5)`. A painted `###..###` also says `loose 0`, though it lies loose for 6 once it's repeated. Both show up only after a larger `size`, so a weaver who drafts one repeat and treadles it over and over isn't warned. A stretch could be counted around the edge, or a thread that's never woven in could always be marked.
@@ -39,7 +39,7 @@ I read the spec, the code and the claims, and ran the built server where the las
 - **Rules:** 3,406 paintings against brute force, in copies that had been resized, mirrored or rethreaded, and cloths chosen to be slow, none of which took 0.1 s. Of 9,731 odd names, each that was accepted could be opened as listed.
 
 ### For the owner to decide
-Each was tried, and an owner could fairly want it as it is.
+Each was tried, and an owner could fairly want it as it is. The owner has since decided them all: 1, 2 and 4 are mended, and the rest stay as they are.
 1. **A pasted `threaded` locks the draft even if the edit before it was refused.** Paste README.md's example with `new faja 3 3 6 6` as its first line. The `paint` gets `ERR too_small`, but `size`, `limit` and `threaded` get `OK`. The draft is now plain weave for good, and can't be deleted. After a refused edit, `threaded` could need a `show`.
 2. **A second `size` can put a flaw in the cloth.** It repeats the whole cloth, with any unfinished repeat. README.md's diamond, after `size 19 6` and `size 37 6`, has threads 19 and 20 both on shaft 4, and a broken diamond there. Plain weave of 7 threads, widened to 14, has two alike at 7 and 8. Both still say `loose 0`. `size` could continue the shortest repeat.
 3. **Stripes that are typed before `size` are lost without a word.** `new s 4 4 8 2`, `warp 8r 4w 8b` and `size 20 2` give `warp 20r`. NOTES.md says so, but the reply could say that stripes were cut.

@@ -15,17 +15,15 @@ pub proof fn shortest_repeat_continues<T: Exact>(after: [T], before: [T], span: 
     is_as_in_first_repeat(before, span, at)
   }
 
-  prove every at in span..after.size { after[at] == after[at - span] } by {
-    prove at % span == (at - span) % span
-  }
+  prove every at in span..after.size { after[at] == after[at - span] }
 
+  // A step back by `span` changes neither of two items that are `other` apart, and such steps lead
+  // at last to two that `before` has.
   prove every other in 1..=before.size / 2 {
     if repeats_every(before, other) { repeats_every(after, other) }
   } by {
     if repeats_every(before, other) {
-      prove every at in other..after.size { after[at] == after[at - other] } by {
-        other_repeat_carries_on(after, before, span, other, at)
-      }
+      prove every at in other..after.size { after[at] == after[at - other] }
     }
   }
 }
@@ -35,27 +33,5 @@ proof fn is_as_in_first_repeat<T: Exact>(order: [T], span: Int, at: Int) {
 
   claim order[at] == order[at % span]
 
-  if at >= span {
-    is_as_in_first_repeat(order, span, at - span)
-    prove at % span == (at - span) % span
-  }
-}
-
-// A step back by `span` changes neither item, and leads at last to two that `before` has.
-proof fn other_repeat_carries_on<T: Exact>(
-  after: [T],
-  before: [T],
-  span: Int,
-  other: Int,
-  at: Int,
-) {
-  require repeats_every(after, span) and repeats_every(before, other)
-  require every kept in 0..min(before.size, after.size) { after[kept] == before[kept] }
-  require span + other <= before.size and other <= at < after.size
-
-  claim after[at] == after[at - other]
-
-  if at >= before.size {
-    other_repeat_carries_on(after, before, span, other, at - span)
-  }
+  if at >= span { is_as_in_first_repeat(order, span, at - span) }
 }

@@ -48,7 +48,7 @@
 - A loose stretch is counted up to the cloth's edge, and doesn't wrap around to the next repeat.
 - Every loose row and thread is counted and marked. The five worst of each are also described, by their longest stretch.
 - An edit applies to the latest version of the draft, even if the weaver hadn't seen it yet. A slow reader skips to the latest screen, and one who holds up a screen for a minute is disconnected.
-- `threaded` compares the shafts and the warp's colors themselves, so a change that has since been put back doesn't stop it.
+- `threaded` compares the shafts and the warp's colors themselves, so a change that has since been put back doesn't stop it, unless the weaver's own `undo` put it back.
 - With no draft open, `delete NAME` still works, since it names its draft.
 - A line that's too long closes the connection with no `closed NAME`, even if it begins with `new`, `open` or `copy`.
 - A command that crosses with the deletion of the open draft is refused with `ERR missing` or `ERR none_open`. If a refusal closes the draft first, the weaver is told `closed NAME` and not `deleted NAME`. A new draft of the same name has to be opened afresh.

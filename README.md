@@ -126,6 +126,8 @@ In a name, `'`, `ʼ` (U+02BC) and `’` (U+2019) are the same letter, and a new 
 
 ## Limits
 - The server holds 10,000 drafts, each of up to 1,000 threads and 1,000 rows, on looms of up to 64 shafts and 64 pedals. A line can take 1 MiB.
+- The server takes about one connection for each 8 MB of its memory limit.
+- On a small, busy server, a file of commands that's piped in can be cut off partway, with no `ERR`. So check that every line got its reply.
 - A row has one pedal, so two can't be pressed at once.
 - A cloth that grows continues a repeat only if it's there twice in full.
 - `undo` goes back just one edit, and doesn't bring back a deleted draft.

@@ -7,7 +7,7 @@ import server/scenarios {
 import ./before_undo
 import ./earlier
 import ./model { Command, Corner, Mark, Spelled, Stripe, Stripes, changed, no_undo, unchecked }
-import ./reader { Shown, Threads, read_screen }
+import ./reader { Shown, Threads, read_screen, shows }
 
 with scenarios
 
@@ -43,6 +43,13 @@ fn cloth_in(text: Str) -> Text {
 
 fn accept_all(weaver: Str, lines: [Str]) {
   for line in lines { expect status(weaver, line) == "OK" }
+}
+
+// Sends a line that has to be accepted, and returns the screen that answers it.
+fn accepted(weaver: Str, line: Str) -> Text {
+  reply = send(weaver, line)
+  expect reply.starts_with("OK\ndraft ")
+  reply.trim_prefix("OK\n")
 }
 
 const twill = "##..##.. .##..##. ..##..## #..##..#"
@@ -1612,5 +1619,82 @@ test "a name with an invisible letter can't be made, but one that's already save
     accept_all("ana", ["delete {hidden}"])
     expect send("ana", "new {hidden} 4 4 4 2") == bad_name
     expect send("ana", "list") == "OK 1\nvisible"
+  })
+}
+
+test "with no draft open, a mistake is still explained, and a refusal closes nothing" {
+  with_server(() => {
+    expect send("ana", "paint 1 1 #?").starts_with("ERR usage: ")
+    for line in ["undo", "threaded"] { expect send("ana", line) == none_open }
+    expect send("ana", "new uno 1 1 1 1") == "ERR too_small: needs 2 shafts and 2 pedals"
+
+    accept_all("ana", ["new uno 2 2 1 1"])
+    screen = send("ana", "threaded")
+    expect shows(screen, ["draft uno (threaded)", "threading 1", "rethread 0"])
+    expect cloth_in(screen) == "#"
+  })
+}
+
+test "a threaded loom's cloth can grow longer, but not wider" {
+  with_server(() => {
+    accept_all("ana", ["new larga 4 4 4 7", "treadling 1 2 2 1 2 2 1", "weft b w", "threaded"])
+    screen = accepted("ana", "size 4 11")
+    expect shows(screen, ["treadling 1 2 2 1 2 2 1 2 2 1 2", "weft b w b w b w b w b w b"])
+    expect send("ana", "size 5 11") == "{loom_is_threaded} 1 thread rethreaded"
+    expect send("ana", "threaded") == unchecked
+  })
+}
+
+test "one size can widen and cut at once, and what was cut doesn't come back" {
+  with_server(() => {
+    accept_all("ana", ["new mixta 4 4 7 4", "threading 1 2 3 1 2 3 1"])
+    accept_all("ana", ["warp r w", "dye rows 4 4 g"])
+    screen = accepted("ana", "size 10 3")
+    expect shows(screen, ["threading 1 2 3 1 2 3 1 2 3 1", "treadling 1 2 1"])
+    expect has_stripes(screen, "r w r w r w r w r w", "3n") and not screen.contains("\nyarn g")
+    expect shows(accepted("ana", "size 10 4"), ["treadling 1 2 1 1", "weft 4n"])
+  })
+}
+
+test "in a copy, mirroring the rows keeps a move by hand, and another loom takes it back" {
+  with_server(() => {
+    accept_all("ana", ["new base 4 4 4 2", "threaded", "copy plan", "thread 1 3", "tie 1 1 3"])
+    mirrored = accepted("ana", "mirror rows")
+    expect shows(mirrored, ["threading 3 2 1 2", "treadling 2 1", "rethread 1 (at 1)"])
+
+    refitted = accepted("ana", "loom 4 4")
+    expect shows(refitted, ["threading 1 2 1 2", "tie 1 1 3", "treadling 2 1", "rethread 0"])
+    expect accepted("ana", "undo") == mirrored
+  })
+}
+
+test "a copy of a copy that's wider than the loom is mirrored by its pedals" {
+  with_server(() => {
+    accept_all("ana", ["new base 4 4 4 2", "threaded"])
+    accept_all("ana", ["open base", "copy ancha", "size 6 2", "copy ancha-2"])
+    screen = accepted("ana", "mirror threads")
+    expect shows(screen, ["threading 1 2 1 2 1 2", "treadling 2 1", "rethread 2 (at 5-6)"])
+    expect cloth_in(screen) == ".#.#.# #.#.#."
+    expect shows(accepted("ana", "undo"), ["treadling 1 2", "rethread 2 (at 5-6)"])
+  })
+}
+
+test "a name's case is folded, even where that changes its letters" {
+  with_server(() => {
+    for line in ["new Straße 2 2 2 2", "open STRASSE"] {
+      expect shows(accepted("ana", line), ["draft strasse"])
+    }
+
+    expect send("ana", "copy strasse") == "{name_taken}\nclosed strasse"
+  })
+}
+
+test "a refused quit leaves the connection and its draft open, and help takes any arguments" {
+  with_server(() => {
+    accept_all("ana", ["new strasse 2 2 2 2", "open strasse"])
+    expect send("ana", "quit now") == "ERR usage: quit"
+    listing = send("ana", "help me")
+    expect listing.starts_with("OK 23\n") and listing.lines().size == 1 + 23
+    accept_all("ana", ["threaded"])
   })
 }

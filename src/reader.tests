@@ -1,6 +1,30 @@
 // Reads a screen back as a weaver would, and checks that its parts agree. This uses none of the
 // server's code, and counts from 1 as the screen does.
 
+// ## Picking lines off a screen
+
+// The screens in what a weaver was sent, each from its `draft` line to its `end`.
+pub fn screens_in(text: Str) -> List<Text> {
+  var screens = List<Text>(), screen = ""
+  for line in text.lines() {
+    if line.starts_with("draft ") { screen.clear() }
+    screen.add("{line}\n")
+    if line == "end" { screens.push(screen) }
+  }
+
+  screens
+}
+
+fn last_screen(text: Str) -> Text { screens_in(text).last() else panic("there's no screen") }
+
+// Whether the last screen in the text has each of these as a whole line, or a run of whole lines.
+pub fn shows(text: Str, lines: [Str]) -> Bool {
+  screen = "\n" + last_screen(text)
+  lines.all(line => screen.contains("\n{line}\n"))
+}
+
+// ## Reading all of a screen
+
 pub data Shown {
   name: Text,
   is_threaded: Bool,

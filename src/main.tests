@@ -7,7 +7,7 @@ import server/scenarios {
 import ./before_undo
 import ./earlier
 import ./model { Command, Corner, Mark, Spelled, Stripe, Stripes, changed, no_undo, unchecked }
-import ./reader { Shown, Threads, read_screen, shows }
+import ./reader { Shown, Threads, cloth_in, face_in, has_stripes, read_screen, screens_in, shows }
 
 with scenarios
 
@@ -28,18 +28,6 @@ fn status(weaver: Str, line: Str) -> Text {
 
 // Returns what has arrived without being asked for.
 fn receive(weaver: Str) -> Text { write_bytes(weaver, "", 1s).bytes().utf8_lossy().trim_end() }
-
-// The rows of the cloth on the last screen in the text, with a space between them.
-fn cloth_in(text: Str) -> Text {
-  var rows = List<Text>()
-  for line in text.lines() {
-    if line.starts_with("draft ") { rows.clear() }
-    words = line.words().list()
-    if words is [_, row, ..] and row[0] is '#' | '.' { rows.push(row) }
-  }
-
-  rows.join(" ")
-}
 
 fn accept_all(weaver: Str, lines: [Str]) {
   for line in lines { expect status(weaver, line) == "OK" }
@@ -210,11 +198,11 @@ test "mirroring reverses the setup, and the cloth with it" {
   with_server(() => {
     share_twill()
     across = send("ana", "mirror threads")
-    expect across.contains("\nthreading 4 3 2 1 4 3 2 1\n")
+    expect shows(across, ["threading 4 3 2 1 4 3 2 1"])
     expect cloth_in(across) == "..##..## .##..##. ##..##.. #..##..#"
 
     down = send("ana", "mirror rows")
-    expect down.contains("\ntreadling 4 3 2 1\n")
+    expect shows(down, ["treadling 4 3 2 1"])
     expect cloth_in(down) == "#..##..# ##..##.. .##..##. ..##..##"
   })
 }
@@ -225,7 +213,7 @@ test "the setup follows a painting on every screen" {
     accept_all("ixchel", ["open faja"])
     reply = send("ana", "paint 2 3 #")
     expect cloth_in(reply) == "#.#. .###"
-    expect reply.contains("\nthreading 1 2 3 2\ntie 1 1 3\ntie 2 2 3\ntreadling 1 2\n")
+    expect shows(reply, ["threading 1 2 3 2\ntie 1 1 3\ntie 2 2 3\ntreadling 1 2"])
     expect "OK\n" + receive("ixchel") == reply
   })
 }
@@ -257,7 +245,7 @@ test "a threaded loom refuses every edit of its threading, even after a restart"
   with_server(() => {
     share_twill()
     accept_all("ana", ["loom 5 5", "threaded"])
-    expect receive("ixchel").contains("draft faja (threaded)\n")
+    expect shows(receive("ixchel"), ["draft faja (threaded)"])
     power_loss()
     start([])
 
@@ -302,10 +290,10 @@ test "a copy of a threaded draft shows everyone how far it is from what's on the
   with_server(() => {
     share_twill()
     accept_all("ana", ["loom 5 5"])
-    expect send("ana", "threaded").contains("\nrethread 0\n")
+    expect shows(send("ana", "threaded"), ["rethread 0"])
     expect send("ana", "copy faja") == "{name_taken}\nclosed faja"
     accept_all("ana", ["open faja"])
-    expect send("ana", "copy corte").contains("\nrethread 0\n")
+    expect shows(send("ana", "copy corte"), ["rethread 0"])
     accept_all("ixchel", ["open corte"])
 
     for (line, expected) in [
@@ -315,10 +303,10 @@ test "a copy of a threaded draft shows everyone how far it is from what's on the
       ("paint 1 1 #", "1 (at 8)"),
     ] {
       accept_all("ana", [line])
-      expect receive("ixchel").contains("\nrethread {expected}\n")
+      expect shows(receive("ixchel"), ["rethread {expected}"])
     }
 
-    expect send("ana", "copy tzute").contains("\nrethread 1 (at 8)\n")
+    expect shows(send("ana", "copy tzute"), ["rethread 1 (at 8)"])
     expect cloth_in(send("ana", "open faja")) == twill
   })
 }
@@ -341,7 +329,7 @@ test "a copy keeps its draft's limit and what's on the loom, and a restart loses
       ("thread 2 2", 1, "0"),
     ] {
       screen = send("rosa", line)
-      expect screen.contains(" (limit {limit})\n") and screen.contains("\nrethread {rethreading}\n")
+      expect screen.contains(" (limit {limit})\n") and shows(screen, ["rethread {rethreading}"])
     }
   })
 }
@@ -356,7 +344,7 @@ test "everyone sees a thread become overlong, by the draft's own limit" {
       ("limit 6", "0 (limit 6)"),
     ] {
       accept_all("ana", [line])
-      expect receive("ixchel").contains("\nloose {expected}\n")
+      expect shows(receive("ixchel"), ["loose {expected}"])
     }
   })
 }
@@ -642,20 +630,16 @@ test "a weaver never sees, changes or copies a draft that she didn't open" (comm
   })
 }
 
-fn is_marked_with(reply: Str, threading: Str) -> Bool {
-  reply.contains(" (threaded)\n") and reply.contains("\nthreading {threading}\n")
-}
-
 test "the mark is refused until the weaver has asked to see another's change to the threading" {
   with_server(() => {
     accept_all("ana", ["new mark 4 4 4 4"])
     accept_all("ixchel", ["open mark", "thread 1 3"])
-    expect receive("ana").contains("\nthreading 3 2 1 2\n")
+    expect shows(receive("ana"), ["threading 3 2 1 2"])
     for _ in 0..2 { expect send("ana", "threaded") == changed }
     expect send("ana", "show").starts_with("OK\ndraft mark\n")
 
     reply = send("ana", "threaded")
-    expect reply.starts_with("OK\ndraft mark (threaded)\n") and is_marked_with(reply, "3 2 1 2")
+    expect reply.starts_with("OK\ndraft mark (threaded)\n") and shows(reply, ["threading 3 2 1 2"])
   })
 }
 
@@ -663,7 +647,7 @@ test "a weaver's own edits don't stop her mark, and nor do others' that leave th
   with_server(() => {
     expect status("ana", "new own 4 4 4 4\nthreading 1 2 3 4\nmirror threads") == "OK\nOK\nOK"
     accept_all("ixchel", ["open own", "tie 1 1 3", "press 1 2", "limit 3"])
-    expect is_marked_with(send("ana", "threaded"), "4 3 2 1")
+    expect shows(send("ana", "threaded"), ["draft own (threaded)", "threading 4 3 2 1"])
   })
 }
 
@@ -675,7 +659,7 @@ test "editing a threading doesn't count as checking it, even once the draft is m
     for weaver in ["ana", "ixchel"] { expect status(weaver, "threaded") == changed }
 
     accept_all("ixchel", ["show"])
-    expect is_marked_with(send("ixchel", "threaded"), "3 4 1 2")
+    expect shows(send("ixchel", "threaded"), ["draft both (threaded)", "threading 3 4 1 2"])
     expect status("ana", "threaded") == changed
     accept_all("ana", ["show", "threaded"])
   })
@@ -691,14 +675,8 @@ test "a weaver has to look before she marks her draft after an edit that was ref
     set_disk_fault(:ok)
     wait(1s)
     expect status("ana", "threaded\nshow") == "{unchecked}\nOK"
-    expect is_marked_with(send("ana", "threaded"), "3 2 1 2")
+    expect shows(send("ana", "threaded"), ["draft faja (threaded)", "threading 3 2 1 2"])
   })
-}
-
-// The threading on the first screen in the text.
-fn threading_in(text: Str) -> List<Text> {
-  line = text.lines().first_where(line => line.starts_with("threading ")) else panic("no screen")
-  line.words().list()[1..].map(shaft => "{shaft}")
 }
 
 type Shaft = Int where 1 <= it <= 3
@@ -722,12 +700,13 @@ test "however commands cross, the mark locks only what its weaver checked" (
     )
 
     answer = reply.cut_text("OK\n").1 else panic("{look} was refused")
-    checked = "{threading_in(answer)[0]} {own_moves.last() else 2}"
+    looked_at = read_screen(screens_in(answer)[0], Threads {})
+    checked = "{looked_at.threading[0]} {own_moves.last() else 2}"
     saved = send("rosa", "open faja")
     if reply.contains(changed) {
       expect other_moves.any(shaft => shaft != 1) and not saved.contains("(threaded)")
     } else {
-      expect is_marked_with(saved, checked)
+      expect shows(saved, ["draft faja (threaded)", "threading {checked}"])
     }
   })
 }
@@ -927,16 +906,6 @@ test "drafts that were saved before yarn had colors look just as they did" {
   })
 }
 
-fn has_stripes(screen: Str, warp: Str, weft: Str) -> Bool {
-  screen.contains("\nwarp {warp}\nweft {weft}\n")
-}
-
-// The rows of the face on one screen, with a space between them.
-fn face_in(screen: Str) -> Text {
-  face = screen.cut_text("\nface\n").1 else panic("the screen has no face")
-  face.cut_text("\nyarn ").0.lines()[1..].map(line => line[5..]).join(" ")
-}
-
 // Ana makes a plaid while Ixchel watches.
 fn share_plaid() {
   accept_all("ana", ["new cuadros 4 4 7 4"])
@@ -1047,7 +1016,8 @@ test "a threaded loom keeps its warp's colors, and its weft stays free" {
 
     thread_even_stripes()
     even = send("ana", "show")
-    expect is_marked_with(even, "1 2 1 2") and face_in(even) == "bwbr rbwb"
+    expect shows(even, ["draft fija (threaded)", "threading 1 2 1 2"])
+    expect face_in(even) == "bwbr rbwb"
     expect send("ana", "dye threads 1 2 w") == "{loom_is_threaded} 1 thread replaced"
     expect send("ana", "size 5 2") == "{loom_is_threaded} 1 thread rethreaded"
     expect send("ana", "show") == even
@@ -1081,7 +1051,8 @@ test "another's change to the warp's colors has to be checked, but one to the we
     accept_all("ana", ["threaded"])
 
     screen = send("ana", "show")
-    expect is_marked_with(screen, "1 2 1 2") and has_stripes(screen, "3r w", "2b")
+    expect shows(screen, ["draft vista (threaded)", "threading 1 2 1 2"])
+    expect has_stripes(screen, "3r w", "2b")
   })
 }
 
@@ -1100,7 +1071,8 @@ test "when dyeing the warp races with the mark, the loom is threaded only in the
     saved = send("rosa", "open faja")
     if marked == "OK\nOK" {
       expect dyed == "OK\n{loom_is_threaded} 1 thread replaced"
-      expect is_marked_with(saved, "1 2") and has_stripes(saved, "n r", "b")
+      expect shows(saved, ["draft faja (threaded)", "threading 1 2"])
+      expect has_stripes(saved, "n r", "b")
     } else {
       expect marked == "OK\n{changed}" and dyed == "OK\nOK"
       expect not saved.contains("(threaded)") and has_stripes(saved, "w r", "b")
@@ -1196,10 +1168,9 @@ test "anyone can take back a slip on every screen, and a second undo brings it b
   with_server(() => {
     accept_all("ana", ["new faja 4 4 8 2", "threading 1 2 3 4 1 2 3 4", "warp 2k 4r 2k"])
     before = send("ixchel", "open faja")
-    expect before.contains("\nthreading 1 2 3 4 1 2 3 4\n")
-      and has_stripes(before, "2k 4r 2k", "2n")
+    expect shows(before, ["threading 1 2 3 4 1 2 3 4"]) and has_stripes(before, "2k 4r 2k", "2n")
     slip = send("ana", "threading 4 4")
-    expect slip.contains("\nthreading 4 4\n") and has_stripes(slip, "2k", "2n")
+    expect shows(slip, ["threading 4 4"]) and has_stripes(slip, "2k", "2n")
     expect "OK\n" + receive("ixchel") == slip
 
     for (weaver, watcher, expected) in [
@@ -1220,7 +1191,7 @@ test "undo puts back the very setup that a painting or another loom replaced" {
     expect send("ana", "undo") == plain
 
     tied = send("ana", "tie 4 3 4")
-    expect tied.contains("\nloom 4 4\n") and tied.contains("\ntie 4 3 4\n")
+    expect shows(tied, ["loom 4 4", "tie 4 3 4"])
     accept_all("ana", ["loom 2 2"])
     expect send("ana", "undo") == tied
   })
@@ -1242,7 +1213,7 @@ test "each draft has its own step, which survives a restart, and a new draft or 
     expect send("ana", "undo") == no_undo
     accept_all("ana", ["press 1 2"])
     copied = send("ana", "copy otra")
-    expect copied.contains("\ntreadling 2 2\n") and not copied.contains("\nweft")
+    expect shows(copied, ["treadling 2 2"]) and not copied.contains("\nweft")
     expect send("ana", "undo") == no_undo
     accept_all("ana", ["dye rows 1 1 g"])
 
@@ -1361,10 +1332,11 @@ test "when undoing a threading races with the mark, just one of them is accepted
 
     saved = send("rosa", "open faja")
     if marked == "OK" {
-      expect undone == "{loom_is_threaded} 1 thread rethreaded" and is_marked_with(saved, "2 2")
+      expect undone == "{loom_is_threaded} 1 thread rethreaded"
+      expect shows(saved, ["draft faja (threaded)", "threading 2 2"])
     } else {
       expect marked == changed and undone == "OK"
-      expect not saved.contains("(threaded)") and threading_in(saved) == ["1", "2"]
+      expect shows(saved, ["draft faja", "threading 1 2"])
     }
   })
 }
@@ -1375,7 +1347,7 @@ test "a weaver has to check the threading after her own undo, and after another'
     accept_all("ixchel", ["open faja", "undo"])
     expect status("ana", "threaded") == changed
     expect status("ixchel", "threaded\nshow") == "{unchecked}\nOK"
-    expect is_marked_with(send("ixchel", "threaded"), "1 2 1 2")
+    expect shows(send("ixchel", "threaded"), ["draft faja (threaded)", "threading 1 2 1 2"])
   })
 }
 
@@ -1433,7 +1405,9 @@ test "nor has one that was saved before yarn had colors" {
 
 // ## Marking after an undo or a refused edit
 
-fn is_marked(name: Str) -> Bool { send("rosa", "open {name}").contains(" (threaded)\n") }
+fn is_marked(name: Str) -> Bool {
+  shows(send("rosa", "open {name}"), ["draft {name} (threaded)"])
+}
 
 test "an undo that brings another's slip back can't be marked unseen" {
   with_server(() => {
@@ -1444,7 +1418,7 @@ test "an undo that brings another's slip back can't be marked unseen" {
     expect not is_marked("q")
 
     accept_all("ana", ["undo", "show"])
-    expect is_marked_with(send("ana", "threaded"), "1 2 3 4 1 2 3 4")
+    expect shows(send("ana", "threaded"), ["draft q (threaded)", "threading 1 2 3 4 1 2 3 4"])
     expect status("ixchel", "threaded") == unchecked
     accept_all("ixchel", ["show", "threaded"])
   })
@@ -1541,20 +1515,19 @@ test "when two weavers undo and mark at once, neither locks the draft" {
 
 // ## Enlarging
 
-fn has_orders(screen: Str, threading: Str, treadling: Str) -> Bool {
-  screen.contains("\nthreading {threading}\n") and screen.contains("\ntreadling {treadling}\n")
-}
-
 test "an unfinished repeat carries on unbroken, in the setup and in the colors" {
   with_server(() => {
     accept_all("ana", ["new lisa 4 4 7 5", "warp 2r w", "weft b w"])
     screen = send("ana", "size 10 7")
-    expect has_orders(screen, "1 2 1 2 1 2 1 2 1 2", "1 2 1 2 1 2 1")
+    expect shows(screen, ["threading 1 2 1 2 1 2 1 2 1 2", "treadling 1 2 1 2 1 2 1"])
     expect has_stripes(screen, "2r w 2r w 2r w r", "b w b w b w b")
 
     accept_all("ana", ["undo"])
     expect has_stripes(send("ana", "threading 1 2 3 4 1 2 3 4 1"), "2r w 2r w 2r w", "b w b w b")
-    expect has_orders(send("ana", "size 12 5"), "1 2 3 4 1 2 3 4 1 2 3 4", "1 2 1 2 1")
+    expect shows(send("ana", "size 12 5"), [
+      "threading 1 2 3 4 1 2 3 4 1 2 3 4",
+      "treadling 1 2 1 2 1",
+    ])
     expect has_stripes(send("ana", "treadling 1 1 1 1 1 1"), "2r w 2r w 2r w 2r w", "b w b w b w")
   })
 }
@@ -1573,7 +1546,7 @@ test "with no repeat that's there twice in full, the whole list repeats" {
     accept_all("ana", ["new corta 4 4 8 2", "warp 2k 4r 2k"])
     expect has_stripes(send("ana", "size 16 2"), "2k 4r 4k 4r 2k", "2n")
     accept_all("ana", ["threading 1 2 3 4 1 2"])
-    expect has_orders(send("ana", "size 9 2"), "1 2 3 4 1 2 1 2 3", "1 2")
+    expect shows(send("ana", "size 9 2"), ["threading 1 2 3 4 1 2 1 2 3", "treadling 1 2"])
   })
 }
 
@@ -1583,13 +1556,13 @@ test "a copy of a threaded twill is mirrored by its pedals, and a bare one by it
   with_server(() => {
     accept_all("ana", ["new sarga 4 4 8 4", "threading 1 2 3 4 1 2 3 4"])
     accept_all("ana", ["tie 1 1 2", "tie 2 2 3", "tie 3 3 4", "tie 4 4 1", "treadling 1 2 3 4"])
-    expect has_orders(send("ana", "mirror threads"), "4 3 2 1 4 3 2 1", "1 2 3 4")
+    expect shows(send("ana", "mirror threads"), ["threading 4 3 2 1 4 3 2 1", "treadling 1 2 3 4"])
 
     accept_all("ana", ["mirror threads", "threaded", "copy sarga-2"])
     screen = send("ana", "mirror threads")
     expect screen.ends_with("\nrethread 0\nend")
-    expect has_orders(screen, "1 2 3 4 1 2 3 4", "3 2 1 4")
-    expect screen.contains("\ntie 1 1 2\ntie 2 2 3\ntie 3 3 4\ntie 4 1 4\n")
+    expect shows(screen, ["threading 1 2 3 4 1 2 3 4", "treadling 3 2 1 4"])
+    expect shows(screen, ["tie 1 1 2\ntie 2 2 3\ntie 3 3 4\ntie 4 1 4"])
     expect cloth_in(screen) == "..##..## .##..##. ##..##.. #..##..#"
   })
 }

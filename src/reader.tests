@@ -23,6 +23,27 @@ pub fn shows(text: Str, lines: [Str]) -> Bool {
   lines.all(line => screen.contains("\n{line}\n"))
 }
 
+pub fn has_stripes(text: Str, warp: Str, weft: Str) -> Bool {
+  shows(text, ["warp {warp}\nweft {weft}"])
+}
+
+// The rows of the cloth on the last screen in the text, with a space between them.
+pub fn cloth_in(text: Str) -> Text {
+  var rows = List<Text>()
+  for line in last_screen(text).lines() {
+    if line.words().list() is [_, row, ..] and row[0] is '#' | '.' { rows.push(row) }
+  }
+
+  rows.join(" ")
+}
+
+// The rows of the face on the last screen in the text, with a space between them.
+pub fn face_in(text: Str) -> Text {
+  screen = last_screen(text)
+  face = screen.cut_text("\nface\n").1 else panic("the screen has no face")
+  face.cut_text("\nyarn ").0.lines()[1..].map(line => line[5..]).join(" ")
+}
+
 // ## Reading all of a screen
 
 pub data Shown {

@@ -6,8 +6,12 @@ import server/scenarios {
 }
 import ./before_undo
 import ./earlier
-import ./model { Command, Corner, Mark, Spelled, Stripe, Stripes, changed, no_undo, unchecked }
+import ./model { Command, Corner, Mark, Spelled, Stripe, Stripes }
 import ./reader { Shown, Threads, cloth_in, face_in, has_stripes, read_screen, screens_in, shows }
+import ./replies {
+  bad_name, cant_delete, changed, loom_is_threaded, missing, name_taken, no_undo, no_yarn,
+  none_open, not_a_command, not_saved, outside, too_long, too_small, unchecked, was_deleted,
+}
 
 with scenarios
 
@@ -53,7 +57,7 @@ test "drafts are listed by name, and survive a power failure" {
   with_server(() => {
     expect status("ana", "new Güipil 4 4 8 4") == "OK"
     expect status("ana", "new corte 4 4 8 4") == "OK"
-    expect status("ana", "new faja 1 4 8 4") == "ERR too_small: needs 2 shafts"
+    expect status("ana", "new faja 1 4 8 4") == too_small("2 shafts")
     power_loss()
     start([])
     expect send("ixchel", "list") == "OK 2\ncorte\ngüipil"
@@ -64,7 +68,7 @@ test "a mistake in a command is explained, but a line that isn't one closes the 
   with_server(() => {
     expect send("ana", "\nnew faja") == "ERR usage: new NAME SHAFTS PEDALS THREADS ROWS"
     reply = write_bytes("ana", "HELO\nnew faja 4 4 8 4\n", 1s)
-    expect reply.bytes() == "ERR unknown: not a command; see help\n"
+    expect reply.bytes() == "{not_a_command}\n"
     expect reply.is_closed()
     expect send("ixchel", "list") == "OK 0"
   })
@@ -74,7 +78,7 @@ test "when two weavers take a name at once, only one gets it" {
   with_server(() => {
     replies =
       simulate(only: [], () => tasks.map(["ana", "ixchel"], who => status(who, "new faja 4 4 8 4")))
-    expect replies.sorted() == ["ERR name_taken: another draft has that name", "OK"]
+    expect replies.sorted() == [name_taken, "OK"]
   })
 }
 
@@ -107,9 +111,9 @@ test "a new draft is plain weave, and looks the same to whoever opens it" {
       end
       """
     expect send("ana", "new faja 4 4 5 3") == expected
-    expect send("ixchel", "show") == "ERR none_open: open a draft first"
+    expect send("ixchel", "show") == none_open
     expect send("ixchel", "open FAJA") == expected
-    expect send("ixchel", "open corte") == "ERR missing: no draft has that name\nclosed faja"
+    expect send("ixchel", "open corte") == "{missing}\nclosed faja"
     expect send("ana", "show") == expected
   })
 }
@@ -137,14 +141,12 @@ test "an edit of the setup that doesn't fit is refused, and changes nothing" {
   with_server(() => {
     share_twill()
     before = send("ana", "show")
-    expect send("ana", "threading 1 2 3 4 5") == "ERR too_small: needs 5 shafts"
-    expect send("ana", "thread 1 100") == "ERR too_small: needs 100 shafts"
-    expect send("ana", "treadling 1 7 6") == "ERR too_small: needs 7 pedals"
-    expect send("ana", "press 1 6") == "ERR too_small: needs 6 pedals"
-    expect send("ana", "tie 6 8 1") == "ERR too_small: needs 8 shafts and 6 pedals"
-    for line in ["thread 9 1", "press 5 1"] {
-      expect send("ana", line) == "ERR outside: that goes past the edge of the cloth"
-    }
+    expect send("ana", "threading 1 2 3 4 5") == too_small("5 shafts")
+    expect send("ana", "thread 1 100") == too_small("100 shafts")
+    expect send("ana", "treadling 1 7 6") == too_small("7 pedals")
+    expect send("ana", "press 1 6") == too_small("6 pedals")
+    expect send("ana", "tie 6 8 1") == too_small("8 shafts and 6 pedals")
+    for line in ["thread 9 1", "press 5 1"] { expect send("ana", line) == outside }
 
     expect send("ana", "show") == before
     expect receive("ixchel") == ""
@@ -177,7 +179,7 @@ test "an edit that can't be saved is shown to nobody" {
   with_server(() => {
     share_twill()
     set_disk_fault(:full)
-    expect send("ana", "size 2 1") == "ERR not_saved: the server can't save just now"
+    expect send("ana", "size 2 1") == not_saved
     expect receive("ixchel") == ""
     set_disk_fault(:ok)
     expect cloth_in(send("ana", "size 2 1")) == "##"
@@ -222,22 +224,20 @@ test "a painting that needs a larger loom is refused, and fits on one of just th
   with_server(() => {
     accept_all("ana", ["new faja 2 2 4 4"])
     diagonal = "paint 1 1 #... .#.. ..#. ...#"
-    expect send("ana", diagonal) == "ERR too_small: needs 4 shafts and 4 pedals"
+    expect send("ana", diagonal) == too_small("4 shafts and 4 pedals")
     accept_all("ana", ["loom 4 3"])
-    expect send("ana", diagonal) == "ERR too_small: needs 4 pedals"
+    expect send("ana", diagonal) == too_small("4 pedals")
     accept_all("ana", ["loom 4 4", diagonal])
-    expect send("ana", "loom 3 4") == "ERR too_small: needs 4 shafts"
+    expect send("ana", "loom 3 4") == too_small("4 shafts")
   })
 }
 
 test "a painting is judged as a whole, though its first row alone wouldn't fit" {
   with_server(() => {
     accept_all("ana", ["new faja 2 2 4 2"])
-    expect send("ana", "paint 1 1 ##..") == "ERR too_small: needs 4 shafts"
+    expect send("ana", "paint 1 1 ##..") == too_small("4 shafts")
     expect cloth_in(send("ana", "paint 1 1 ##.. ..##")) == "##.. ..##"
-    for line in ["paint 2 1 # #", "paint 1 4 ##"] {
-      expect send("ana", line) == "ERR outside: that goes past the edge of the cloth"
-    }
+    for line in ["paint 2 1 # #", "paint 1 4 ##"] { expect send("ana", line) == outside }
   })
 }
 
@@ -257,11 +257,10 @@ test "a threaded loom refuses every edit of its threading, even after a restart"
       ("size 11 4", "3 threads"),
       ("paint 1 1 .", "1 thread"),
     ] {
-      expect send("rosa", line)
-        == "ERR threaded: the loom is threaded, and that needs {count} rethreaded"
+      expect send("rosa", line) == loom_is_threaded("{count} rethreaded")
     }
 
-    expect send("rosa", "paint 1 1 ..") == "ERR too_small: needs 6 shafts"
+    expect send("rosa", "paint 1 1 ..") == too_small("6 shafts")
     expect send("rosa", "show") == before
   })
 }
@@ -354,9 +353,9 @@ test "those who have a draft open are told when it's deleted, and a threaded one
     share_twill()
     accept_all("ana", ["copy corte", "threaded", "delete faja"])
     expect receive("ixchel") == "deleted faja"
-    expect send("ixchel", "tie 1") == "ERR none_open: open a draft first"
-    expect send("ana", "delete faja") == "ERR missing: no draft has that name"
-    expect send("ana", "delete corte") == "ERR threaded: a threaded draft can't be deleted"
+    expect send("ixchel", "tie 1") == none_open
+    expect send("ana", "delete faja") == missing
+    expect send("ana", "delete corte") == cant_delete
     expect send("ana", "list") == "OK 1\ncorte"
   })
 }
@@ -539,7 +538,7 @@ test "a line that's too long is refused, and none of it is run" {
   with_server(() => {
     share_twill()
     reply = write_bytes("ixchel", "size 1 1{" ".repeat(1 << 20)}size 2 2\n", 10s)
-    expect reply.bytes() == "ERR too_long: a line has at most 1048576 bytes\n"
+    expect reply.bytes() == "{too_long}\n"
     expect reply.is_closed()
     expect cloth_in(send("ana", "show")) == twill
   })
@@ -583,7 +582,7 @@ test "an edit that was meant for a deleted draft doesn't land on a new one of th
 
     reply = send("ixchel", "size 1 1")
     expect cloth_in(send("ana", "show")) == "#.# .#."
-    expect reply.ends_with("\nend\ndeleted faja\nERR none_open: open a draft first")
+    expect reply.ends_with("\nend\ndeleted faja\n{none_open}")
   })
 }
 
@@ -623,7 +622,7 @@ test "a weaver never sees, changes or copies a draft that she didn't open" (comm
     expect send("juana", "open faja") == untouched
     expect not seen.contains("\nloom 7 7\n")
     if line == "copy tzute" and seen.contains("ERR missing") {
-      expect seen.trim_end() == "ERR missing: the open draft has been deleted\nclosed faja"
+      expect seen.trim_end() == "{was_deleted}\nclosed faja"
     } else {
       expect seen.contains("deleted faja") or seen.contains("draft tzute")
     }
@@ -668,7 +667,7 @@ test "editing a threading doesn't count as checking it, even once the draft is m
 test "a weaver has to look before she marks her draft after an edit that was refused or not saved" {
   with_server(() => {
     accept_all("ana", ["new faja 4 4 4 4", "thread 1 3"])
-    expect status("ana", "thread 2 5") == "ERR too_small: needs 5 shafts"
+    expect status("ana", "thread 2 5") == too_small("5 shafts")
     expect status("ana", "threaded\nshow") == "{unchecked}\nOK"
     set_disk_fault(each(DiskFault.full, DiskFault.error))
     expect status("ana", "thread 2 4").starts_with("ERR")
@@ -711,9 +710,6 @@ test "however commands cross, the mark locks only what its weaver checked" (
   })
 }
 
-const none_open = "ERR none_open: open a draft first"
-const name_taken = "ERR name_taken: another draft has that name"
-
 test "the lines that follow a refused new reach no draft" {
   with_server(() => {
     accept_all("ana", ["new mark 4 4 4 4"])
@@ -730,12 +726,11 @@ test "the lines that follow a refused new reach no draft" {
 test "a refused new, open or copy closes the open draft, and other refusals don't" {
   with_server(() => {
     accept_all("ana", ["new mark 4 4 4 4", "new mine 4 4 8 8"])
-    missing = "ERR missing: no draft has that name"
     for (line, refusal) in [
       ("open nothing", missing),
       ("copy mark", name_taken),
-      ("copy a/b", "ERR usage: a name has up to 40 letters, digits, -, _ and '"),
-      ("new tiny 1 4 4 4", "ERR too_small: needs 2 shafts"),
+      ("copy a/b", bad_name),
+      ("new tiny 1 4 4 4", too_small("2 shafts")),
     ] {
       accept_all("ana", ["open mine"])
       expect send("ana", line) == "{refusal}\nclosed mine"
@@ -743,7 +738,7 @@ test "a refused new, open or copy closes the open draft, and other refusals don'
 
     expect send("ana", "open nothing") == missing
     accept_all("ana", ["open mine"])
-    expect send("ana", "thread 9 1") == "ERR outside: that goes past the edge of the cloth"
+    expect send("ana", "thread 9 1") == outside
     expect send("ana", "delete nothing") == missing
     accept_all("ana", ["limit 6"])
   })
@@ -976,7 +971,7 @@ test "colors that are malformed or past the edge are refused, but long stripes a
       expect send("ana", line).starts_with("ERR usage: ")
     }
 
-    expect send("ana", "dye threads 5 6 r") == "ERR outside: that goes past the edge of the cloth"
+    expect send("ana", "dye threads 5 6 r") == outside
     expect send("ana", "show") == before
     expect has_stripes(send("ana", "warp 1r 1000r b"), "5r", "6b")
   })
@@ -999,8 +994,6 @@ test "colors that are set at once are all kept, on every screen and through a po
   })
 }
 
-const loom_is_threaded = "ERR threaded: the loom is threaded, and that needs"
-
 // Ana threads a warp that's the same from both ends, and mirrors its cloth.
 fn thread_even_stripes() {
   accept_all("ana", ["new fija 4 4 4 2", "warp r 2w r", "threaded"])
@@ -1011,15 +1004,15 @@ test "a threaded loom keeps its warp's colors, and its weft stays free" {
   with_server(() => {
     accept_all("ana", ["new orilla 4 4 4 2", "warp 3r w", "threaded"])
     lopsided = send("ana", "show")
-    expect send("ana", "mirror threads") == "{loom_is_threaded} 2 threads replaced"
+    expect send("ana", "mirror threads") == loom_is_threaded("2 threads replaced")
     expect send("ana", "show") == lopsided
 
     thread_even_stripes()
     even = send("ana", "show")
     expect shows(even, ["draft fija (threaded)", "threading 1 2 1 2"])
     expect face_in(even) == "bwbr rbwb"
-    expect send("ana", "dye threads 1 2 w") == "{loom_is_threaded} 1 thread replaced"
-    expect send("ana", "size 5 2") == "{loom_is_threaded} 1 thread rethreaded"
+    expect send("ana", "dye threads 1 2 w") == loom_is_threaded("1 thread replaced")
+    expect send("ana", "size 5 2") == loom_is_threaded("1 thread rethreaded")
     expect send("ana", "show") == even
   })
 }
@@ -1028,16 +1021,16 @@ test "a refusal counts a thousand threads without a comma" {
   with_server(() => {
     accept_all("ana", ["new ancha 4 4 1000 2", "threaded"])
     expect send("ana", "threading{" 3".repeat(1_000)}")
-      == "{loom_is_threaded} 1000 threads rethreaded"
+      == loom_is_threaded("1000 threads rethreaded")
   })
 }
 
 test "every other refusal comes before the one for a threaded warp's colors" {
   with_server(() => {
     accept_all("ana", ["new faja 2 2 3 2", "threading 1 1 2", "warp r 2w", "threaded"])
-    expect send("ana", "mirror threads") == "{loom_is_threaded} 1 thread rethreaded"
-    expect send("ana", "dye threads 1 4 b") == "ERR outside: that goes past the edge of the cloth"
-    expect send("ana", "threading 3") == "ERR too_small: needs 3 shafts"
+    expect send("ana", "mirror threads") == loom_is_threaded("1 thread rethreaded")
+    expect send("ana", "dye threads 1 4 b") == outside
+    expect send("ana", "threading 3") == too_small("3 shafts")
   })
 }
 
@@ -1070,7 +1063,7 @@ test "when dyeing the warp races with the mark, the loom is threaded only in the
 
     saved = send("rosa", "open faja")
     if marked == "OK\nOK" {
-      expect dyed == "OK\n{loom_is_threaded} 1 thread replaced"
+      expect dyed == "OK\n" + loom_is_threaded("1 thread replaced")
       expect shows(saved, ["draft faja (threaded)", "threading 1 2"])
       expect has_stripes(saved, "n r", "b")
     } else {
@@ -1103,7 +1096,7 @@ test "a copy lists the threads to replace, even in natural yarn and after a rest
 test "a loom that was threaded before yarn had colors has a natural warp, and its copy knows that" {
   with_earlier_drafts(["vieja", "nueva", "movida"], () => {
     accept_all("ana", ["open vieja"])
-    expect send("ana", "warp r n") == "{loom_is_threaded} 2 threads replaced"
+    expect send("ana", "warp r n") == loom_is_threaded("2 threads replaced")
 
     accept_all("ana", ["weft b", "open nueva"])
     screen = send("ana", "warp r n")
@@ -1127,8 +1120,8 @@ test "a painted color puts its yarn on top, and leaves the crossing alone if bot
     screen = send("ana", "paint 1 1 wr#. rrrr")
     expect cloth_in(screen) == ".##. .#.#" and face_in(screen) == "wrrw rrrr"
 
-    expect send("ana", "paint 1 2 rb wr") == "ERR color: no yarn at row 1 thread 3 has that color"
-    expect send("ana", "paint 1 4 bb") == "ERR outside: that goes past the edge of the cloth"
+    expect send("ana", "paint 1 2 rb wr") == no_yarn(1, 3)
+    expect send("ana", "paint 1 4 bb") == outside
     expect send("ana", "show") == screen
   })
 }
@@ -1137,9 +1130,8 @@ test "a painting is refused for a missing color before it's refused for the loom
   with_server(() => {
     accept_all("ana", ["new dos 2 2 4 2", "warp r"])
     before = send("ana", "weft w r")
-    expect send("ana", "paint 1 1 wr#. rrrr") == "ERR too_small: needs 4 shafts"
-    expect send("ana", "paint 1 1 wr#. rrrb")
-      == "ERR color: no yarn at row 2 thread 4 has that color"
+    expect send("ana", "paint 1 1 wr#. rrrr") == too_small("4 shafts")
+    expect send("ana", "paint 1 1 wr#. rrrb") == no_yarn(2, 4)
     expect send("ana", "show") == before
   })
 }
@@ -1201,7 +1193,7 @@ test "undo passes over other commands, and edits that were refused or changed no
   with_server(() => {
     natural = send("ana", "new lisa 4 4 4 2")
     accept_all("ana", ["weft b", "weft b"])
-    expect send("ana", "thread 1 5") == "ERR too_small: needs 5 shafts"
+    expect send("ana", "thread 1 5") == too_small("5 shafts")
     accept_all("ana", ["limit 2", "show"])
     expect send("ana", "undo") == natural.replace("(limit 5)", "(limit 2)")
   })
@@ -1259,7 +1251,7 @@ test "undo can't alter a threaded loom's warp, and then takes back no part of th
   with_server(() => {
     accept_all("ana", ["new faja 4 4 4 2", "warp 3r b", line])
     marked = send("ana", "threaded")
-    for _ in 0..2 { expect send("ana", "undo") == "{loom_is_threaded} {work}" }
+    for _ in 0..2 { expect send("ana", "undo") == loom_is_threaded(work) }
     expect send("ana", "show") == marked
   })
 }
@@ -1332,7 +1324,7 @@ test "when undoing a threading races with the mark, just one of them is accepted
 
     saved = send("rosa", "open faja")
     if marked == "OK" {
-      expect undone == "{loom_is_threaded} 1 thread rethreaded"
+      expect undone == loom_is_threaded("1 thread rethreaded")
       expect shows(saved, ["draft faja (threaded)", "threading 2 2"])
     } else {
       expect marked == changed and undone == "OK"
@@ -1442,7 +1434,7 @@ test "a weaver's refused edit stops her mark, but not another's, and other refus
   with_server(() => {
     accept_all("ana", ["new faja 3 3 6 6"])
     expect status("ana", "paint 1 1 ##...# .##.## ..###. #..#.. ..###. .##.##")
-      == "ERR too_small: needs 4 shafts and 4 pedals"
+      == too_small("4 shafts and 4 pedals")
     accept_all("ana", ["size 19 6", "limit 3"])
     expect status("ana", "threaded") == unchecked
 
@@ -1452,7 +1444,7 @@ test "a weaver's refused edit stops her mark, but not another's, and other refus
 
     accept_all("ana", ["show"])
     accept_all("ixchel", ["open faja"])
-    expect status("ixchel", "thread 1 9") == "ERR too_small: needs 9 shafts"
+    expect status("ixchel", "thread 1 9") == too_small("9 shafts")
     expect status("ana", "limit x").starts_with("ERR usage: ")
     accept_all("ana", ["threaded"])
   })
@@ -1579,8 +1571,6 @@ test "a copy takes a mirror that its threaded draft would refuse, with the least
 
 // ## Invisible letters
 
-const bad_name = "ERR usage: a name has up to 40 letters, digits, -, _ and '"
-
 test "a name with an invisible letter can't be made, but one that's already saved still works" {
   hidden = "faja\u{3164}"
   with_earlier_drafts([hidden], () => {
@@ -1599,7 +1589,7 @@ test "with no draft open, a mistake is still explained, and a refusal closes not
   with_server(() => {
     expect send("ana", "paint 1 1 #?").starts_with("ERR usage: ")
     for line in ["undo", "threaded"] { expect send("ana", line) == none_open }
-    expect send("ana", "new uno 1 1 1 1") == "ERR too_small: needs 2 shafts and 2 pedals"
+    expect send("ana", "new uno 1 1 1 1") == too_small("2 shafts and 2 pedals")
 
     accept_all("ana", ["new uno 2 2 1 1"])
     screen = send("ana", "threaded")
@@ -1613,7 +1603,7 @@ test "a threaded loom's cloth can grow longer, but not wider" {
     accept_all("ana", ["new larga 4 4 4 7", "treadling 1 2 2 1 2 2 1", "weft b w", "threaded"])
     screen = accepted("ana", "size 4 11")
     expect shows(screen, ["treadling 1 2 2 1 2 2 1 2 2 1 2", "weft b w b w b w b w b w b"])
-    expect send("ana", "size 5 11") == "{loom_is_threaded} 1 thread rethreaded"
+    expect send("ana", "size 5 11") == loom_is_threaded("1 thread rethreaded")
     expect send("ana", "threaded") == unchecked
   })
 }

@@ -1,6 +1,7 @@
 // A slow, plain model of one draft and of the list of names, written from README.md and NOTES.md.
 // It uses none of the server's code, and counts from 1 as weavers do.
 import ./reader { Shown, Threads, columns_of, weave }
+import ./replies { changed, loom_is_threaded, no_undo, no_yarn, outside, too_small, unchecked }
 
 type Small = Int where 1 <= it <= 4
 type Smalls = List<Small> where 1 <= it.size <= 4
@@ -83,11 +84,6 @@ pub fn Command.line(self) -> Text {
 
 // Where the server chooses the setup, the model only says how many threads it moves from `home`.
 pub type Outcome = refused(reply: Text) | exactly(Shown) | any_setup(Shown, moves: Int)
-
-const outside = "ERR outside: that goes past the edge of the cloth"
-pub const no_undo = "ERR no_undo: there's no edit to take back"
-pub const changed = "ERR changed: someone else has changed the threading; check it with show"
-pub const unchecked = "ERR unchecked: check the draft with show first"
 
 // `on_loom` is the threading on the real loom, and is empty if that's bare. `checked` is what
 // the sender has checked, if anything. `history` has the screen from before each edit that counts.
@@ -241,8 +237,7 @@ fn painted(before: Shown, row: Int, thread: Int, piece: [Text], home: [Int]) -> 
         (true, false) => '#'
         (false, true) => '.'
         (false, false) if mark is '#' | '.' => mark
-        (false, false) =>
-          return :refused("ERR color: no yarn at row {at + 1} thread {across + 1} has that color")
+        (false, false) => return :refused(no_yarn(at + 1, across + 1))
       })
     }
 
@@ -283,16 +278,16 @@ pub fn moves<T: Equal>(from: [T], to: [T]) -> Int {
 
 fn shortage(loom: Shown, shafts: Int, pedals: Int) -> Text? {
   match (shafts > loom.shafts, pedals > loom.pedals) {
-    (true, true) => "ERR too_small: needs {shafts} shafts and {pedals} pedals"
-    (true, false) => "ERR too_small: needs {shafts} shafts"
-    (false, true) => "ERR too_small: needs {pedals} pedals"
+    (true, true) => too_small("{shafts} shafts and {pedals} pedals")
+    (true, false) => too_small("{shafts} shafts")
+    (false, true) => too_small("{pedals} pedals")
     (false, false) => none
   }
 }
 
 fn needs(threads: Int, work: Str) -> Outcome {
   count = if threads == 1 { "1 thread" } else { "{threads} threads" }
-  :refused("ERR threaded: the loom is threaded, and that needs {count} {work}")
+  :refused(loom_is_threaded("{count} {work}"))
 }
 
 // ## Names

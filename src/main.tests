@@ -4,19 +4,42 @@ import server/scenarios {
   DiskFault, checkpoint, close, power_loss, run_command, send_sigterm, set_disk_fault, start, wait,
   write_bytes,
 }
-import ./before_undo
-import ./earlier
+import ./colors { Colors }
 import ./model { Command, Corner, Mark, Spelled, Stripe, Stripes }
+import ./old_builds/before_colors {
+  copy_of_threaded, cut_copy, threaded, unmarked, unmarked_drafts,
+}
+import ./old_builds/before_undo
+import ./old_builds/old_data { OldData }
 import ./reader { Shown, Threads, cloth_in, face_in, has_stripes, read_screen, screens_in, shows }
 import ./replies {
   bad_name, cant_delete, changed, loom_is_threaded, missing, name_taken, no_undo, no_yarn,
   none_open, not_a_command, not_saved, outside, too_long, too_small, unchecked, was_deleted,
 }
+import ./samples { plain_setup }
 
 with scenarios
 
-fn with_server(scenario: fn()) {
-  scenarios.run(main, settings: ["--listen", "127.0.0.1:8090"], scenario)
+const settings = ["--listen", "127.0.0.1:8090"]
+
+fn with_server(scenario: fn()) { scenarios.run(main, settings: settings, scenario) }
+
+// Has another program save the data as that old build did, and then starts the server on it.
+fn with_old_data(saved: OldData, scenario: fn()) {
+  scenarios.run(
+    main,
+    autostart: false,
+    settings: settings,
+    other_programs: _ => {
+      saved.save() catch e { panic("{e}") }
+      0
+    },
+    () => {
+      expect run_command("", program: "old_build").exit_code == 0
+      start([])
+      scenario()
+    },
+  )
 }
 
 // Sends a line on the named connection, which stays open, and returns what arrives.
@@ -802,32 +825,8 @@ test "a new draft or a copy is kept with the plain apostrophe, whichever was typ
   })
 }
 
-// Starts the server on drafts of those names, as an earlier build saved them.
-fn with_earlier_drafts(names: [Text], scenario: fn()) {
-  with_data_from("earlier", names.map(name => "\"{name}\"").join(" "), scenario)
-}
-
-fn run_old_build(program: Str) -> u8 {
-  if program == "earlier" { earlier.save_drafts() } else { before_undo.save_draft() }
-}
-
-// Starts the server on what that program saved.
-fn with_data_from(program: Str, arguments: Str, scenario: fn()) {
-  scenarios.run(
-    main,
-    autostart: false,
-    settings: ["--listen", "127.0.0.1:8090"],
-    other_programs: name => run_old_build(name) catch e { panic("{e}") },
-    () => {
-      expect run_command(arguments, program: program).exit_code == 0
-      start([])
-      scenario()
-    },
-  )
-}
-
 test "drafts that are already saved keep their apostrophes, and each can be opened" {
-  with_earlier_drafts(["q'an", "q\u{2bc}an", "tz\u{2bc}i"], () => {
+  with_old_data(:before_colors(unmarked_drafts(["q'an", "q\u{2bc}an", "tz\u{2bc}i"])), () => {
     expect send("ana", "list") == "OK 3\nq'an\nq\u{2bc}an\ntz\u{2bc}i"
     for (typed, name) in [
       ("q'an", "q'an"),
@@ -850,7 +849,7 @@ test "every command reads a name as a plain model does, whatever was saved befor
 ) {
   var listed = saved.filter(name => name.could_be_saved()).sorted_by(name => name.text())
   listed.dedup()
-  with_earlier_drafts(listed.map(name => name.text()) + ["faja"], () => {
+  with_old_data(:before_colors(unmarked_drafts(listed.map(name => name.text()) + ["faja"])), () => {
     for (command, typed) in commands {
       accept_all("ana", ["open faja"])
       arguments = if command is :new { " 2 2 2 2" } else { "" }
@@ -882,7 +881,13 @@ test "every command reads a name as a plain model does, whatever was saved befor
 // ## Colors
 
 test "drafts that were saved before yarn had colors look just as they did" {
-  with_earlier_drafts(["vieja", "nueva", "movida", "faja"], () => {
+  saved: OldData = :before_colors([
+    ("vieja", threaded),
+    ("nueva", copy_of_threaded),
+    ("movida", cut_copy),
+    ("faja", unmarked),
+  ])
+  with_old_data(saved, () => {
     body = """
       loom 4 4
       threading 1 2 1 2
@@ -1094,7 +1099,9 @@ test "a copy lists the threads to replace, even in natural yarn and after a rest
 }
 
 test "a loom that was threaded before yarn had colors has a natural warp, and its copy knows that" {
-  with_earlier_drafts(["vieja", "nueva", "movida"], () => {
+  saved: OldData =
+    :before_colors([("vieja", threaded), ("nueva", copy_of_threaded), ("movida", cut_copy)])
+  with_old_data(saved, () => {
     accept_all("ana", ["open vieja"])
     expect send("ana", "warp r n") == loom_is_threaded("2 threads replaced")
 
@@ -1354,7 +1361,8 @@ test "whatever fails, an edit or an undo is kept together with its step, or neit
 }
 
 test "a draft that was saved before there was undo has no step until it's edited" {
-  with_data_from("before_undo", "", () => {
+  colors = Colors { warp: ['r', 'w', 'r', 'w'], weft: ['n', 'n'] }
+  with_old_data(:before_undo([("vieja", before_undo.Draft { setup: plain_setup, colors })]), () => {
     expected = """
       OK
       draft vieja
@@ -1387,7 +1395,7 @@ test "a draft that was saved before there was undo has no step until it's edited
 }
 
 test "nor has one that was saved before yarn had colors" {
-  with_earlier_drafts(["movida"], () => {
+  with_old_data(:before_colors([("movida", cut_copy)]), () => {
     before = send("ana", "open movida")
     expect send("ana", "undo") == no_undo
     accept_all("ana", ["size 5 2"])
@@ -1573,7 +1581,7 @@ test "a copy takes a mirror that its threaded draft would refuse, with the least
 
 test "a name with an invisible letter can't be made, but one that's already saved still works" {
   hidden = "faja\u{3164}"
-  with_earlier_drafts([hidden], () => {
+  with_old_data(:before_colors([(hidden, unmarked)]), () => {
     expect send("ana", "list") == "OK 1\n{hidden}"
     accept_all("ana", ["open {hidden}", "thread 1 3", "copy visible"])
     expect send("ana", "copy \u{ffa0}") == "{bad_name}\nclosed visible"

@@ -11,6 +11,9 @@ pub fn cloth_of(picture: Str) -> Cloth {
   Cloth(rows[0].size, rows)
 }
 
+// What `new NAME 4 4 4 2` sets up.
+pub const plain_setup: Setup = plain_weave(Loom { shafts: 4, pedals: 4 }, 4, 2)
+
 // Weaves "##..##.. .##..##. ..##..## #..##..#".
 pub fn twill(loom: Loom) -> Setup {
   var setup =

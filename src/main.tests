@@ -17,15 +17,16 @@ import ./replies {
   none_open, not_a_command, not_saved, outside, too_long, too_small, unchecked, was_deleted,
 }
 import ./samples { plain_setup }
+import ./scenes/session { Session }
 
 with scenarios
 
 const settings = ["--listen", "127.0.0.1:8090"]
 
-fn with_server(scenario: fn()) { scenarios.run(main, settings: settings, scenario) }
+pub fn with_server(scenario: fn()) { scenarios.run(main, settings: settings, scenario) }
 
 // Has another program save the data as that old build did, and then starts the server on it.
-fn with_old_data(saved: OldData, scenario: fn()) {
+pub fn with_old_data(saved: OldData, scenario: fn()) {
   scenarios.run(
     main,
     autostart: false,
@@ -43,28 +44,44 @@ fn with_old_data(saved: OldData, scenario: fn()) {
 }
 
 // Sends a line on the named connection, which stays open, and returns what arrives.
-fn send(weaver: Str, line: Str) -> Text {
+pub fn send(weaver: Str, line: Str) -> Text {
   write_bytes(weaver, "{line}\n", 10s).bytes().utf8_lossy().trim_end()
 }
 
 // Sends a line, and returns the reply without any screens that arrive with it.
-fn status(weaver: Str, line: Str) -> Text {
+pub fn status(weaver: Str, line: Str) -> Text {
   text = send(weaver, line)
   text.lines().filter(each => each.starts_with("OK") or each.starts_with("ERR")).join("\n")
 }
 
 // Returns what has arrived without being asked for.
-fn receive(weaver: Str) -> Text { write_bytes(weaver, "", 1s).bytes().utf8_lossy().trim_end() }
+pub fn receive(weaver: Str) -> Text { write_bytes(weaver, "", 1s).bytes().utf8_lossy().trim_end() }
 
-fn accept_all(weaver: Str, lines: [Str]) {
+pub fn is_closed(weaver: Str) -> Bool { write_bytes(weaver, "", 1s).is_closed() }
+
+pub fn accept_all(weaver: Str, lines: [Str]) {
   for line in lines { expect status(weaver, line) == "OK" }
 }
 
 // Sends a line that has to be accepted, and returns the screen that answers it.
-fn accepted(weaver: Str, line: Str) -> Text {
+pub fn accepted(weaver: Str, line: Str) -> Text {
   reply = send(weaver, line)
   expect reply.starts_with("OK\ndraft ")
   reply.trim_prefix("OK\n")
+}
+
+// Each weaver sends her line at the same time, in many orders. Returns all that each is then sent.
+pub fn send_at_once(lines: [(Str, Str)]) -> List<Text> {
+  simulate(
+    only: [],
+    () => tasks.map(lines, ((weaver, line)) => send(weaver, line) + "\n" + receive(weaver)),
+  )
+}
+
+// The test runs once with a power failure, and once with a clean stop.
+pub fn restart_each_way() {
+  if each(true, false) { power_loss() } else { send_sigterm() }
+  start([])
 }
 
 const twill = "##..##.. .##..##. ..##..## #..##..#"
@@ -181,10 +198,7 @@ test "edits made at once are all kept, and every screen ends up the same" {
     accept_all("ana", ["new faja 2 2 3 1"])
     for weaver in ["ixchel", "rosa"] { accept_all(weaver, ["open faja"]) }
     edits = [("ana", "thread 1 2"), ("ixchel", "thread 2 1"), ("rosa", "thread 3 2")]
-    screens = simulate(
-      only: [],
-      () => tasks.map(edits, ((who, line)) => send(who, line) + "\n" + receive(who)),
-    )
+    screens = send_at_once(edits)
     expect screens.all(screen => cloth_in(screen) == ".#.")
   })
 }
@@ -340,8 +354,7 @@ test "a copy keeps its draft's limit and what's on the loom, and a restart loses
       "limit 1", "copy tzute", "open faja", "threaded", "copy corte", "thread 2 4",
     ])
     accept_all("ana", ["open faja", "limit 7"])
-    if each(true, false) { power_loss() } else { send_sigterm() }
-    start([])
+    restart_each_way()
 
     for (line, limit, rethreading) in [
       ("open faja", 7, "0"),
@@ -416,49 +429,6 @@ test "a weaver who stops reading holds nobody up, and then skips to the latest c
   })
 }
 
-// The draft that both weavers have open, as their screens last showed it, and the threading that
-// each of them has checked.
-data Session {
-  shown: Shown,
-  on_loom: Threads = Threads {},
-  checked: Map<Text, Threads?> = Map(),
-  history: List<Shown> = [],  // the screen from before each edit that counts for undo
-}
-
-// The weaver has to get the model's answer, and the watcher the same screen if anything changed.
-fn Session.expect_model(edit self, command: Command, weaver: Str, watcher: Str) {
-  home = if @on_loom.shafts.is_empty() { @shown.threading } else { @on_loom.shafts }
-  outcome = model.outcome(command, @shown, @on_loom.shafts, @checked[weaver], @history)
-  reply = send(weaver, command.line())
-  (answer, screen) = reply.cut('\n')
-  expect receive(watcher) == if command is :show { "" } else { screen else "" }
-
-  if command is :threaded and answer == "OK" { @on_loom = @shown.threads() }
-  after = if screen is some(text) { read_screen(text, @on_loom) } else { @shown }
-  match outcome {
-    :refused(refusal) => expect reply == refusal
-    :exactly(expected) => expect answer == "OK" and after == expected
-    :any_setup(expected, moves) => {
-      expect answer == "OK" and model.moves(home, after.threading) == moves
-      expect after == Shown {
-        ..expected,
-        threading: after.threading,
-        ties: after.ties,
-        treadling: after.treadling,
-      }
-    }
-  }
-
-  @checked[weaver] = model.checked_after(command, answer != "OK", @shown, after, @checked[weaver])
-  if model.counts_for_undo(command, @shown, after) { @history.push(@shown) }
-  @shown = after
-}
-
-fn Session.expect_on_opening(edit self, weaver: Str) {
-  expect read_screen(send(weaver, "open {@shown.name}").trim_prefix("OK\n"), @on_loom) == @shown
-  @checked[weaver] = @shown.threads()
-}
-
 type Event = mark | make_copy | mark_and_copy | restart
 
 test "every reply and screen agrees with a plain model, through copies and restarts" (
@@ -467,14 +437,9 @@ test "every reply and screen agrees with a plain model, through copies and resta
   stripes: Stripes = [Stripe { count: 1, letter: :r }, Stripe { count: 2, letter: :w }]
   plaid: List<Command> = if each(false, true) { [:warp(stripes), :weft(stripes)] } else { [] }
   with_server(() => {
-    var session = Session {
-      shown: read_screen(send("ana", "new d0 3 3 4 3").trim_prefix("OK\n"), Threads {}),
-    }
-
+    var session = Session("d0")
     var earlier = List<Session>()
     weavers = ["ana", "ixchel"]
-    session.checked["ana"] = session.shown.threads()
-    session.expect_on_opening("ixchel")
     for command in plaid { session.expect_model(command, "ana", "ixchel") }
     for (commands, event) in rounds {
       for at, command in commands {
@@ -521,8 +486,6 @@ test "a screen that arrives in the middle of a line doesn't disturb it" {
     expect cloth_in(send("ixchel", " 1")) == "#.."
   })
 }
-
-fn is_closed(weaver: Str) -> Bool { write_bytes(weaver, "", 1s).is_closed() }
 
 test "a weaver who has never opened a draft is dropped after ten silent minutes" {
   with_server(() => {
@@ -572,10 +535,7 @@ test "paintings made at once are all kept" {
     accept_all("ana", ["new faja 4 4 3 3"])
     for weaver in ["ixchel", "rosa"] { accept_all(weaver, ["open faja"]) }
     edits = [("ana", "paint 1 1 ."), ("ixchel", "paint 2 2 ."), ("rosa", "paint 3 2 #")]
-    screens = simulate(
-      only: [],
-      () => tasks.map(edits, ((who, line)) => send(who, line) + "\n" + receive(who)),
-    )
+    screens = send_at_once(edits)
     expect screens.all(screen => cloth_in(screen) == "..# ... ###")
   })
 }
@@ -987,10 +947,7 @@ test "colors that are set at once are all kept, on every screen and through a po
     accept_all("ana", ["new faja 2 2 3 2"])
     for weaver in ["ixchel", "rosa"] { accept_all(weaver, ["open faja"]) }
     edits = [("ana", "dye threads 1 1 a"), ("ixchel", "dye threads 3 3 z"), ("rosa", "weft b")]
-    screens = simulate(
-      only: [],
-      () => tasks.map(edits, ((who, line)) => send(who, line) + "\n" + receive(who)),
-    )
+    screens = send_at_once(edits)
     expect screens.all(screen => has_stripes(screen, "a n z", "2b"))
 
     power_loss()
@@ -1091,8 +1048,7 @@ test "a copy lists the threads to replace, even in natural yarn and after a rest
     for word in ["warp", "weft", "face", "yarn"] { expect not natural.contains("\n{word}") }
     expect natural.ends_with("\nreplace 4 (at 1-4)\nend")
 
-    if each(true, false) { power_loss() } else { send_sigterm() }
-    start([])
+    restart_each_way()
     expect send("rosa", "open otra") == natural
     expect send("rosa", "threaded").ends_with("\nrethread 0\nend")
   })
@@ -1150,10 +1106,7 @@ test "paintings in color on any plaid agree with the plain model, whether or not
 ) {
   is_threaded = each(false, true)
   with_server(() => {
-    screen = send("ana", "new faja 3 3 4 3").trim_prefix("OK\n")
-    var session = Session { shown: read_screen(screen, Threads {}) }
-    for weaver in ["ana", "ixchel"] { session.expect_on_opening(weaver) }
-
+    var session = Session("faja")
     var commands: List<Command> = [:warp(warp), :weft(weft)]
     if is_threaded { commands.push(:threaded) }
     for (row, thread, block) in paintings { commands.push(:paint_colors(row, thread, block)) }
@@ -1216,8 +1169,7 @@ test "each draft has its own step, which survives a restart, and a new draft or 
     expect send("ana", "undo") == no_undo
     accept_all("ana", ["dye rows 1 1 g"])
 
-    if each(true, false) { power_loss() } else { send_sigterm() }
-    start([])
+    restart_each_way()
     accept_all("rosa", ["open una"])
     expect send("rosa", "undo") == plain
     accept_all("rosa", ["open otra"])
@@ -1280,10 +1232,7 @@ test "undo agrees with the plain model, whichever two commands came before it" (
   is_marked_between = each(false, true)
   with_server(() => {
     for at, (first, second) in pairs {
-      screen = send("ana", "new d{at} 3 3 4 3").trim_prefix("OK\n")
-      var session = Session { shown: read_screen(screen, Threads {}) }
-      for weaver in ["ana", "ixchel"] { session.expect_on_opening(weaver) }
-
+      var session = Session("d{at}")
       var commands: List<Command> = [first, second]
       if is_marked_between { commands.push(:threaded) }
       for command in commands { session.expect_model(command, "ana", "ixchel") }

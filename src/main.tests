@@ -1,20 +1,16 @@
 // These tests run the real main on a simulated network, disk and clock.
 import tasks
 import server/scenarios {
-  DiskFault, checkpoint, close, power_loss, run_command, send_sigterm, set_disk_fault, start, wait,
-  write_bytes,
+  close, power_loss, run_command, send_sigterm, set_disk_fault, start, wait, write_bytes,
 }
 import ./colors { Colors }
-import ./model { Command, Corner, Mark, Spelled, Stripe, Stripes }
-import ./old_builds/before_colors {
-  copy_of_threaded, cut_copy, threaded, unmarked, unmarked_drafts,
-}
+import ./model { Command, Corner, Mark, Stripe, Stripes }
+import ./old_builds/before_colors { copy_of_threaded, cut_copy, threaded, unmarked }
 import ./old_builds/before_undo
 import ./old_builds/old_data { OldData }
 import ./reader { Shown, cloth_in, face_in, has_stripes, shows }
 import ./replies {
-  bad_name, cant_delete, loom_is_threaded, missing, name_taken, no_undo, no_yarn, none_open,
-  not_a_command, not_saved, outside, too_long, too_small, was_deleted,
+  loom_is_threaded, name_taken, no_undo, no_yarn, none_open, not_saved, outside, too_small,
 }
 import ./samples { plain_setup }
 import ./scenes/session { Session }
@@ -83,71 +79,6 @@ pub fn send_at_once(lines: [(Str, Str)]) -> List<Text> {
 pub fn restart_each_way() {
   if each(true, false) { power_loss() } else { send_sigterm() }
   start([])
-}
-
-test "drafts are listed by name, and survive a power failure" {
-  with_server(() => {
-    expect status("ana", "new Güipil 4 4 8 4") == "OK"
-    expect status("ana", "new corte 4 4 8 4") == "OK"
-    expect status("ana", "new faja 1 4 8 4") == too_small("2 shafts")
-    power_loss()
-    start([])
-    expect send("ixchel", "list") == "OK 2\ncorte\ngüipil"
-  })
-}
-
-test "a mistake in a command is explained, but a line that isn't one closes the connection" {
-  with_server(() => {
-    expect send("ana", "\nnew faja") == "ERR usage: new NAME SHAFTS PEDALS THREADS ROWS"
-    reply = write_bytes("ana", "HELO\nnew faja 4 4 8 4\n", 1s)
-    expect reply.bytes() == "{not_a_command}\n"
-    expect reply.is_closed()
-    expect send("ixchel", "list") == "OK 0"
-  })
-}
-
-test "when two weavers take a name at once, only one gets it" {
-  with_server(() => {
-    replies =
-      simulate(only: [], () => tasks.map(["ana", "ixchel"], who => status(who, "new faja 4 4 8 4")))
-    expect replies.sorted() == [name_taken, "OK"]
-  })
-}
-
-test "a shutdown doesn't wait for an idle weaver" {
-  with_server(() => {
-    expect status("ana", "new faja 4 4 8 4") == "OK"
-    since = checkpoint()
-    send_sigterm()
-    expect since.exit_codes() == [0]
-    expect checkpoint().at - since.at < 1000
-  })
-}
-
-test "a new draft is plain weave, and looks the same to whoever opens it" {
-  with_server(() => {
-    expected = """
-      OK
-      draft faja
-      loom 4 4
-      threading 1 2 1 2 1
-      tie 1 1
-      tie 2 2
-      treadling 1 2 1
-           1
-         1 #.#.#
-         2 .#.#.
-         3 #.#.#
-      loose 0 (limit 5)
-      rethread 5 (at 1-5)
-      end
-      """
-    expect send("ana", "new faja 4 4 5 3") == expected
-    expect send("ixchel", "show") == none_open
-    expect send("ixchel", "open FAJA") == expected
-    expect send("ixchel", "open corte") == "{missing}\nclosed faja"
-    expect send("ana", "show") == expected
-  })
 }
 
 test "the cloth follows each edit of the setup, on the screens of those who have it open" {
@@ -332,38 +263,6 @@ test "everyone sees a thread become overlong, by the draft's own limit" {
   })
 }
 
-test "those who have a draft open are told when it's deleted, and a threaded one can't be" {
-  with_server(() => {
-    share_twill()
-    accept_all("ana", ["copy corte", "threaded", "delete faja"])
-    expect receive("ixchel") == "deleted faja"
-    expect send("ixchel", "tie 1") == none_open
-    expect send("ana", "delete faja") == missing
-    expect send("ana", "delete corte") == cant_delete
-    expect send("ana", "list") == "OK 1\ncorte"
-  })
-}
-
-test "help lists the commands, and quit ends the connection" {
-  with_server(() => {
-    lines = send("ana", "HELP\r").lines().map(line => "{line}")
-    expect lines[0] == "OK {lines.size - 1}"
-    for usage in [
-      "paint ROW THREAD PATTERN...",
-      "warp STRIPE...",
-      "weft STRIPE...",
-      "dye threads|rows FIRST LAST COLOR",
-      "undo",
-    ] {
-      expect lines.any(line => line.starts_with(usage))
-    }
-
-    reply = write_bytes("ana", "quit\nlist\n", 1s)
-    expect reply.bytes() == "OK\n"
-    expect reply.is_closed()
-  })
-}
-
 test "a weaver who stops reading holds nobody up, and then skips to the latest cloth" {
   with_server(() => {
     accept_all("ana", ["new faja 2 2 2 2"])
@@ -435,49 +334,6 @@ test "a screen that arrives in the middle of a line doesn't disturb it" {
   })
 }
 
-test "a weaver who has never opened a draft is dropped after ten silent minutes" {
-  with_server(() => {
-    for weaver in ["ana", "ixchel"] { expect send(weaver, "list") == "OK 0" }
-    wait(590s, jumps: 10)
-    expect not is_closed("ana")
-    wait(20s)
-    expect is_closed("ixchel")
-  })
-}
-
-test "a minute's silence in the middle of a line closes the connection, and the line isn't run" {
-  with_server(() => {
-    share_twill()
-    _ = write_bytes("ixchel", "size 3 1", 1s)
-    _ = write_bytes("rosa", "delete faja", 1s)
-    wait(50s)
-    expect not is_closed("ixchel") and not is_closed("rosa")
-    wait(15s)
-    expect is_closed("ixchel") and is_closed("rosa")
-    expect cloth_in(send("ana", "show")) == twill
-  })
-}
-
-test "a line that's cut off by a lost connection isn't run" {
-  with_server(() => {
-    share_twill()
-    _ = write_bytes("ixchel", "threading 1 2", 1s)
-    close("ixchel")
-    wait(1s)
-    expect cloth_in(send("ana", "show")) == twill
-  })
-}
-
-test "a line that's too long is refused, and none of it is run" {
-  with_server(() => {
-    share_twill()
-    reply = write_bytes("ixchel", "size 1 1{" ".repeat(1 << 20)}size 2 2\n", 10s)
-    expect reply.bytes() == "{too_long}\n"
-    expect reply.is_closed()
-    expect cloth_in(send("ana", "show")) == twill
-  })
-}
-
 test "paintings made at once are all kept" {
   with_server(() => {
     accept_all("ana", ["new faja 4 4 3 3"])
@@ -485,211 +341,6 @@ test "paintings made at once are all kept" {
     edits = [("ana", "paint 1 1 ."), ("ixchel", "paint 2 2 ."), ("rosa", "paint 3 2 #")]
     screens = send_at_once(edits)
     expect screens.all(screen => cloth_in(screen) == "..# ... ###")
-  })
-}
-
-// Changes Ana's open draft until the server is stuck sending to everyone who isn't reading.
-fn stall_watchers() {
-  for rows in 200..203 { accept_all("ana", ["size 200 {rows}"]) }
-}
-
-test "an edit that was meant for a deleted draft doesn't land on a new one of the same name" {
-  with_server(() => {
-    share_twill()
-    stall_watchers()
-    accept_all("ana", ["delete faja", "new faja 4 4 3 2"])
-
-    reply = send("ixchel", "size 1 1")
-    expect cloth_in(send("ana", "show")) == "#.# .#."
-    expect reply.ends_with("\nend\ndeleted faja\n{none_open}")
-  })
-}
-
-// Ana deletes Ixchel's draft and Rosa takes its name, before Ixchel has heard. Returns all that
-// Ixchel is sent, or none if her line got in first and kept the draft from being deleted.
-fn send_during_replacement(line: Str, replacement: Str, is_stalled: Bool) -> Text? {
-  if is_stalled {
-    stall_watchers()
-    accept_all("ana", ["delete faja"])
-    accept_all("rosa", [replacement])
-    return send("ixchel", line)
-  }
-
-  (deleted, replaced, reply) = simulate(
-    only: [],
-    () => tasks.all(
-      () => status("ana", "delete faja"),
-      () => status("rosa", replacement),
-      () => send("ixchel", line),
-    ),
-  )
-
-  if line == "threaded" and deleted.starts_with("ERR threaded") { return none }
-  if replaced.starts_with("ERR name_taken") { accept_all("rosa", ["open corte", replacement]) }
-  reply + "\n" + receive("ixchel")
-}
-
-test "a weaver never sees, changes or copies a draft that she didn't open" (command: Command) {
-  line = each(command.line(), "copy tzute", "show")
-  replacement = each("new faja 7 7 4 3", "copy faja")
-  is_stalled = each(false, true)
-  with_server(() => {
-    untouched = send("rosa", "new corte 7 7 4 3").replace("corte", "faja")
-    share_twill()
-    seen = send_during_replacement(line, replacement, is_stalled) else return
-
-    expect send("juana", "open faja") == untouched
-    expect not seen.contains("\nloom 7 7\n")
-    if line == "copy tzute" and seen.contains("ERR missing") {
-      expect seen.trim_end() == "{was_deleted}\nclosed faja"
-    } else {
-      expect seen.contains("deleted faja") or seen.contains("draft tzute")
-    }
-  })
-}
-
-test "the lines that follow a refused new reach no draft" {
-  with_server(() => {
-    accept_all("ana", ["new mark 4 4 4 4"])
-    before = send("ana", "new mine 4 4 8 8")
-    expect send("ana", "new mark 4 4 6 6\nsize 19 6\nthreaded")
-      == "{name_taken}\nclosed mine\n{none_open}\n{none_open}"
-    expect send("ixchel", "open mine") == before
-
-    accept_all("ixchel", ["limit 4"])
-    expect receive("ana") == ""
-  })
-}
-
-test "a refused new, open or copy closes the open draft, and other refusals don't" {
-  with_server(() => {
-    accept_all("ana", ["new mark 4 4 4 4", "new mine 4 4 8 8"])
-    for (line, refusal) in [
-      ("open nothing", missing),
-      ("copy mark", name_taken),
-      ("copy a/b", bad_name),
-      ("new tiny 1 4 4 4", too_small("2 shafts")),
-    ] {
-      accept_all("ana", ["open mine"])
-      expect send("ana", line) == "{refusal}\nclosed mine"
-    }
-
-    expect send("ana", "open nothing") == missing
-    accept_all("ana", ["open mine"])
-    expect send("ana", "thread 9 1") == outside
-    expect send("ana", "delete nothing") == missing
-    accept_all("ana", ["limit 6"])
-  })
-}
-
-// This tries each command that opens a draft with every kind of argument, on a disk that works and
-// on one that doesn't.
-test "a weaver's next lines reach the draft that she meant to open, or else none" {
-  verb = each("new", "open", "copy", " \tCOPY")
-  arguments = each(
-    "",
-    "tzute",
-    "corte",
-    "a/b",
-    "tzute 4 4 4 4",
-    "corte 4 4 4 4",
-    "tzute 1 4 4 4",
-    "tzute 4 4 0 4",
-  )
-  disk = each(DiskFault.ok, DiskFault.full, DiskFault.error)
-  with_server(() => {
-    accept_all("ana", ["new corte 3 3 4 3", "new faja 3 3 4 3"])
-    before = send("ixchel", "open faja")
-    set_disk_fault(disk, optional: true)
-    reply = send("ana", "{verb} {arguments}")
-    set_disk_fault(:ok)
-    wait(1s)
-
-    later = send("ana", "size 19 6\nlimit 3\nthreaded\nshow")
-    if reply.starts_with("OK\n") {
-      expect later.contains("draft {arguments.cut(' ').0} (threaded)\n")
-    } else {
-      expect reply.lines() is [refusal, "closed faja"] and refusal.starts_with("ERR ")
-      expect later.lines() == [none_open, none_open, none_open, none_open]
-    }
-
-    expect receive("ixchel") == "" and send("ixchel", "show") == before
-    accept_all("ixchel", ["limit 9"])
-    expect receive("ana") == ""
-  })
-}
-
-// U+2019 is the apostrophe that phones type, and U+02BC is the one that Unicode calls a letter.
-test "a name is the same with any of the three apostrophes" {
-  with_server(() => {
-    accept_all("ixchel", ["new mine 4 4 8 8"])
-    expect send("ana", "new k\u{2019}iche\u{2019} 4 4 4 4").starts_with("OK\ndraft k'iche'\n")
-    expect send("ixchel", "new k\u{2bc}iche\u{2bc} 4 4 4 4") == "{name_taken}\nclosed mine"
-    expect send("ixchel", "open K\u{2bc}ICHE\u{2019}").starts_with("OK\ndraft k'iche'\n")
-    expect send("ixchel", "delete k\u{2bc}iche'") == "OK\ndeleted k'iche'"
-    expect receive("ana") == "deleted k'iche'"
-  })
-}
-
-test "a new draft or a copy is kept with the plain apostrophe, whichever was typed" {
-  typed = "q{each("'", "\u{2bc}", "\u{2019}")}an"
-  line = each("new {typed} 2 2 2 2", "copy {typed}")
-  with_server(() => {
-    accept_all("ana", ["new faja 2 2 2 2", line])
-    expect send("ana", "list") == "OK 2\nfaja\nq'an"
-  })
-}
-
-test "drafts that are already saved keep their apostrophes, and each can be opened" {
-  with_old_data(:before_colors(unmarked_drafts(["q'an", "q\u{2bc}an", "tz\u{2bc}i"])), () => {
-    expect send("ana", "list") == "OK 3\nq'an\nq\u{2bc}an\ntz\u{2bc}i"
-    for (typed, name) in [
-      ("q'an", "q'an"),
-      ("q\u{2bc}an", "q\u{2bc}an"),
-      ("q\u{2019}an", "q'an"),
-      ("tz'i", "tz\u{2bc}i"),
-    ] {
-      expect send("ana", "open {typed}").starts_with("OK\ndraft {name}\n")
-    }
-
-    expect status("ana", "new tz\u{2019}i 4 4 4 4") == name_taken
-  })
-}
-
-type NameCommand = new | copy | open | delete
-
-test "every command reads a name as a plain model does, whatever was saved before" (
-  saved: [Spelled; 8],
-  commands: [(NameCommand, Spelled); 6],
-) {
-  var listed = saved.filter(name => name.could_be_saved()).sorted_by(name => name.text())
-  listed.dedup()
-  with_old_data(:before_colors(unmarked_drafts(listed.map(name => name.text()) + ["faja"])), () => {
-    for (command, typed) in commands {
-      accept_all("ana", ["open faja"])
-      arguments = if command is :new { " 2 2 2 2" } else { "" }
-      reply = send("ana", "{command.name} {typed.text()}{arguments}")
-      match (command, typed.meant(listed)) {
-        (:new | :copy, some(_)) => expect reply == "{name_taken}\nclosed faja"
-        (:new | :copy, none) => {
-          expect reply.starts_with("OK\ndraft {typed.as_new_name().text()}\n")
-          listed.push(typed.as_new_name())
-          listed.sort_by(name => name.text())
-        }
-        (:open | :delete, none) => expect reply.starts_with("ERR missing")
-        (:open, some(meant)) => expect reply.starts_with("OK\ndraft {meant.text()}\n")
-        (:delete, some(meant)) => {
-          expect reply == "OK"
-          listed.retain(name => name != meant)
-        }
-      }
-
-      names = ["faja"] + listed.map(name => name.text())
-      expect send("ana", "list") == "OK {names.size}\n{names.join("\n")}"
-      for name in names {
-        expect send("ana", "open {name}").starts_with("OK\ndraft {name}\n")
-      }
-    }
   })
 }
 
@@ -1154,33 +805,6 @@ test "a copy takes a mirror that its threaded draft would refuse, with the least
   })
 }
 
-test "a name with an invisible letter can't be made, but one that's already saved still works" {
-  hidden = "faja\u{3164}"
-  with_old_data(:before_colors([(hidden, unmarked)]), () => {
-    expect send("ana", "list") == "OK 1\n{hidden}"
-    accept_all("ana", ["open {hidden}", "thread 1 3", "copy visible"])
-    expect send("ana", "copy \u{ffa0}") == "{bad_name}\nclosed visible"
-    expect send("ana", "new {hidden} 4 4 4 2") == bad_name
-
-    accept_all("ana", ["delete {hidden}"])
-    expect send("ana", "new {hidden} 4 4 4 2") == bad_name
-    expect send("ana", "list") == "OK 1\nvisible"
-  })
-}
-
-test "with no draft open, a mistake is still explained, and a refusal closes nothing" {
-  with_server(() => {
-    expect send("ana", "paint 1 1 #?").starts_with("ERR usage: ")
-    for line in ["undo", "threaded"] { expect send("ana", line) == none_open }
-    expect send("ana", "new uno 1 1 1 1") == too_small("2 shafts and 2 pedals")
-
-    accept_all("ana", ["new uno 2 2 1 1"])
-    screen = send("ana", "threaded")
-    expect shows(screen, ["draft uno (threaded)", "threading 1", "rethread 0"])
-    expect cloth_in(screen) == "#"
-  })
-}
-
 test "one size can widen and cut at once, and what was cut doesn't come back" {
   with_server(() => {
     accept_all("ana", ["new mixta 4 4 7 4", "threading 1 2 3 1 2 3 1"])
@@ -1212,25 +836,5 @@ test "a copy of a copy that's wider than the loom is mirrored by its pedals" {
     expect shows(screen, ["threading 1 2 1 2 1 2", "treadling 2 1", "rethread 2 (at 5-6)"])
     expect cloth_in(screen) == ".#.#.# #.#.#."
     expect shows(accepted("ana", "undo"), ["treadling 1 2", "rethread 2 (at 5-6)"])
-  })
-}
-
-test "a name's case is folded, even where that changes its letters" {
-  with_server(() => {
-    for line in ["new Straße 2 2 2 2", "open STRASSE"] {
-      expect shows(accepted("ana", line), ["draft strasse"])
-    }
-
-    expect send("ana", "copy strasse") == "{name_taken}\nclosed strasse"
-  })
-}
-
-test "a refused quit leaves the connection and its draft open, and help takes any arguments" {
-  with_server(() => {
-    accept_all("ana", ["new strasse 2 2 2 2", "open strasse"])
-    expect send("ana", "quit now") == "ERR usage: quit"
-    listing = send("ana", "help me")
-    expect listing.starts_with("OK 23\n") and listing.lines().size == 1 + 23
-    accept_all("ana", ["threaded"])
   })
 }

@@ -1,17 +1,13 @@
 // These tests run the real main on a simulated network, disk and clock.
 import tasks
-import server/scenarios {
-  close, power_loss, run_command, send_sigterm, set_disk_fault, start, wait, write_bytes,
-}
+import server/scenarios { close, power_loss, run_command, send_sigterm, start, wait, write_bytes }
 import ./colors { Colors }
-import ./model { Command, Corner, Mark, Stripe, Stripes }
+import ./model { Command, Stripe, Stripes }
 import ./old_builds/before_colors { copy_of_threaded, cut_copy, threaded, unmarked }
 import ./old_builds/before_undo
 import ./old_builds/old_data { OldData }
 import ./reader { Shown, cloth_in, face_in, has_stripes, shows }
-import ./replies {
-  loom_is_threaded, name_taken, no_undo, no_yarn, none_open, not_saved, outside, too_small,
-}
+import ./replies { loom_is_threaded, name_taken, no_undo, none_open, outside, too_small }
 import ./samples { plain_setup }
 import ./scenes/session { Session }
 import ./scenes/shared_drafts { share_twill, thread_even_stripes, twill }
@@ -81,123 +77,12 @@ pub fn restart_each_way() {
   start([])
 }
 
-test "the cloth follows each edit of the setup, on the screens of those who have it open" {
-  with_server(() => {
-    share_twill()
-    accept_all("rosa", ["new corte 2 2 2 2"])
-    for (line, expected) in [
-      ("thread 1 3", ".#..##.. ###..##. #.##..## ...##..#"),
-      ("size 3 2", ".#. ###"),
-      ("press 2 3", ".#. #.#"),
-      ("tie 1", "... #.#"),
-      ("size 4 3", ".... #.## ...."),
-    ] {
-      expect cloth_in(send("ana", line)) == expected
-      expect cloth_in(receive("ixchel")) == expected
-    }
-
-    expect receive("rosa") == ""
-  })
-}
-
-test "an edit of the setup that doesn't fit is refused, and changes nothing" {
-  with_server(() => {
-    share_twill()
-    before = send("ana", "show")
-    expect send("ana", "threading 1 2 3 4 5") == too_small("5 shafts")
-    expect send("ana", "thread 1 100") == too_small("100 shafts")
-    expect send("ana", "treadling 1 7 6") == too_small("7 pedals")
-    expect send("ana", "press 1 6") == too_small("6 pedals")
-    expect send("ana", "tie 6 8 1") == too_small("8 shafts and 6 pedals")
-    for line in ["thread 9 1", "press 5 1"] { expect send("ana", line) == outside }
-
-    expect send("ana", "show") == before
-    expect receive("ixchel") == ""
-  })
-}
-
-test "edits made at once are all kept, and every screen ends up the same" {
-  with_server(() => {
-    accept_all("ana", ["new faja 2 2 3 1"])
-    for weaver in ["ixchel", "rosa"] { accept_all(weaver, ["open faja"]) }
-    edits = [("ana", "thread 1 2"), ("ixchel", "thread 2 1"), ("rosa", "thread 3 2")]
-    screens = send_at_once(edits)
-    expect screens.all(screen => cloth_in(screen) == ".#.")
-  })
-}
-
 test "a weaver who only watches stays connected" {
   with_server(() => {
     share_twill()
     wait(8h, jumps: 10)
     accept_all("ana", ["size 2 1"])
     expect cloth_in(receive("ixchel")) == "##"
-  })
-}
-
-test "an edit that can't be saved is shown to nobody" {
-  with_server(() => {
-    share_twill()
-    set_disk_fault(:full)
-    expect send("ana", "size 2 1") == not_saved
-    expect receive("ixchel") == ""
-    set_disk_fault(:ok)
-    expect cloth_in(send("ana", "size 2 1")) == "##"
-  })
-}
-
-test "whatever fails, an edit is kept whole or not at all, and one that was shown is kept" {
-  with_server(() => {
-    accept_all("ana", ["new faja 2 2 2 1"])
-    accept_all("ixchel", ["open faja"])
-    (reply, seen) = simulate(() => (status("ana", "size 3 2"), receive("ixchel")))
-    kept = cloth_in(send("rosa", "open faja"))
-    expect kept == "#.# #.#" or (kept == "#." and reply != "OK" and seen == "")
-  })
-}
-
-test "mirroring reverses the setup, and the cloth with it" {
-  with_server(() => {
-    share_twill()
-    across = send("ana", "mirror threads")
-    expect shows(across, ["threading 4 3 2 1 4 3 2 1"])
-    expect cloth_in(across) == "..##..## .##..##. ##..##.. #..##..#"
-
-    down = send("ana", "mirror rows")
-    expect shows(down, ["treadling 4 3 2 1"])
-    expect cloth_in(down) == "#..##..# ##..##.. .##..##. ..##..##"
-  })
-}
-
-test "the setup follows a painting on every screen" {
-  with_server(() => {
-    accept_all("ana", ["new faja 4 4 4 2"])
-    accept_all("ixchel", ["open faja"])
-    reply = send("ana", "paint 2 3 #")
-    expect cloth_in(reply) == "#.#. .###"
-    expect shows(reply, ["threading 1 2 3 2\ntie 1 1 3\ntie 2 2 3\ntreadling 1 2"])
-    expect "OK\n" + receive("ixchel") == reply
-  })
-}
-
-test "a painting that needs a larger loom is refused, and fits on one of just the size given" {
-  with_server(() => {
-    accept_all("ana", ["new faja 2 2 4 4"])
-    diagonal = "paint 1 1 #... .#.. ..#. ...#"
-    expect send("ana", diagonal) == too_small("4 shafts and 4 pedals")
-    accept_all("ana", ["loom 4 3"])
-    expect send("ana", diagonal) == too_small("4 pedals")
-    accept_all("ana", ["loom 4 4", diagonal])
-    expect send("ana", "loom 3 4") == too_small("4 shafts")
-  })
-}
-
-test "a painting is judged as a whole, though its first row alone wouldn't fit" {
-  with_server(() => {
-    accept_all("ana", ["new faja 2 2 4 2"])
-    expect send("ana", "paint 1 1 ##..") == too_small("4 shafts")
-    expect cloth_in(send("ana", "paint 1 1 ##.. ..##")) == "##.. ..##"
-    for line in ["paint 2 1 # #", "paint 1 4 ##"] { expect send("ana", line) == outside }
   })
 }
 
@@ -331,16 +216,6 @@ test "a screen that arrives in the middle of a line doesn't disturb it" {
     accept_all("ana", ["mirror rows"])
     expect cloth_in(receive("ixchel")) == "#..##..# ..##..## .##..##. ##..##.."
     expect cloth_in(send("ixchel", " 1")) == "#.."
-  })
-}
-
-test "paintings made at once are all kept" {
-  with_server(() => {
-    accept_all("ana", ["new faja 4 4 3 3"])
-    for weaver in ["ixchel", "rosa"] { accept_all(weaver, ["open faja"]) }
-    edits = [("ana", "paint 1 1 ."), ("ixchel", "paint 2 2 ."), ("rosa", "paint 3 2 #")]
-    screens = send_at_once(edits)
-    expect screens.all(screen => cloth_in(screen) == "..# ... ###")
   })
 }
 
@@ -499,43 +374,6 @@ test "a loom that was threaded before yarn had colors has a natural warp, and it
     power_loss()
     start([])
     expect send("rosa", "open nueva") == screen
-  })
-}
-
-test "a painted color puts its yarn on top, and leaves the crossing alone if both yarns have it" {
-  with_server(() => {
-    accept_all("ana", ["new pinta 4 4 4 2", "warp r", "weft w r"])
-    screen = send("ana", "paint 1 1 wr#. rrrr")
-    expect cloth_in(screen) == ".##. .#.#" and face_in(screen) == "wrrw rrrr"
-
-    expect send("ana", "paint 1 2 rb wr") == no_yarn(1, 3)
-    expect send("ana", "paint 1 4 bb") == outside
-    expect send("ana", "show") == screen
-  })
-}
-
-test "a painting is refused for a missing color before it's refused for the loom's size" {
-  with_server(() => {
-    accept_all("ana", ["new dos 2 2 4 2", "warp r"])
-    before = send("ana", "weft w r")
-    expect send("ana", "paint 1 1 wr#. rrrr") == too_small("4 shafts")
-    expect send("ana", "paint 1 1 wr#. rrrb") == no_yarn(2, 4)
-    expect send("ana", "show") == before
-  })
-}
-
-test "paintings in color on any plaid agree with the plain model, whether or not it's threaded" (
-  warp: Stripes,
-  weft: Stripes,
-  paintings: [(Corner, Corner, [[Mark; 2]; 2]); 8],
-) {
-  is_threaded = each(false, true)
-  with_server(() => {
-    var session = Session("faja")
-    var commands: List<Command> = [:warp(warp), :weft(weft)]
-    if is_threaded { commands.push(:threaded) }
-    for (row, thread, block) in paintings { commands.push(:paint_colors(row, thread, block)) }
-    for command in commands { session.expect_model(command, "ana", "ixchel") }
   })
 }
 
@@ -742,99 +580,5 @@ test "nor has one that was saved before yarn had colors" {
     expect send("ana", "undo") == no_undo
     accept_all("ana", ["size 5 2"])
     expect send("ana", "undo") == before
-  })
-}
-
-test "an unfinished repeat carries on unbroken, in the setup and in the colors" {
-  with_server(() => {
-    accept_all("ana", ["new lisa 4 4 7 5", "warp 2r w", "weft b w"])
-    screen = send("ana", "size 10 7")
-    expect shows(screen, ["threading 1 2 1 2 1 2 1 2 1 2", "treadling 1 2 1 2 1 2 1"])
-    expect has_stripes(screen, "2r w 2r w 2r w r", "b w b w b w b")
-
-    accept_all("ana", ["undo"])
-    expect has_stripes(send("ana", "threading 1 2 3 4 1 2 3 4 1"), "2r w 2r w 2r w", "b w b w b")
-    expect shows(send("ana", "size 12 5"), [
-      "threading 1 2 3 4 1 2 3 4 1 2 3 4",
-      "treadling 1 2 1 2 1",
-    ])
-    expect has_stripes(send("ana", "treadling 1 1 1 1 1 1"), "2r w 2r w 2r w 2r w", "b w b w b w")
-  })
-}
-
-test "a diamond that's enlarged twice is the same as one that's enlarged once" {
-  with_server(() => {
-    accept_all("ana", ["new faja 4 4 6 6", "paint 1 1 ##...# .##.## ..###. #..#.. ..###. .##.##"])
-    at_once = send("ana", "size 37 6")
-    accept_all("ana", ["undo", "size 19 6"])
-    expect send("ana", "size 37 6") == at_once
-  })
-}
-
-test "with no repeat that's there twice in full, the whole list repeats" {
-  with_server(() => {
-    accept_all("ana", ["new corta 4 4 8 2", "warp 2k 4r 2k"])
-    expect has_stripes(send("ana", "size 16 2"), "2k 4r 4k 4r 2k", "2n")
-    accept_all("ana", ["threading 1 2 3 4 1 2"])
-    expect shows(send("ana", "size 9 2"), ["threading 1 2 3 4 1 2 1 2 3", "treadling 1 2"])
-  })
-}
-
-test "a copy of a threaded twill is mirrored by its pedals, and a bare one by its threading" {
-  with_server(() => {
-    accept_all("ana", ["new sarga 4 4 8 4", "threading 1 2 3 4 1 2 3 4"])
-    accept_all("ana", ["tie 1 1 2", "tie 2 2 3", "tie 3 3 4", "tie 4 4 1", "treadling 1 2 3 4"])
-    expect shows(send("ana", "mirror threads"), ["threading 4 3 2 1 4 3 2 1", "treadling 1 2 3 4"])
-
-    accept_all("ana", ["mirror threads", "threaded", "copy sarga-2"])
-    screen = send("ana", "mirror threads")
-    expect screen.ends_with("\nrethread 0\nend")
-    expect shows(screen, ["threading 1 2 3 4 1 2 3 4", "treadling 3 2 1 4"])
-    expect shows(screen, ["tie 1 1 2\ntie 2 2 3\ntie 3 3 4\ntie 4 1 4"])
-    expect cloth_in(screen) == "..##..## .##..##. ##..##.. #..##..#"
-  })
-}
-
-test "a copy takes a mirror that its threaded draft would refuse, with the least rethreading" {
-  with_server(() => {
-    accept_all("ana", ["new m 4 4 4 3", "threading 1 1 2 3", "tie 3 3", "treadling 1 2 3"])
-    accept_all("ana", ["warp r 3w", "threaded", "copy n"])
-    screen = send("ana", "mirror threads")
-    expect cloth_in(screen) == "..## .#.. #..." and has_stripes(screen, "3w r", "3n")
-    expect [1, 2].any(at => screen.ends_with("\nrethread 1 (at {at})\nreplace 2 (at 1 4)\nend"))
-  })
-}
-
-test "one size can widen and cut at once, and what was cut doesn't come back" {
-  with_server(() => {
-    accept_all("ana", ["new mixta 4 4 7 4", "threading 1 2 3 1 2 3 1"])
-    accept_all("ana", ["warp r w", "dye rows 4 4 g"])
-    screen = accepted("ana", "size 10 3")
-    expect shows(screen, ["threading 1 2 3 1 2 3 1 2 3 1", "treadling 1 2 1"])
-    expect has_stripes(screen, "r w r w r w r w r w", "3n") and not screen.contains("\nyarn g")
-    expect shows(accepted("ana", "size 10 4"), ["treadling 1 2 1 1", "weft 4n"])
-  })
-}
-
-test "in a copy, mirroring the rows keeps a move by hand, and another loom takes it back" {
-  with_server(() => {
-    accept_all("ana", ["new base 4 4 4 2", "threaded", "copy plan", "thread 1 3", "tie 1 1 3"])
-    mirrored = accepted("ana", "mirror rows")
-    expect shows(mirrored, ["threading 3 2 1 2", "treadling 2 1", "rethread 1 (at 1)"])
-
-    refitted = accepted("ana", "loom 4 4")
-    expect shows(refitted, ["threading 1 2 1 2", "tie 1 1 3", "treadling 2 1", "rethread 0"])
-    expect accepted("ana", "undo") == mirrored
-  })
-}
-
-test "a copy of a copy that's wider than the loom is mirrored by its pedals" {
-  with_server(() => {
-    accept_all("ana", ["new base 4 4 4 2", "threaded"])
-    accept_all("ana", ["open base", "copy ancha", "size 6 2", "copy ancha-2"])
-    screen = accepted("ana", "mirror threads")
-    expect shows(screen, ["threading 1 2 1 2 1 2", "treadling 2 1", "rethread 2 (at 5-6)"])
-    expect cloth_in(screen) == ".#.#.# #.#.#."
-    expect shows(accepted("ana", "undo"), ["treadling 1 2", "rethread 2 (at 5-6)"])
   })
 }

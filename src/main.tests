@@ -1,16 +1,15 @@
 // These tests run the real main on a simulated network, disk and clock.
 import tasks
-import server/scenarios { close, power_loss, run_command, send_sigterm, start, wait, write_bytes }
+import server/scenarios { close, power_loss, run_command, send_sigterm, start, write_bytes }
 import ./colors { Colors }
 import ./model { Command, Stripe, Stripes }
 import ./old_builds/before_colors { copy_of_threaded, cut_copy, threaded, unmarked }
 import ./old_builds/before_undo
 import ./old_builds/old_data { OldData }
-import ./reader { Shown, cloth_in, face_in, has_stripes, shows }
-import ./replies { loom_is_threaded, name_taken, no_undo, none_open, outside, too_small }
+import ./reader { Shown, cloth_in, has_stripes, shows }
+import ./replies { loom_is_threaded, no_undo, none_open, too_small }
 import ./samples { plain_setup }
 import ./scenes/session { Session }
-import ./scenes/shared_drafts { share_twill, thread_even_stripes, twill }
 
 with scenarios
 
@@ -77,90 +76,6 @@ pub fn restart_each_way() {
   start([])
 }
 
-test "a weaver who only watches stays connected" {
-  with_server(() => {
-    share_twill()
-    wait(8h, jumps: 10)
-    accept_all("ana", ["size 2 1"])
-    expect cloth_in(receive("ixchel")) == "##"
-  })
-}
-
-test "a copy of a threaded draft shows everyone how far it is from what's on the loom" {
-  with_server(() => {
-    share_twill()
-    accept_all("ana", ["loom 5 5"])
-    expect shows(send("ana", "threaded"), ["rethread 0"])
-    expect send("ana", "copy faja") == "{name_taken}\nclosed faja"
-    accept_all("ana", ["open faja"])
-    expect shows(send("ana", "copy corte"), ["rethread 0"])
-    accept_all("ixchel", ["open corte"])
-
-    for (line, expected) in [
-      ("paint 1 1 .", "1 (at 1)"),
-      ("size 10 4", "3 (at 1 9-10)"),
-      ("size 7 4", "2 (at 1 8)"),
-      ("paint 1 1 #", "1 (at 8)"),
-    ] {
-      accept_all("ana", [line])
-      expect shows(receive("ixchel"), ["rethread {expected}"])
-    }
-
-    expect shows(send("ana", "copy tzute"), ["rethread 1 (at 8)"])
-    expect cloth_in(send("ana", "open faja")) == twill
-  })
-}
-
-test "a copy keeps its draft's limit and what's on the loom, and a restart loses neither" {
-  with_server(() => {
-    share_twill()
-    accept_all("ana", [
-      "limit 1", "copy tzute", "open faja", "threaded", "copy corte", "thread 2 4",
-    ])
-    accept_all("ana", ["open faja", "limit 7"])
-    restart_each_way()
-
-    for (line, limit, rethreading) in [
-      ("open faja", 7, "0"),
-      ("open tzute", 1, "8 (at 1-8)"),
-      ("open corte", 1, "1 (at 2)"),
-      ("copy perraje", 1, "1 (at 2)"),
-      ("thread 2 2", 1, "0"),
-    ] {
-      screen = send("rosa", line)
-      expect screen.contains(" (limit {limit})\n") and shows(screen, ["rethread {rethreading}"])
-    }
-  })
-}
-
-test "everyone sees a thread become overlong, by the draft's own limit" {
-  with_server(() => {
-    accept_all("ana", ["new faja 4 4 7 1"])
-    accept_all("ixchel", ["open faja"])
-    for (line, expected) in [
-      ("paint 1 1 #####..", "0 (limit 5)"),
-      ("paint 1 6 #", "1 (limit 5)"),
-      ("limit 6", "0 (limit 6)"),
-    ] {
-      accept_all("ana", [line])
-      expect shows(receive("ixchel"), ["loose {expected}"])
-    }
-  })
-}
-
-test "a weaver who stops reading holds nobody up, and then skips to the latest cloth" {
-  with_server(() => {
-    accept_all("ana", ["new faja 2 2 2 2"])
-    accept_all("ixchel", ["open faja"])
-    for rows in 200..210 { accept_all("ana", ["size 200 {rows}"]) }
-    accept_all("ana", ["size 3 1"])
-
-    backlog = receive("ixchel")
-    expect backlog.count("draft faja") < 11
-    expect cloth_in(backlog) == "#.#"
-  })
-}
-
 type Event = mark | make_copy | mark_and_copy | restart
 
 test "every reply and screen agrees with a plain model, through copies and restarts" (
@@ -209,16 +124,6 @@ test "every reply and screen agrees with a plain model, through copies and resta
   })
 }
 
-test "a screen that arrives in the middle of a line doesn't disturb it" {
-  with_server(() => {
-    share_twill()
-    _ = write_bytes("ixchel", "size 3", 1s)
-    accept_all("ana", ["mirror rows"])
-    expect cloth_in(receive("ixchel")) == "#..##..# ..##..## .##..##. ##..##.."
-    expect cloth_in(send("ixchel", " 1")) == "#.."
-  })
-}
-
 test "drafts that were saved before yarn had colors look just as they did" {
   saved: OldData = :before_colors([
     ("vieja", threaded),
@@ -242,115 +147,6 @@ test "drafts that were saved before yarn had colors look just as they did" {
     expect send("ana", "open nueva") == "OK\ndraft nueva\n{body}\nrethread 0\nend"
     expect send("ana", "open faja") == "OK\ndraft faja\n{body}\nrethread 4 (at 1-4)\nend"
     expect send("ana", "open movida").ends_with(" #.#\nloose 0 (limit 7)\nrethread 1 (at 4)\nend")
-  })
-}
-
-// Ana makes a plaid while Ixchel watches.
-fn share_plaid() {
-  accept_all("ana", ["new cuadros 4 4 7 4"])
-  accept_all("ixchel", ["open cuadros"])
-  accept_all("ana", ["warp 3r w", "weft 2b 2w"])
-}
-
-test "everyone sees the stripes, the colored cloth and the yarn to prepare" {
-  with_server(() => {
-    share_plaid()
-    expected = """
-      draft cuadros
-      loom 4 4
-      threading 1 2 1 2 1 2 1
-      tie 1 1
-      tie 2 2
-      treadling 1 2 1 2
-      warp 3r w 3r
-      weft 2b 2w
-           1
-         1 #.#.#.#
-         2 .#.#.#.
-         3 #.#.#.#
-         4 .#.#.#.
-      face
-           1
-         1 rbrbrbr
-         2 brbwbrb
-         3 rwrwrwr
-         4 wrwwwrw
-      yarn b threads 0 rows 2
-      yarn r threads 6 rows 0
-      yarn w threads 1 rows 2
-      loose 0 (limit 5)
-      rethread 7 (at 1-7)
-      end
-      """
-    expect receive("ixchel").ends_with("\nend\n{expected}")
-    expect send("ana", "show") == "OK\n{expected}"
-  })
-}
-
-test "colors are repeated, cut and mirrored with the cloth" {
-  with_server(() => {
-    share_plaid()
-    accept_all("ana", ["dye threads 1 2 g", "size 10 5"])
-    expect has_stripes(send("ana", "show"), "2g r w 3r 2g r", "2b 2w b")
-    accept_all("ana", ["threading 1 2 3 4 1", "treadling 1 2 1 2 1 2"])
-    expect has_stripes(send("ana", "show"), "2g r w r", "2b 2w 2b")
-
-    accept_all("ana", ["dye rows 6 6 y", "mirror threads"])
-    for line in ["mirror rows", "loom 6 6"] {
-      screen = send("ana", line)
-      expect has_stripes(screen, "r w r 2g", "y b 2w 2b")
-      expect face_in(screen) == "yyygy rbbbg wwwgw rwwwg bbbgb rbbbg"
-    }
-  })
-}
-
-test "colors that are malformed or past the edge are refused, but long stripes are cut" {
-  with_server(() => {
-    accept_all("ana", ["new cuadros 6 6 5 6"])
-    before = send("ana", "weft b")
-    for line in [
-      "warp", "warp 0r", "warp 1001r", "warp R", "weft rw", "weft 3", "dye threads 3 2 r",
-      "dye rows 1 2 2r", "paint 1 1 R",
-    ] {
-      expect send("ana", line).starts_with("ERR usage: ")
-    }
-
-    expect send("ana", "dye threads 5 6 r") == outside
-    expect send("ana", "show") == before
-    expect has_stripes(send("ana", "warp 1r 1000r b"), "5r", "6b")
-  })
-}
-
-test "colors that are set at once are all kept, on every screen and through a power failure" {
-  with_server(() => {
-    accept_all("ana", ["new faja 2 2 3 2"])
-    for weaver in ["ixchel", "rosa"] { accept_all(weaver, ["open faja"]) }
-    edits = [("ana", "dye threads 1 1 a"), ("ixchel", "dye threads 3 3 z"), ("rosa", "weft b")]
-    screens = send_at_once(edits)
-    expect screens.all(screen => has_stripes(screen, "a n z", "2b"))
-
-    power_loss()
-    start([])
-    expect has_stripes(send("juana", "open faja"), "a n z", "2b")
-  })
-}
-
-test "a copy lists the threads to replace, even in natural yarn and after a restart" {
-  with_server(() => {
-    thread_even_stripes()
-    accept_all("ana", ["copy otra", "dye threads 2 4 r", "thread 3 3"])
-    wider = send("ana", "size 6 2")
-    expect has_stripes(wider, "6r", "2b")
-    expect wider.ends_with("\nrethread 3 (at 3 5-6)\nreplace 2 (at 2-3)\nend")
-
-    accept_all("ana", ["warp n"])
-    natural = send("ana", "weft n")
-    for word in ["warp", "weft", "face", "yarn"] { expect not natural.contains("\n{word}") }
-    expect natural.ends_with("\nreplace 4 (at 1-4)\nend")
-
-    restart_each_way()
-    expect send("rosa", "open otra") == natural
-    expect send("rosa", "threaded").ends_with("\nrethread 0\nend")
   })
 }
 

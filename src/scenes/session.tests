@@ -1,7 +1,10 @@
 // Runs commands on the server and on the plain model, and expects them to agree.
-import ../main { accepted, receive, send }
-import ../model { Command }
+import server/scenarios { close, power_loss, start }
+import ../main { accept_all, accepted, receive, send, with_server }
+import ../model { Command, Stripe, Stripes }
 import ../reader { Shown, Threads, read_screen }
+
+with scenarios
 
 // The draft that both weavers have open, as their screens last showed it, and the threading that
 // each of them has checked.
@@ -52,4 +55,52 @@ pub fn Session.expect_model(edit self, command: Command, weaver: Str, watcher: S
 pub fn Session.expect_on_opening(edit self, weaver: Str) {
   expect read_screen(send(weaver, "open {@shown.name}").trim_prefix("OK\n"), @on_loom) == @shown
   @checked[weaver] = @shown.threads()
+}
+
+type Event = mark | make_copy | mark_and_copy | restart
+
+test "every reply and screen agrees with a plain model, through copies and restarts" (
+  rounds: [([Command; 6], Event); 4],
+) {
+  stripes: Stripes = [Stripe { count: 1, letter: :r }, Stripe { count: 2, letter: :w }]
+  plaid: List<Command> = if each(false, true) { [:warp(stripes), :weft(stripes)] } else { [] }
+  with_server(() => {
+    var session = Session("d0")
+    var earlier = List<Session>()
+    weavers = ["ana", "ixchel"]
+    for command in plaid { session.expect_model(command, "ana", "ixchel") }
+    for (commands, event) in rounds {
+      for at, command in commands {
+        session.expect_model(command, weavers[at % 2], weavers[1 - at % 2])
+      }
+
+      if event is :mark | :mark_and_copy {
+        session.expect_model(:threaded, "ana", "ixchel")
+        if not session.shown.is_threaded {
+          session.expect_model(:show, "ana", "ixchel")
+          session.expect_model(:threaded, "ana", "ixchel")
+        }
+      }
+
+      if event is :make_copy | :mark_and_copy {
+        earlier.push(session)
+        session.shown = Shown { ..session.shown, name: "d{earlier.size}", is_threaded: false }
+        session.history.clear()
+        accept_all("ana", ["copy {session.shown.name}"])
+        session.checked["ana"] = session.shown.threads()
+        session.expect_on_opening("ixchel")
+      }
+
+      if event is :restart {
+        power_loss()
+        start([])
+        for weaver in weavers {
+          close(weaver)
+          session.expect_on_opening(weaver)
+        }
+      }
+    }
+
+    for edit each in earlier { each.expect_on_opening("rosa") }
+  })
 }

@@ -31,7 +31,7 @@ test "every pattern gets a part, and no other such assignment gains more" (gains
   }
 }
 
-test "the check passes all of the best assignments, and no other" (gains: Gains) {
+test "the solver's check passes all of the best assignments, and no other" (gains: Gains) {
   most = all_assignments().filter(covers_every_pattern).map(each => total(gains, each)).max()
   for each in all_assignments() {
     is_a_best = covers_every_pattern(each) and most == total(gains, each)
@@ -39,7 +39,7 @@ test "the check passes all of the best assignments, and no other" (gains: Gains)
   }
 }
 
-test "the solver passes the check with the most parts, whether gains are close or far apart" {
+test "the solver passes its check with the most parts, whether gains are close or far apart" {
   patterns = each(1, 40, 63, 64)
   gains: List<Gain> = each([0, 1], [0, max_gain], [0, 1, 2, max_gain - 1, max_gain])
   var rng = random.new(each(1, 2, 3))
@@ -52,7 +52,7 @@ test "the solver passes the check with the most parts, whether gains are close o
 }
 
 // Each part would rather have the next one's pattern, so a bonus rises by one step in each round.
-test "the check waits for the longest chain of bonuses to settle" {
+test "the solver's check waits for the longest chain of bonuses to settle" {
   parts = List.filled_by(max_parts, part => Options {
     idle: 0,
     weaving: List.filled_by(max_parts, pattern => match pattern - part {

@@ -31,7 +31,7 @@ test "a threaded loom takes any painting that its threading can weave" (
   expect draft.setup.weave() == goal.build().weave()
 }
 
-test "it refuses any other, with the least rethreading that would do" (
+test "a threaded loom refuses a painting that it can't weave, and gives the least rethreading" (
   before: SmallSetup,
   goal: SmallSetup,
 ) {

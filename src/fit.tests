@@ -30,7 +30,7 @@ test "a new row takes a free pedal before a spare one that is tied" {
   expect found == before.with_ties(5, [0]).with_treadling([0, 1, 2, 3, 5])
 }
 
-test "a refusal gives the number needed of whatever is short" {
+test "a cloth that's too much for the loom is refused with the shafts or pedals that it needs" {
   diagonal = cloth_of("#.... .#... ..#.. ...#. ....# .....")
   expect setup_for(diagonal, Loom { shafts: 4, pedals: 6 }, twill(roomy)) fails LoomTooSmall {
     shafts: some(5),
@@ -48,7 +48,10 @@ test "a setup that already weaves the cloth is kept" (sample: SmallSetup) {
   expect setup_for(before.weave(), small_loom, before) == before
 }
 
-test "no threading moves fewer threads" (before: SmallSetup, goal: SmallSetup) {
+test "no threading weaves a cloth with fewer threads moved than the chosen one" (
+  before: SmallSetup,
+  goal: SmallSetup,
+) {
   previous = before.build()
   cloth = goal.build().weave()
   found = setup_for(cloth, small_loom, previous)
@@ -70,7 +73,10 @@ test "if the least rethreading is all that a cloth needs, the pedals are left al
   }
 }
 
-test "with that threading, no tie-up reties fewer pedals" (before: SmallSetup, goal: SmallSetup) {
+test "with the chosen threading, no tie-up reties fewer pedals" (
+  before: SmallSetup,
+  goal: SmallSetup,
+) {
   previous = before.build()
   cloth = goal.build().weave()
   found = setup_for(cloth, small_loom, previous)
@@ -92,7 +98,10 @@ fn pedal_work(treadling: [Size], threading: [Size], cloth: Cloth, previous: Setu
   (retied, differences(treadling, previous.treadling))
 }
 
-test "with as few reties, no treadling moves fewer rows" (before: SmallSetup, goal: SmallSetup) {
+test "with the chosen threading and as few reties, no treadling moves fewer rows" (
+  before: SmallSetup,
+  goal: SmallSetup,
+) {
   previous = before.build()
   cloth = goal.build().weave()
   found = setup_for(cloth, small_loom, previous)

@@ -3,7 +3,7 @@ import ./draft { Draft }
 import ./samples { twill }
 import ./screen
 
-test "each kind of mistake is explained" {
+test "each kind of mistake in a command is explained" {
   for (line, expected) in [
     ("mirror sideways", "mirror threads|rows"),
     ("threading", "threading SHAFT..."),

@@ -30,7 +30,7 @@ test "loose warp and weft are marked, on the face and on the back" {
   expect screen_of("###. #.#. #... .##.", 2).contains(expected)
 }
 
-test "when there are too many to list, all are still counted and marked" {
+test "when there are too many loose threads to list, all are still counted and marked" {
   screen = screen_of("#.#.#.# #.#.#.#", 1)
   expect screen.contains("\n     !!!!!!!\nloose 7 (limit 1)\n")
   expect screen.contains("thread 5 lies loose on the face across rows 1-2\n  and 2 more threads,")
@@ -94,7 +94,7 @@ test "the printed setup weaves the printed cloth, and the marks and counts belon
   expect_true_screen(edit rng, on_loom, threading, limit)
 }
 
-test "so it is on the largest screen" {
+test "on the largest screen, the printed setup, cloth, marks and counts all agree" {
   var rng = random.new(1)
   on_loom = largest_setup(edit rng)
   threading = random_parts(edit rng, 1_000, 64)

@@ -52,7 +52,7 @@ test "a draft that has just been deleted can't be edited or copied" {
   expect state.names().is_empty()
 }
 
-test "nor can one that takes its name be reached in its place, even if the first had no id" {
+test "a draft that takes a deleted one's name isn't reached in its place, even if that had no id" {
   var state = State {}
   handle = state.add("faja", sample(2, is_threaded: false, id: each("first", "")))
   state.delete(typed("faja"))

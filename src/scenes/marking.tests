@@ -91,7 +91,7 @@ test "an undo that brings another's slip back can't be marked unseen" {
   })
 }
 
-test "nor can one that brings her own slip back, and that refusal outranks another's change" {
+test "a weaver's own slip that her undo brings back can't be marked unseen, whatever others do" {
   with_server(() => {
     accept_all("ana", ["new r 4 4 8 2"])
     accept_all("ixchel", ["open r"])
@@ -160,7 +160,7 @@ test "whatever the command and however it's refused, just an undo or a refused e
   })
 }
 
-test "only a screen that she asks for lets her mark again, whatever anyone sends meanwhile" (
+test "once a weaver's mark is stopped, only a screen that she asks for lets her mark again" (
   rounds: [[(Command, Command); 3]; 4],
 ) {
   cause = each("undo", "thread 1 9")

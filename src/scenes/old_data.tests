@@ -62,7 +62,7 @@ test "a loom that was threaded before yarn had colors has a natural warp, and it
   })
 }
 
-test "nor has one that was saved before yarn had colors" {
+test "a draft that was saved before yarn had colors has no step to undo until it's edited" {
   with_old_data(:before_colors([("movida", cut_copy)]), () => {
     before = send("ana", "open movida")
     expect send("ana", "undo") == no_undo
@@ -73,7 +73,7 @@ test "nor has one that was saved before yarn had colors" {
 
 // ## From before there was undo
 
-test "a draft that was saved before there was undo has no step until it's edited" {
+test "a draft that was saved before there was undo has no step to undo until it's edited" {
   colors = Colors { warp: ['r', 'w', 'r', 'w'], weft: ['n', 'n'] }
   with_old_data(:before_undo([("vieja", before_undo.Draft { setup: plain_setup, colors })]), () => {
     expected = """

@@ -53,7 +53,7 @@ pub fn Session.expect_model(edit self, command: Command, weaver: Str, watcher: S
 }
 
 pub fn Session.expect_on_opening(edit self, weaver: Str) {
-  expect read_screen(send(weaver, "open {@shown.name}").trim_prefix("OK\n"), @on_loom) == @shown
+  expect read_screen(accepted(weaver, "open {@shown.name}"), @on_loom) == @shown
   @checked[weaver] = @shown.threads()
 }
 

@@ -52,7 +52,7 @@ test "undo passes over other commands, and edits that were refused or changed no
   })
 }
 
-test "each draft has its own step, which survives a restart, and a new draft or a copy has none" {
+test "each draft has its own step to undo, even after a restart, and a new one or a copy has none" {
   with_server(() => {
     plain = send("ana", "new una 4 4 4 2")
     expect send("ana", "undo") == no_undo

@@ -86,28 +86,8 @@ pub fn Draft.warp(self) -> Warp {
   Warp { threading: @setup.threading, colors: @colors.warp }
 }
 
-// The weaver has no checked warp, since she hasn't looked after her undo or her refused edit.
-pub data Unchecked {}
-
-// The draft's warp isn't the one that the weaver checked.
-pub data ThreadingChanged {}
-
-// The mark is for good, so the weaver has to say which warp is on the real loom.
-pub fn Draft.mark_threaded(edit self, checked: Warp?) {
-  claim succeeds
-    == (checked is some(seen)
-      and (old @setup).threading == seen.threading
-      and (old @colors).warp == seen.colors)
-  claim (fails Unchecked) == (checked is none)
-  claim if succeeds { @stage is :threaded and @warp() == checked }
-  claim if fails { self == old self }
-  claim @setup == old @setup and @colors == old @colors and @float_limit == old @float_limit
-  claim @previous == old @previous
-
-  if checked is none { fail Unchecked {} }
-  if @warp() != checked { fail ThreadingChanged {} }
-  @stage = :threaded
-}
+// A weaver's mark comes through `Checked.mark`, which first tests that she has checked this warp.
+pub fn Draft.mark_threaded(edit self) { @stage = :threaded }
 
 // A copy is for planning the loom's next cloth, so its threading can change.
 pub fn Draft.unmarked_copy(self, id: Str) -> Draft {

@@ -10,7 +10,7 @@ const four_by_four = Loom { shafts: 4, pedals: 4 }
 
 fn threaded(take setup: Setup) -> Draft {
   var draft = Draft("first", setup)
-  draft.mark_threaded(draft.warp())
+  draft.mark_threaded()
   draft
 }
 

@@ -11,8 +11,7 @@ pub const nothing_to_undo = "ERR no_undo: there's no edit to take back"
 
 pub const unchecked = "ERR unchecked: check the draft with show first"
 
-pub const threading_changed =
-  "ERR changed: someone else has changed the threading; check it with show"
+pub const warp_changed = "ERR changed: someone else has changed the threading; check it with show"
 
 pub fn no_such_yarn(missing: NoSuchYarn) -> Text {
   "ERR color: no yarn at row {missing.row + 1} thread {missing.thread + 1} has that color"

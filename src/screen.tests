@@ -45,7 +45,7 @@ fn expect_true_screen(edit rng: random.Rng, on_loom: Setup, threading: List<Size
   var original = Draft("first", on_loom)
   old_warp = random_colors(edit rng, on_loom.threading.size)
   original.apply(:stripe(:threads, old_warp))
-  original.mark_threaded(original.warp())
+  original.mark_threaded()
   var draft = original.unmarked_copy("second")
   draft.apply(:threading(threading))
   warp = random_colors(edit rng, threading.size)

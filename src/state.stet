@@ -1,8 +1,7 @@
 // The saved drafts, and the rules that every change to them has to follow.
 import server/saved_state
 import server/store
-import ./draft { Draft, Warp }
-import ./edits { Edit }
+import ./draft { Draft }
 import ./name { Name, NewName, Spelling, with_plain_apostrophes }
 
 pub const max_drafts = 10_000
@@ -133,27 +132,4 @@ pub fn State.update<E>(edit self, handle: Handle, change: fn(edit Draft) fails E
 
   if @draft(handle) is none { fail CatalogError.deleted }
   _ = @drafts.update(handle.name, change)
-}
-
-// Makes a weaver's edit, and returns the warp that she has checked once it's made.
-pub fn State.apply(edit self, handle: Handle, change: Edit, checked: Warp?) -> Warp? {
-  // She can't know what an undo brings back, and no later edit makes up for that.
-  claim if succeeds and (change is :undo or checked is none) { result is none }
-
-  // She knows what her other edits do, but they don't vouch for anyone else's.
-  claim if succeeds and change is not :undo {
-    (old self).draft(handle) is some(before)
-      and @draft(handle) is some(after)
-      and result == if before.warp() == checked { some(after.warp()) } else { checked }
-  }
-
-  was_checked = @warp(handle) == checked
-  @update(handle, draft => draft.apply(change))
-  if change is :undo { return none }
-  if was_checked { @warp(handle) } else { checked }
-}
-
-fn State.warp(self, handle: Handle) -> Warp {
-  draft = @draft(handle) else fail CatalogError.deleted
-  draft.warp()
 }

@@ -1,15 +1,17 @@
+import ./checked { Checked }
 import ./cloth { Direction }
+import ./draft { Warp }
 import ./loom { Loom }
 import ./name { parse_name }
 import ./setup { plain_weave }
 
 fn typed(word: Str) -> Spelling { parse_name(word) else panic("{word} isn't a name") }
 
-const checked = Warp { threading: [0, 1], colors: ['n', 'n'] }
+const seen = Checked.seen(Warp { threading: [0, 1], colors: ['n', 'n'] })
 
 fn sample(threads: Int, is_threaded: Bool, id: Str = "first") -> Draft {
   var draft = Draft(id, plain_weave(Loom { shafts: 2, pedals: 2 }, threads, 2))
-  if is_threaded { draft.mark_threaded(draft.warp()) }
+  if is_threaded { draft.mark_threaded() }
   draft
 }
 
@@ -26,7 +28,7 @@ test "the store's rule lets a threaded draft have other colors in its weft, but 
   direction = each(Direction.all)
   var recolored = sample(4, is_threaded: false)
   recolored.apply(:stripe(direction, ['n', 'r']))
-  recolored.mark_threaded(recolored.warp())
+  recolored.mark_threaded()
   expect keeps_warp(sample(4, is_threaded: true), recolored) == (direction is :rows)
 }
 
@@ -46,8 +48,8 @@ test "a draft that has just been deleted can't be edited or copied" {
   var state = State {}
   handle = state.add("faja", sample(2, is_threaded: false))
   state.delete(typed("faja"))
-  expect state.update(handle, draft => draft.mark_threaded(checked)) fails :deleted
-  expect state.apply(handle, :size(1, 1), checked) fails :deleted
+  expect state.update(handle, draft => seen.mark(edit draft)) fails :deleted
+  expect seen.make_edit(edit state, handle, :size(1, 1)) fails :deleted
   expect state.add_copy(handle, "corte", "second") fails :deleted
   expect state.names().is_empty()
 }
@@ -60,8 +62,8 @@ test "a draft that takes a deleted one's name isn't reached in its place, even i
   _ = state.add("faja", successor)
 
   expect state.draft(handle) is none
-  expect state.update(handle, draft => draft.mark_threaded(checked)) fails :deleted
-  expect state.apply(handle, :size(1, 1), checked) fails :deleted
+  expect state.update(handle, draft => seen.mark(edit draft)) fails :deleted
+  expect seen.make_edit(edit state, handle, :size(1, 1)) fails :deleted
   expect state.add_copy(handle, "corte", "third") fails :deleted
   expect state.draft(state.open(typed("faja"))) == successor
 }

@@ -5,10 +5,9 @@ import net
 import tasks
 import server/listener
 import server/rules
+import ./checked { Checked, Unchecked, WarpChanged }
 import ./cloth { OutsideCloth }
-import ./draft {
-  Draft, NeedsReplacing, NeedsRethreading, NothingToUndo, ThreadingChanged, Unchecked, Warp,
-}
+import ./draft { Draft, NeedsReplacing, NeedsRethreading, NothingToUndo }
 import ./loom { LoomTooSmall }
 import ./name { Name }
 import ./patch { NoSuchYarn }
@@ -34,10 +33,7 @@ pub const options: listener.Options = listener.Options {
 data View {
   handle: Handle,
   shown: Draft? = none,  // the version that was last sent to their screen
-
-  // The warp on the screen that they asked for, with their own edits. It's none after their undo or
-  // their refused edit, since the draft may then not be what they think.
-  checked: Warp? = none,
+  checked: Checked = :awaiting_screen,
 }
 
 pub fn handle_connection(edit connection: listener.Connection) {
@@ -63,7 +59,7 @@ pub fn handle_connection(edit connection: listener.Connection) {
         NeedsReplacing(needed) => refusals.needs_replacing(needed)
         NothingToUndo(_) => refusals.nothing_to_undo
         Unchecked(_) => refusals.unchecked
-        ThreadingChanged(_) => refusals.threading_changed
+        WarpChanged(_) => refusals.warp_changed
         LoomTooSmall(needed) => refusals.loom_too_small(needed)
         error.Error(failure) => {
           Log.line("can't save a change: {failure}")
@@ -71,8 +67,7 @@ pub fn handle_connection(edit connection: listener.Connection) {
         }
       }
 
-      // A mark that follows was meant for the draft with that edit made.
-      if protocol.edits_draft(line) and edit view is some(open) { open.checked = none }
+      if protocol.edits_draft(line) and edit view is some(open) { open.checked.note_refused_edit() }
 
       // The lines that follow were meant for the draft that couldn't be opened.
       if protocol.opens_draft(line) and view.take() is some(closed) {
@@ -105,9 +100,7 @@ fn follow(edit connection: listener.Connection, edit view: View) -> List<u8>? {
     draft = try database.state().draft(view.handle)
     if view.shown != some(draft) {
       send_screen(edit connection, view.handle.name, draft)
-
-      // Only the first screen was asked for, and the weaver may not read the others.
-      if view.shown is none { view.checked = draft.warp() }
+      view.checked.note_screen(draft)
       view.shown = draft
     }
 
@@ -156,14 +149,14 @@ fn run(request: Request, edit view: View?) -> Text {
     :show => view = View { handle: opened(view).handle }
     :mark_threaded => {
       open = opened(view)
-      update(open.handle, draft => draft.mark_threaded(open.checked))
+      update(open.handle, draft => open.checked.mark(edit draft))
     }
     :set_float_limit(limit) => update(opened(view).handle, draft => { draft.float_limit = limit })
     :change(change) => {
       edit open = view else fail CatalogError.none_open
       open.checked = database.change(
         rules.no_caller(),
-        (state, _) => state.apply(open.handle, change, open.checked),
+        (state, _) => open.checked.make_edit(edit state, open.handle, change),
       )
     }
   }

@@ -7,6 +7,8 @@ import ./name { NewName, Spelling, max_name_length, parse_name }
 import ./patch { Patch, Stroke }
 import ./setup { Sequence }
 
+pub const max_line_size = 1 << 20  // enough to paint all of the largest cloth at once
+
 pub type Request =
   | list
   | new(name: NewName, loom: Loom, threads: Length, rows: Length)
@@ -54,7 +56,7 @@ pub fn help() -> List<Text> {
   Verb.all.map(verb => "{verb.usage().pad_end(36)} {verb.summary}")
 }
 
-fn verb_of(line: Str) -> Verb? { Verb.from_name((try line.words().first()).lower_ascii()) }
+pub fn verb_of(line: Str) -> Verb? { Verb.from_name((try line.words().first()).lower_ascii()) }
 
 // Whether the line is meant to open a draft, even if the rest of it can't be parsed.
 pub fn opens_draft(line: Str) -> Bool { verb_of(line) is some(:new | :open | :copy) }

@@ -1,44 +1,48 @@
-// The wording of each refusal: a code for programs, and then the reason for people.
+// The wording of each refusal: a code for programs, and then the reason for people. Only the hint
+// after `ERR usage` comes from elsewhere, since it's the parser that knows what it expected.
 import error
-import ./draft { NeedsReplacing, NeedsRethreading }
+import ./checked { Unchecked, WarpChanged }
+import ./cloth { OutsideCloth }
+import ./draft { NeedsReplacing, NeedsRethreading, NothingToUndo }
 import ./loom { LoomTooSmall }
 import ./patch { NoSuchYarn }
+import ./protocol { ParseError, max_line_size }
 import ./state { CatalogError, max_drafts }
 
-pub const outside_cloth = "ERR outside: that goes past the edge of the cloth"
+// These two end a connection without any command having been read.
+pub const busy = "ERR busy: the server has no room for this connection"
+pub const too_long = "ERR too_long: a line has at most {max_line_size} bytes"
 
-pub const nothing_to_undo = "ERR no_undo: there's no edit to take back"
+pub data Refusal { reply: Text }
 
-pub const unchecked = "ERR unchecked: check the draft with show first"
+// Runs a command, and turns whatever it fails with into a Refusal.
+pub fn word_failures(
+  command: fn() -> Text fails ParseError | CatalogError | OutsideCloth | NoSuchYarn | NothingToUndo | LoomTooSmall | NeedsRethreading | NeedsReplacing | Unchecked | WarpChanged | error.Error,
+) -> Text {
+  command() catch failure {
+    reply = match failure {
+      ParseError(:unknown_command) => "ERR unknown: not a command; see help"
+      ParseError(:usage(hint)) => "ERR usage: {hint}"
+      CatalogError(reason) => catalog_error(reason)
+      OutsideCloth(_) => "ERR outside: that goes past the edge of the cloth"
+      NoSuchYarn(missing) => no_such_yarn(missing)
+      NothingToUndo(_) => "ERR no_undo: there's no edit to take back"
+      LoomTooSmall(needed) => loom_too_small(needed)
+      NeedsRethreading(needed) => loom_is_threaded(needed.threads, "rethreaded")
+      NeedsReplacing(needed) => loom_is_threaded(needed.threads, "replaced")
+      Unchecked(_) => "ERR unchecked: check the draft with show first"
+      WarpChanged(_) => "ERR changed: someone else has changed the threading; check it with show"
+      error.Error(cause) => {
+        Log.line("can't save a change: {cause}")
+        store_failure(cause)
+      }
+    }
 
-pub const warp_changed = "ERR changed: someone else has changed the threading; check it with show"
-
-pub fn no_such_yarn(missing: NoSuchYarn) -> Text {
-  "ERR color: no yarn at row {missing.row + 1} thread {missing.thread + 1} has that color"
+    fail Refusal { reply }
+  }
 }
 
-pub fn loom_too_small(needed: LoomTooSmall) -> Text {
-  var parts = List<Text>()
-  if needed.shafts is some(shafts) { parts.push("{shafts} shafts") }
-  if needed.pedals is some(pedals) { parts.push("{pedals} pedals") }
-  "ERR too_small: needs {parts.join(" and ")}"
-}
-
-pub fn needs_rethreading(needed: NeedsRethreading) -> Text {
-  loom_is_threaded(needed.threads, "rethreaded")
-}
-
-pub fn needs_replacing(needed: NeedsReplacing) -> Text {
-  loom_is_threaded(needed.threads, "replaced")
-}
-
-fn loom_is_threaded(threads: Size, work: Str) -> Text {
-  // This avoids with_noun, which would put a comma in 1000.
-  noun = if threads == 1 { "thread" } else { "threads" }
-  "ERR threaded: the loom is threaded, and that needs {threads} {noun} {work}"
-}
-
-pub fn catalog_error(reason: CatalogError) -> Text {
+fn catalog_error(reason: CatalogError) -> Text {
   match reason {
     :missing => "ERR missing: no draft has that name"
     :none_open => "ERR none_open: open a draft first"
@@ -49,7 +53,24 @@ pub fn catalog_error(reason: CatalogError) -> Text {
   }
 }
 
-pub fn store_failure(failure: error.Error) -> Text {
+fn no_such_yarn(missing: NoSuchYarn) -> Text {
+  "ERR color: no yarn at row {missing.row + 1} thread {missing.thread + 1} has that color"
+}
+
+fn loom_too_small(needed: LoomTooSmall) -> Text {
+  var parts = List<Text>()
+  if needed.shafts is some(shafts) { parts.push("{shafts} shafts") }
+  if needed.pedals is some(pedals) { parts.push("{pedals} pedals") }
+  "ERR too_small: needs {parts.join(" and ")}"
+}
+
+fn loom_is_threaded(threads: Size, work: Str) -> Text {
+  // This avoids with_noun, which would put a comma in 1000.
+  noun = if threads == 1 { "thread" } else { "threads" }
+  "ERR threaded: the loom is threaded, and that needs {threads} {noun} {work}"
+}
+
+fn store_failure(failure: error.Error) -> Text {
   if failure.had_no_effect() { return "ERR not_saved: the server can't save just now" }
   "ERR unconfirmed: the change may or may not have been saved"
 }

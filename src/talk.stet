@@ -1,23 +1,18 @@
 // Handles one weaver's connection. A change is confirmed only once it's on disk.
 import cores
-import error
 import net
 import tasks
 import server/listener
 import server/rules
-import ./checked { Checked, Unchecked, WarpChanged }
-import ./cloth { OutsideCloth }
-import ./draft { Draft, NeedsReplacing, NeedsRethreading, NothingToUndo }
-import ./loom { LoomTooSmall }
+import ./checked { Checked }
+import ./draft { Draft }
 import ./name { Name }
-import ./patch { NoSuchYarn }
-import ./protocol { ParseError, Request }
-import ./refusals
+import ./protocol { Request, max_line_size }
+import ./refusals { Refusal }
 import ./screen
 import ./setup
 import ./state { CatalogError, Handle, database }
 
-const max_line_size = 1 << 20       // enough to paint all of the largest cloth at once
 const max_picture_memory = 4 << 20  // The largest cloth has a million crossings.
 
 pub const options: listener.Options = listener.Options {
@@ -42,30 +37,13 @@ pub fn handle_connection(edit connection: listener.Connection) {
     line = next_line(edit connection, edit view).utf8_lossy()
     if line.is_blank() { continue }
 
-    reply = {
+    reply = refusals.word_failures(() => {
       request = protocol.parse(line)
       is_done = request is :quit
       run(request, edit view)
-    } catch e {
-      refusal = match e {
-        // The client may be speaking another protocol, so its later lines mustn't run as commands.
-        ParseError(:unknown_command) =>
-          return connection.send("ERR unknown: not a command; see help\n")
-        ParseError(:usage(hint)) => "ERR usage: {hint}"
-        CatalogError(reason) => refusals.catalog_error(reason)
-        OutsideCloth(_) => refusals.outside_cloth
-        NoSuchYarn(missing) => refusals.no_such_yarn(missing)
-        NeedsRethreading(needed) => refusals.needs_rethreading(needed)
-        NeedsReplacing(needed) => refusals.needs_replacing(needed)
-        NothingToUndo(_) => refusals.nothing_to_undo
-        Unchecked(_) => refusals.unchecked
-        WarpChanged(_) => refusals.warp_changed
-        LoomTooSmall(needed) => refusals.loom_too_small(needed)
-        error.Error(failure) => {
-          Log.line("can't save a change: {failure}")
-          refusals.store_failure(failure)
-        }
-      }
+    }) catch Refusal { reply: refusal } {
+      // The client may be speaking another protocol, so its later lines mustn't run as commands.
+      if protocol.verb_of(line) is none { is_done = true }
 
       if protocol.edits_draft(line) and edit view is some(open) { open.checked.note_refused_edit() }
 
@@ -179,8 +157,8 @@ fn listing(lines: [Text]) -> Text {
 
 pub fn send_goodbye(socket: net.Conn, reason: listener.EndReason) {
   match reason {
-    :full => _ = Net.write(socket, "ERR busy: the server has no room for this connection\n")
-    :too_long => _ = Net.write(socket, "ERR too_long: a line has at most {max_line_size} bytes\n")
+    :full => _ = Net.write(socket, "{refusals.busy}\n")
+    :too_long => _ = Net.write(socket, "{refusals.too_long}\n")
     :draining | :idle | :stopped(_) | :closed | :aborted => {}
   }
 }

@@ -6,7 +6,7 @@ import ./edits { Edit }
 import ./state { CatalogError, Handle, State }
 
 pub type Checked =
-  | awaiting_screen  // She has asked for a screen, and it hasn't been sent yet.
+  | awaiting_screen  // Her `new`, `open`, `copy` or `show` was accepted, and its screen is next.
   | seen(Warp)       // This is the warp on that screen, with her own edits since.
   | must_look        // The draft may not be what she thinks, so she has to ask for another screen.
 

@@ -24,30 +24,33 @@ pub type Request =
 
 pub type ParseError = unknown_command | usage(hint: Text)
 
-table Verb  | arguments: Str                    | summary: Str {
-  list      | ""                                | "list the drafts"
-  new       | "NAME SHAFTS PEDALS THREADS ROWS" | "start a draft in plain weave"
-  open      | "NAME"                            | "see a draft, and follow its changes"
-  copy      | "NAME"                            | "copy the open draft, and open the copy"
-  delete    | "NAME"                            | "delete a draft that isn't threaded"
-  show      | ""                                | "draw the screen again"
-  threading | "SHAFT..."                        | "give the shaft of every thread"
-  thread    | "THREAD SHAFT"                    | "move one thread to another shaft"
-  treadling | "PEDAL..."                        | "give the pedal of every row"
-  press     | "ROW PEDAL"                       | "weave one row with another pedal"
-  tie       | "PEDAL [SHAFT...]"                | "say which shafts a pedal lifts"
-  size      | "THREADS ROWS"                    | "repeat the pattern, or cut it down"
-  mirror    | "threads|rows"                    | "swap left and right, or top and bottom"
-  warp      | "STRIPE..."                       | "color every thread, as in: warp 8r w 4b"
-  weft      | "STRIPE..."                       | "color every row, as in: weft 2b 2w"
-  dye       | "threads|rows FIRST LAST COLOR"   | "give a range one color, from a to z"
-  paint     | "ROW THREAD PATTERN..."           | "paint rows: # warp on top, . weft, or a color"
-  loom      | "SHAFTS PEDALS"                   | "weave the same cloth on another loom"
-  undo      | ""                                | "take back the latest edit, whoever made it"
-  threaded  | ""                                | "mark the loom as threaded, for good"
-  limit     | "CROSSINGS"                       | "say how far a thread may lie loose"
-  help      | ""                                | "list the commands"
-  quit      | ""                                | "close the connection"
+// Whether a command opens a draft, edits the open one, or does neither.
+pub type Purpose = opens | edits | other
+
+table Verb  | purpose: Purpose | arguments: Str                    | summary: Str {
+  list      | :other           | ""                                | "list the drafts"
+  new       | :opens           | "NAME SHAFTS PEDALS THREADS ROWS" | "start a draft in plain weave"
+  open      | :opens           | "NAME"                            | "see a draft, and follow its changes"
+  copy      | :opens           | "NAME"                            | "copy the open draft, and open the copy"
+  delete    | :other           | "NAME"                            | "delete a draft that isn't threaded"
+  show      | :other           | ""                                | "draw the screen again"
+  threading | :edits           | "SHAFT..."                        | "give the shaft of every thread"
+  thread    | :edits           | "THREAD SHAFT"                    | "move one thread to another shaft"
+  treadling | :edits           | "PEDAL..."                        | "give the pedal of every row"
+  press     | :edits           | "ROW PEDAL"                       | "weave one row with another pedal"
+  tie       | :edits           | "PEDAL [SHAFT...]"                | "say which shafts a pedal lifts"
+  size      | :edits           | "THREADS ROWS"                    | "repeat the pattern, or cut it down"
+  mirror    | :edits           | "threads|rows"                    | "swap left and right, or top and bottom"
+  warp      | :edits           | "STRIPE..."                       | "color every thread, as in: warp 8r w 4b"
+  weft      | :edits           | "STRIPE..."                       | "color every row, as in: weft 2b 2w"
+  dye       | :edits           | "threads|rows FIRST LAST COLOR"   | "give a range one color, from a to z"
+  paint     | :edits           | "ROW THREAD PATTERN..."           | "paint rows: # warp on top, . weft, or a color"
+  loom      | :edits           | "SHAFTS PEDALS"                   | "weave the same cloth on another loom"
+  undo      | :edits           | ""                                | "take back the latest edit, whoever made it"
+  threaded  | :other           | ""                                | "mark the loom as threaded, for good"
+  limit     | :other           | "CROSSINGS"                       | "say how far a thread may lie loose"
+  help      | :other           | ""                                | "list the commands"
+  quit      | :other           | ""                                | "close the connection"
 }
 
 fn Verb.usage(self) -> Text { "{@name} {@arguments}".trim_end() }
@@ -56,20 +59,11 @@ pub fn help() -> List<Text> {
   Verb.all.map(verb => "{verb.usage().pad_end(36)} {verb.summary}")
 }
 
-pub fn verb_of(line: Str) -> Verb? { Verb.from_name((try line.words().first()).lower_ascii()) }
+fn verb_of(line: Str) -> Verb? { Verb.from_name((try line.words().first()).lower_ascii()) }
 
-// Whether the line is meant to open a draft, even if the rest of it can't be parsed.
-pub fn opens_draft(line: Str) -> Bool { verb_of(line) is some(:new | :open | :copy) }
-
-// Whether the line is meant to edit the open draft, even if the rest of it can't be parsed.
-pub fn edits_draft(line: Str) -> Bool {
-  verb = verb_of(line) else return false
-  match verb {
-    :threading | :thread | :treadling | :press | :tie | :size | :mirror => true
-    :warp | :weft | :dye | :paint | :loom | :undo => true
-    :list | :new | :open | :copy | :delete | :show | :threaded | :limit | :help | :quit => false
-  }
-}
+// What the line is meant to do, even if the rest of it can't be parsed. It's none if the line
+// doesn't begin with a command.
+pub fn purpose_of(line: Str) -> Purpose? { verb_of(line)?.purpose }
 
 pub fn parse(line: Str) -> Request {
   verb = verb_of(line) else fail ParseError.unknown_command

@@ -17,7 +17,10 @@ pub data Refusal { reply: Text }
 
 // Runs a command, and turns whatever it fails with into a Refusal.
 pub fn word_failures(
-  command: fn() -> Text fails ParseError | CatalogError | OutsideCloth | NoSuchYarn | NothingToUndo | LoomTooSmall | NeedsRethreading | NeedsReplacing | Unchecked | WarpChanged | error.Error,
+  command: fn() -> Text fails ParseError | CatalogError | error.Error  // from any command
+    | OutsideCloth | NoSuchYarn | NothingToUndo | LoomTooSmall  // from an edit
+      | NeedsRethreading | NeedsReplacing  // from an edit of a threaded loom
+        | Unchecked | WarpChanged,  // from the mark
 ) -> Text {
   command() catch failure {
     reply = match failure {

@@ -31,33 +31,27 @@ data View {
   checked: Checked = :awaiting_screen,
 }
 
+data Weaver { view: View? = none, is_done: Bool = false }
+
 pub fn handle_connection(edit connection: listener.Connection) {
-  var view: View? = none, is_done = false
-  while not is_done {
-    line = next_line(edit connection, edit view).utf8_lossy()
+  var weaver = Weaver {}
+  while not weaver.is_done {
+    line = next_line(edit connection, edit weaver.view).utf8_lossy()
     if line.is_blank() { continue }
-
-    reply = refusals.word_failures(() => {
-      request = protocol.parse(line)
-      is_done = request is :quit
-      run(request, edit view)
-    }) catch Refusal { reply: refusal } {
-      // The client may be speaking another protocol, so its later lines mustn't run as commands.
-      if protocol.verb_of(line) is none { is_done = true }
-
-      if protocol.edits_draft(line) and edit view is some(open) { open.checked.note_refused_edit() }
-
-      // The lines that follow were meant for the draft that couldn't be opened.
-      if protocol.opens_draft(line) and view.take() is some(closed) {
-        "{refusal}\nclosed {closed.handle.name}"
-      } else {
-        refusal
-      }
-    }
-
+    reply = weaver.answer(line)
     connection.send("{reply}\n")
   }
 }
+
+pub fn send_goodbye(socket: net.Conn, reason: listener.EndReason) {
+  match reason {
+    :full => _ = Net.write(socket, "{refusals.busy}\n")
+    :too_long => _ = Net.write(socket, "{refusals.too_long}\n")
+    :draining | :idle | :stopped(_) | :closed | :aborted => {}
+  }
+}
+
+// ## Reading lines, and sending screens meanwhile
 
 fn next_line(edit connection: listener.Connection, edit view: View?) -> List<u8> {
   if edit view is some(open) {
@@ -101,9 +95,35 @@ fn send_screen(edit connection: listener.Connection, name: Name, draft: Draft) {
   connection.send(text)
 }
 
-fn run(request: Request, edit view: View?) -> Text {
+// ## Answering a line
+
+fn Weaver.answer(edit self, line: Str) -> Text {
+  refusals.word_failures(() => @run(protocol.parse(line))) catch Refusal { reply } {
+    @refuse(line, reply)
+  }
+}
+
+// A weaver's next lines may have been sent already, trusting that this one would be accepted. This
+// keeps them from doing harm, and returns all that she's told.
+fn Weaver.refuse(edit self, line: Str, refusal: Str) -> Text {
+  match protocol.purpose_of(line) {
+    // The client may be speaking another protocol, so its later lines mustn't run as commands.
+    none => @is_done = true
+
+    // The lines were meant for the draft that couldn't be opened, so they mustn't reach another.
+    some(:opens) => if @view.take() is some(closed) {
+      return "{refusal}\nclosed {closed.handle.name}"
+    }
+    some(:edits) => if edit @view is some(open) { open.checked.note_refused_edit() }
+    some(:other) => {}
+  }
+
+  refusal
+}
+
+fn Weaver.run(edit self, request: Request) -> Text {
   match request {
-    :quit => {}
+    :quit => @is_done = true
     :help => return listing(protocol.help())
     :list => return listing(database.state().names())
     :new(name, loom, threads, rows) => {
@@ -112,26 +132,26 @@ fn run(request: Request, edit view: View?) -> Text {
         rules.no_caller(),
         (state, tx) => state.add(name, Draft(tx.new_id(), plain)),
       )
-      view = View { handle }
+      @view = View { handle }
     }
-    :open(name) => view = View { handle: database.state().open(name) }
+    :open(name) => @view = View { handle: database.state().open(name) }
     :copy(name) => {
-      original = opened(view).handle
+      original = @opened().handle
       handle = database.change(
         rules.no_caller(),
         (state, tx) => state.add_copy(original, name, tx.new_id()),
       )
-      view = View { handle }
+      @view = View { handle }
     }
     :delete(name) => database.change(rules.no_caller(), (state, _) => state.delete(name))
-    :show => view = View { handle: opened(view).handle }
+    :show => @view = View { handle: @opened().handle }
     :mark_threaded => {
-      open = opened(view)
+      open = @opened()
       update(open.handle, draft => open.checked.mark(edit draft))
     }
-    :set_float_limit(limit) => update(opened(view).handle, draft => { draft.float_limit = limit })
+    :set_float_limit(limit) => update(@opened().handle, draft => { draft.float_limit = limit })
     :change(change) => {
-      edit open = view else fail CatalogError.none_open
+      edit open = @view else fail CatalogError.none_open
       open.checked = database.change(
         rules.no_caller(),
         (state, _) => open.checked.make_edit(edit state, open.handle, change),
@@ -147,18 +167,10 @@ fn update<E: Copy + Owned>(handle: Handle, change: pure fn(edit Draft) fails E u
   database.change(rules.no_caller(), (state, _) => state.update(handle, change))
 }
 
-fn opened(view: View?) -> read View { view else fail CatalogError.none_open }
+fn Weaver.opened(self) -> read View { @view else fail CatalogError.none_open }
 
 fn listing(lines: [Text]) -> Text {
   var text = "OK {lines.size}"
   for line in lines { text.add("\n{line}") }
   text
-}
-
-pub fn send_goodbye(socket: net.Conn, reason: listener.EndReason) {
-  match reason {
-    :full => _ = Net.write(socket, "{refusals.busy}\n")
-    :too_long => _ = Net.write(socket, "{refusals.too_long}\n")
-    :draining | :idle | :stopped(_) | :closed | :aborted => {}
-  }
 }

@@ -77,6 +77,11 @@ pub fn Colors.dyed(self, direction: Direction, dye: Dye) -> Colors {
   }))
 }
 
+// Continues or cuts the colors of just the threads, or of just the rows.
+pub fn Colors.with_length(self, direction: Direction, length: Length) -> Colors {
+  @with_order(direction, continued(@order_of(direction), length))
+}
+
 pub fn Colors.resized(self, threads: Length, rows: Length) -> Colors {
   Colors { warp: continued(@warp, threads), weft: continued(@weft, rows) }
 }

@@ -1,12 +1,12 @@
 // One design for one loom. What can be done with it is in draft/, with a part for each job.
 import server/store
-import ./cloth { Cloth, Length, OutsideCloth }
+import ./cloth { Cloth, Direction, Length, OutsideCloth }
 import ./colors { Color, Colors, Face, is_mirrored_face, natural, replacements }
 import ./edits { Edit }
 import ./fit
 import ./loom { Loom, LoomTooSmall }
 import ./patch { NoSuchYarn }
-import ./setup { Sequence, Setup, continued, moves }
+import ./setup { Sequence, Setup, moves }
 
 part draft/copies, draft/editing, draft/face, draft/real_loom, draft/saved
 

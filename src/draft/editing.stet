@@ -26,16 +26,19 @@ pub fn Draft.apply(edit self, change: Edit) {
   claim @previous
     == if @design() == (old self).design() { old @previous } else { some((old self).design()) }
 
-  // Mirroring reverses the setup itself, unless that would move threads that are on a real loom.
-  claim if change is :mirror(direction) and (direction is :rows or @stage is :bare) {
-    succeeds and @setup.is_mirror_of(old @setup, direction)
+  // The only mirror that can be refused is that of a threaded loom's threads.
+  claim if change is :mirror(direction) and (direction is :rows or @stage is not :threaded) {
+    succeeds
   }
 
-  claim if change is :mirror(_) and @stage is not :threaded { succeeds }
-
-  // Threaded or not, an accepted mirror gives exactly the mirrored face.
+  // An accepted mirror gives exactly the mirrored face.
   claim if succeeds and change is :mirror(direction) {
     is_mirrored_face(@face(), (old self).face(), direction)
+  }
+
+  // It does so by reversing the setup, unless that would move threads that are on a real loom.
+  claim if succeeds and change is :mirror(direction) and (direction is :rows or @stage is :bare) {
+    @setup.is_mirror_of(old @setup, direction)
   }
 
   // An accepted painting shows each color that was painted.
@@ -119,9 +122,14 @@ pub fn Draft.apply(edit self, change: Edit) {
 
 fn Draft.setup_after(self, change: Edit) -> Setup {
   claim if succeeds { change.leads_to(self, result) }
-  claim if succeeds
-      and (@stage is :threaded or change.leaves_setup_open(self))
-      and change is not :mirror(:rows) {
+
+  // Where the server chooses the setup, it owes the weaver the least rethreading.
+  claim if succeeds and change.leaves_setup_open(self) {
+    change.moves_at_least(self, @home(), moves(@home(), result.threading))
+  }
+
+  // A threaded loom's refusal counts the threads that this setup moves, so none may move fewer.
+  claim if succeeds and @stage is :threaded {
     change.moves_at_least(self, @home(), moves(@home(), result.threading))
   }
 
@@ -132,18 +140,23 @@ fn Draft.setup_after(self, change: Edit) -> Setup {
     :press(row, pedal) => @setup.with_treadling(replaced(@setup.treadling, row, pedal))
     :tie(pedal, shafts) => @setup.with_ties(pedal, shafts)
     :size(threads, rows) => @setup.resized(threads, rows)
-    // Reversing the threading would rethread the real loom, whose pedals may be able to do instead.
-    :mirror(:threads) if @stage is not :bare => {
-      mirrored = @setup.mirrored(:threads)
-      proof fit.no_smaller_loom_will_do(mirrored, mirrored.weave())  // So the loom is large enough.
-      @refit(mirrored.weave(), @setup.loom)
-    }
-    :mirror(direction) => @setup.mirrored(direction)
+    :mirror(direction) => @mirrored_setup(direction)
     :paint(patch) => @refit(patch.painted_on(@setup.weave(), @colors), @setup.loom)
     :loom(loom) => @refit(@setup.weave(), loom)
     :stripe(_, _) | :dye(_, _) => @setup
     :undo => @design_to_restore().setup
   }
+}
+
+// A setup that weaves the mirrored cloth. Reversing the treadling costs nothing, and nor does
+// reversing a threading that's on no loom yet.
+fn Draft.mirrored_setup(self, direction: Direction) -> Setup {
+  reversed = @setup.mirrored(direction)
+  if direction is :rows or @stage is :bare { return reversed }
+
+  // The real loom would have to be rethreaded, and its pedals may be able to do instead.
+  proof fit.no_smaller_loom_will_do(reversed, reversed.weave())  // So the loom is large enough.
+  @refit(reversed.weave(), @setup.loom)
 }
 
 fn Draft.colors_after(self, change: Edit) -> Colors {
@@ -152,8 +165,8 @@ fn Draft.colors_after(self, change: Edit) -> Colors {
   match change {
     :stripe(direction, pattern) => @colors.striped(direction, pattern)
     :dye(direction, dye) => @colors.dyed(direction, dye)
-    :threading(shafts) => Colors { ..@colors, warp: continued(@colors.warp, shafts.size) }
-    :treadling(pedals) => Colors { ..@colors, weft: continued(@colors.weft, pedals.size) }
+    :threading(shafts) => @colors.with_length(:threads, shafts.size)
+    :treadling(pedals) => @colors.with_length(:rows, pedals.size)
     :size(threads, rows) => @colors.resized(threads, rows)
     :mirror(direction) => @colors.mirrored(direction)
     :thread(_, _) | :press(_, _) | :tie(_, _) | :paint(_) | :loom(_) => @colors

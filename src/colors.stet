@@ -1,6 +1,7 @@
 // The colors of a cloth's yarn.
 import ./cloth { Direction, Length, OutsideCloth, max_length }
-import ./setup { Setup, continued, repeated }
+import ./repeat { carry_on, tile }
+import ./setup { Setup }
 
 // A color is the letter that weavers type for it.
 pub type Color = u8 where 'a' <= it <= 'z'
@@ -63,7 +64,7 @@ pub fn Colors.yarn_counts(self) -> List<YarnCount> {
 
 // Repeats the pattern from the first thread or row to the cloth's edge.
 pub fn Colors.striped(self, direction: Direction, pattern: ColorOrder) -> Colors {
-  @with_order(direction, repeated(pattern, @order_of(direction).size))
+  @with_order(direction, tile(pattern, @order_of(direction).size))
 }
 
 // One color for the threads or rows from `first` to `last`, with both of those included.
@@ -79,11 +80,11 @@ pub fn Colors.dyed(self, direction: Direction, dye: Dye) -> Colors {
 
 // Continues or cuts the colors of just the threads, or of just the rows.
 pub fn Colors.with_length(self, direction: Direction, length: Length) -> Colors {
-  @with_order(direction, continued(@order_of(direction), length))
+  @with_order(direction, carry_on(@order_of(direction), length))
 }
 
 pub fn Colors.resized(self, threads: Length, rows: Length) -> Colors {
-  Colors { warp: continued(@warp, threads), weft: continued(@weft, rows) }
+  Colors { warp: carry_on(@warp, threads), weft: carry_on(@weft, rows) }
 }
 
 pub fn Colors.mirrored(self, direction: Direction) -> Colors {

@@ -6,6 +6,7 @@ import ./draft { Draft }
 import ./fit
 import ./loom { Loom }
 import ./patch { NoSuchYarn, Patch }
+import ./repeat_spec { is_continuation_of, is_tiled_with }
 import ./setup { Sequence, Setup, moves }
 
 pub type Edit =
@@ -39,8 +40,8 @@ pub spec fn Edit.leads_to(self, draft: Draft, after: Setup) -> Bool {
       and same_ties
     :tie(pedal, shafts) =>
       has_one_retied(after, before, pedal, shafts) and same_threading and same_treadling
-    :size(threads, rows) => continues(after.threading, before.threading, threads)
-      and continues(after.treadling, before.treadling, rows)
+    :size(threads, rows) => is_continuation_of(after.threading, before.threading, threads)
+      and is_continuation_of(after.treadling, before.treadling, rows)
       and same_ties
     :mirror(direction) => after.weave().is_mirror_of(before.weave(), direction)
     :paint(patch) => patch.leads_to(before.weave(), draft.colors, after.weave())
@@ -56,14 +57,14 @@ pub spec fn Edit.leads_to_colors(self, draft: Draft, after: Colors) -> Bool {
   same_warp = after.warp == before.warp
   same_weft = after.weft == before.weft
   match self {
-    :stripe(:threads, pattern) => repeats(after.warp, pattern, before.warp.size) and same_weft
-    :stripe(:rows, pattern) => repeats(after.weft, pattern, before.weft.size) and same_warp
+    :stripe(:threads, pattern) => is_tiled_with(after.warp, pattern, before.warp.size) and same_weft
+    :stripe(:rows, pattern) => is_tiled_with(after.weft, pattern, before.weft.size) and same_warp
     :dye(:threads, dye) => has_range_dyed(after.warp, before.warp, dye) and same_weft
     :dye(:rows, dye) => has_range_dyed(after.weft, before.weft, dye) and same_warp
-    :threading(shafts) => continues(after.warp, before.warp, shafts.size) and same_weft
-    :treadling(pedals) => continues(after.weft, before.weft, pedals.size) and same_warp
-    :size(threads, rows) =>
-      continues(after.warp, before.warp, threads) and continues(after.weft, before.weft, rows)
+    :threading(shafts) => is_continuation_of(after.warp, before.warp, shafts.size) and same_weft
+    :treadling(pedals) => is_continuation_of(after.weft, before.weft, pedals.size) and same_warp
+    :size(threads, rows) => is_continuation_of(after.warp, before.warp, threads)
+      and is_continuation_of(after.weft, before.weft, rows)
     :mirror(:threads) => after.warp == before.warp.reversed() and same_weft
     :mirror(:rows) => after.weft == before.weft.reversed() and same_warp
     :thread(_, _) | :press(_, _) | :tie(_, _) | :paint(_) | :loom(_) => same_warp and same_weft
@@ -109,29 +110,6 @@ spec fn has_range_dyed(after: [Color], before: [Color], dye: Dye) -> Bool {
   after.size == before.size and every at, color in after {
     color == if at < dye.first or at > dye.last { before[at] } else { dye.color }
   }
-}
-
-pub spec fn repeats<T: Exact>(after: [T], pattern: [T], length: Int) -> Bool {
-  after.size == length
-    and pattern.size > 0
-    and every at, part in after { part == pattern[at % pattern.size] }
-}
-
-// Whether `after` is `before` at that length, with nothing changed and no repeat broken that was
-// there twice in full. If there was none, all of `before` is the repeat.
-pub spec fn continues<T: Exact>(after: [T], before: [T], length: Int) -> Bool {
-  after.size == length
-    and (every at in 0..min(before.size, length) { after[at] == before[at] })
-    and (every span in 1..=before.size / 2 {
-      if repeats_every(before, span) { repeats_every(after, span) }
-    })
-    and ((any span in 1..=before.size / 2 { repeats_every(before, span) })
-      or repeats(after, before, length))
-}
-
-// Whether a repeat of that span runs through the whole list, though the last may be unfinished.
-pub spec fn repeats_every<T: Exact>(order: [T], span: Int) -> Bool {
-  span > 0 and every at in span..order.size { order[at] == order[at - span] }
 }
 
 // Whether the cloth has the threads and rows that the edit names.

@@ -2,9 +2,8 @@
 // text that weavers read and type.
 import server/store
 import ./cloth { Cloth, Direction, Length, Line, max_length }
-import ./edits { continues, repeats_every }
 import ./loom { Loom, LoomTooSmall }
-import ./proofs/repeat { shortest_repeat_continues }
+import ./repeat { carry_on, tile }
 
 // A threading or a treadling, which may name more shafts or pedals than the loom has.
 pub type Sequence = List<Size> where 1 <= it.size <= max_length
@@ -75,12 +74,12 @@ pub fn plain_weave(loom: Loom, threads: Length, rows: Length) -> Setup {
   loom.check_has(shafts: 2, pedals: 2)
   Setup {
     loom,
-    threading: repeated([0, 1], threads),
+    threading: tile([0, 1], threads),
     tie_up: List.filled_by(
       loom.pedals,
       pedal => List.filled_by(loom.shafts, shaft => shaft == pedal and pedal < 2),
     ),
-    treadling: repeated([0, 1], rows),
+    treadling: tile([0, 1], rows),
   }
 }
 
@@ -165,45 +164,7 @@ pub fn Setup.with_ties(self, pedal: Size, shafts: [Size]) -> Setup {
 
 // Continues the pattern to fill a larger cloth, or cuts it down to a smaller one.
 pub fn Setup.resized(self, threads: Length, rows: Length) -> Setup {
-  Setup {
-    ..self,
-    threading: continued(@threading, threads),
-    treadling: continued(@treadling, rows),
-  }
-}
-
-pub fn repeated<T: Copy>(pattern: [T], length: Length) -> List<T> {
-  proved require pattern.size > 0
-
-  List.filled_by(length, at => pattern[at % pattern.size])
-}
-
-// Cuts the order down to that length, or carries its own repeat on from wherever it stopped.
-pub fn continued<T: Copy + Equal>(order: [T], length: Length) -> List<T> {
-  proved require order.size > 0
-
-  claim continues(result, order, length)
-
-  span = repeat_span(order)
-  after = repeated(order[..span], length)
-  proof shortest_repeat_continues(after, order, span)
-  after
-}
-
-// The length of the shortest repeat that's there twice in full, or else of the whole order.
-fn repeat_span<T: Equal>(order: [T]) -> Size {
-  proved require order.size > 0
-
-  claim repeats_every(order, result) and (result <= order.size / 2 or result == order.size)
-  claim every span in 1..=order.size / 2 {
-    if repeats_every(order, span) { result <= span }
-  }
-
-  for span in 1..=order.size / 2 {
-    if order[span..] == order[..order.size - span] { return span }
-  }
-
-  order.size
+  Setup { ..self, threading: carry_on(@threading, threads), treadling: carry_on(@treadling, rows) }
 }
 
 // The fewest shafts or pedals that a loom can have, if it's to have all of these.

@@ -30,8 +30,8 @@
 - Only the colors within the cloth are kept. So a cloth that grows continues those, and not the stripes as they were typed.
 
 **The real loom**
-- On a threaded loom, the ties, the treadling and the number of rows can still change. Adding or removing threads counts as rethreading.
-- Only a copy of a marked draft, or a copy of such a copy, has threads to replace. A bare loom has none.
+- On a threaded loom, the number of rows can still change. Adding or removing threads counts as rethreading.
+- A bare loom has no threads to replace.
 - `threaded` compares the shafts and the warp's colors themselves, so a change that has since been put back doesn't stop it, unless the weaver's own `undo` put it back.
 - With no draft open, `threaded` gets `ERR none_open`, even after a refused edit.
 

@@ -1,13 +1,19 @@
 # Shared Foot Loom Draft
 
-A TCP server where weavers design cloth together. Edit the loom's setup and the cloth follows. Paint the cloth and the server finds a setup for it, with as little rethreading as possible. Everyone who has the draft open sees the change, the overlong loose threads and the rethreading. Give the yarn colors, and they see the colored cloth too.
+This is a server where the weavers of a cooperative design cloth for foot looms together. On such a loom, each thread passes through a frame called a *shaft*, and each *pedal* lifts the shafts that are tied to it. A *draft* is the plan for one cloth. Its *setup* gives the loom's size, the shaft of each thread (the *threading*), the *ties*, and the pedal of each row (the *treadling*).
+
+You can work from either end. If you edit the setup, the cloth follows. If you paint the cloth, the server finds a setup for it, with as little rethreading as possible. Everyone who has the draft open sees the change, the threads that lie loose for too long, and the rethreading that's needed. Once the real loom is threaded, you mark the draft, and no edit can alter its threading after that.
+
+## Running it
+Build the server and start it. It keeps the drafts in the folder that you give to `--data`.
 
     stet build
     tmp/main --listen 127.0.0.1:9000 --data data
 
-Connect with any client that sends lines, such as `nc 127.0.0.1 9000`, and type `help`. There's no sign-in or encryption, so listen only on a network that you trust.
+Connect from another terminal with any client that sends lines, such as `nc 127.0.0.1 9000`. There's no sign-in or encryption, so listen only on a network that you trust.
 
-## An example
+## A first draft
+Type these lines, or paste them all at once:
 
     new faja 4 4 6 6
     paint 1 1 ##...# .##.## ..###. #..#.. ..###. .##.##
@@ -17,7 +23,9 @@ Connect with any client that sends lines, such as `nc 127.0.0.1 9000`, and type 
     copy faja-2
     thread 4 4
 
-That paints a diamond, repeats it and marks the loom as threaded, and then moves one thread in a copy. The last screen is:
+The first line starts a draft of 6 threads and 6 rows, on a loom with 4 shafts and 4 pedals. The next three paint a diamond, repeat it across 19 threads, and ask to be shown any thread that lies loose for more than 3 crossings. `threaded` says that the real loom now has this threading. The last two lines plan its next cloth in a copy, by moving thread 4 to shaft 4.
+
+Each line is answered with `OK` and a screen. The last screen is:
 
     draft faja-2
     loom 4 4
@@ -38,49 +46,9 @@ That paints a diamond, repeats it and marks the loom as threaded, and then moves
     rethread 1 (at 4)
     end
 
-A *thread* runs down the cloth (the warp) and a *row* across it (the weft). `#` is warp on top and `.` is weft on top. A `!` after a row or under a thread marks it as loose for too long, on the face or the back.
+The setup comes first, written as the commands that would make it, and then the cloth. A *thread* runs down the cloth (the warp) and a *row* across it (the weft). `#` is warp on top and `.` is weft on top. A `!` after a row or under a thread would mark it as loose for too long, on the face or the back, but this cloth has none. The `rethread` line says that only thread 4 has to be moved on the real loom.
 
-## Enlarging
-When `size` enlarges the cloth, the threading, the treadling, the warp's colors and the weft's colors each continue their own *repeat*. That's the shortest one that runs through the whole list and is there at least twice in full. So `1 2 1 2 1` goes on with `2 1 2`. Colors do the same when `threading` or `treadling` enlarges the cloth.
-
-If no repeat is there twice in full, the whole list repeats. So `1 2 3 4 1 2` goes on with `1 2 3`, and even plain weave of three threads, `1 2 1`, goes on with `1 2 1`. Cut such a cloth down to one whole repeat before you enlarge it.
-
-## Colors
-Each thread and row has a color, which is one letter from `a` to `z`. It starts as `n`, for natural.
-
-    new cuadros 4 4 7 2
-    warp 3r w
-    weft b w
-
-A *stripe* is a letter, with an optional count of 1 to 1000 before it. If any yarn isn't `n`, the screen also has the stripes, the *face* (the color on top at each crossing) and the yarn to prepare:
-
-    treadling 1 2
-    warp 3r w 3r
-    weft b w
-         1
-       1 #.#.#.#
-       2 .#.#.#.
-    face
-         1
-       1 rbrbrbr
-       2 wrwwwrw
-    yarn b threads 0 rows 1
-    yarn r threads 6 rows 0
-    yarn w threads 1 rows 1
-    loose 0 (limit 5)
-
-When the number of threads or rows changes, their colors are continued or cut. `mirror` reverses them, and `copy` keeps them.
-
-In a `paint` pattern, a letter puts the yarn of that color on top, and recolors nothing. If both yarns have it, the crossing stays as it was. If neither has, the painting gets `ERR color`, which ranks after `outside` and before `too_small`.
-
-A new color is tied on to the old thread, so it isn't rethreading. `threaded` locks the warp's colors, and leaves the weft free. An edit that would change them is refused with the number of threads to replace, if nothing else refuses it first. In a copy, a line such as `replace 2 (at 2-3)` follows `rethread` if any threads that both the draft and the loom have differ in color.
-
-## Undo
-`undo` puts the open draft's loom size, threading, ties, treadling and colors back as they were before its latest edit, whoever made it. The edits are the commands from `threading` to `undo` in the table below. So there's just one step, and a second `undo` brings the edit back.
-
-Other commands don't count, and nor does an edit that was refused or changed nothing. Each draft has its own step, which survives a restart. A new draft or a copy has none until it's edited, and gets `ERR no_undo`.
-
-Like any edit, `undo` can't alter a threaded loom's threading or its warp's colors. So after `thread 1 3` and `threaded`, it gets `ERR threaded`.
+Another weaver can now connect and send `open faja-2`, and each of you then sees the other's edits. To run the example a second time, use other names, since a threaded draft can't be deleted.
 
 ## Commands
 
@@ -98,11 +66,11 @@ Like any edit, `undo` can't alter a threaded loom's threading or its warp's colo
 | `dye threads FIRST LAST COLOR`, `dye rows FIRST LAST COLOR` | Colors that range, with both ends included |
 | `paint ROW THREAD PATTERN...` | Paints a block from that corner, with a word of `#`, `.` and colors for each row |
 | `size THREADS ROWS` | Continues the pattern to that size, or cuts it down |
-| `mirror threads`, `mirror rows` | Swaps left and right, or top and bottom. In a copy that remembers what's on the loom, `mirror threads` chooses its setup as painting the mirrored cloth would |
+| `mirror threads`, `mirror rows` | Swaps left and right, or top and bottom. If the draft is threaded, or is a copy that remembers what's on the loom, `mirror threads` chooses its setup as painting the mirrored cloth would |
 | `loom SHAFTS PEDALS` | Puts the same cloth on a loom of another size |
 | `undo` | Takes back the draft's latest edit |
 | `limit CROSSINGS` | Sets how far a thread may lie loose in this draft. A new draft starts at 5 |
-| `threaded` | Marks the loom as threaded, if the draft has the threading that you checked. This can't be undone, so `copy` the draft to plan another threading |
+| `threaded` | Marks the loom as threaded, for good, as the next section explains |
 | `show`, `help`, `quit` | Draws the screen again, lists the commands, or leaves |
 
 The reply is `OK`, or `OK n` followed by n lines, or `ERR code: reason`, such as:
@@ -116,10 +84,68 @@ The reply is `OK`, or `OK n` followed by n lines, or `ERR code: reason`, such as
 
 Any `ERR` to a line that begins with `new`, `open` or `copy` leaves you with no draft open, so that your next lines can't reach the wrong one. If one was open, the line `closed NAME` follows, and its screens stop. Other refusals leave it open.
 
-Your *checked* threading is the one on the screen that answered your latest `new`, `open`, `copy` or `show`, and includes the warp's colors. When you edit a draft that has it, the result becomes your checked threading. Screens that you didn't ask for don't count. If the draft has any other threading, `threaded` gets `ERR changed`, even if the draft is already marked. Send `show`, compare it with the real loom, and mark it again.
+## Marking the loom as threaded
+When the real loom is threaded, send `show`, compare the screen with the loom, and send `threaded`. The mark can't be undone. It locks the threading and the warp's colors, and leaves the ties, the treadling and the weft free. An edit that would change the threading is refused with the number of threads to rethread. One that would change the warp's colors is refused with the number of threads to replace, if nothing else refuses it first.
 
-Once you've sent any `undo`, or got any `ERR` to a line that begins with an edit's word, you have no checked threading. Your `threaded` then gets `ERR unchecked`, and not `ERR changed`, even if the draft is already marked. That lasts until your next accepted `new`, `open`, `copy` or `show`, whatever you edit meanwhile. Other commands' refusals don't count, and other weavers aren't affected.
+The server only locks a threading that you have *checked*. That's the one on the screen that answered your latest `new`, `open`, `copy` or `show`, and it includes the warp's colors. When you edit a draft that has it, the result becomes your checked threading. Screens that you didn't ask for don't count. So there are two refusals, which you get even if the draft is already marked:
 
+- `ERR unchecked` means that you have no checked threading, because you've sent an `undo`, or got any `ERR` to a line that begins with an edit's word. That lasts until your next accepted `new`, `open`, `copy` or `show`, whatever you edit meanwhile. Other commands' refusals don't count, and other weavers aren't affected.
+- `ERR changed` means that you have a checked threading, but the draft has another.
+
+After either, send `show`, compare it with the real loom, and mark it again.
+
+To plan the loom's next cloth, `copy` the draft. The copy isn't marked, and it remembers what's on the loom, as does a copy of that copy. Its `rethread` line counts the threads that differ from the loom's. A draft that is neither marked nor such a copy has a *bare* loom, so all of its threads count.
+
+A new color is tied on to the old thread, so it isn't rethreading. In a copy, a line such as `replace 2 (at 2-3)` follows `rethread` if any threads that both the draft and the loom have differ in color.
+
+## Enlarging
+When `size` enlarges the cloth, the threading, the treadling, the warp's colors and the weft's colors each continue their own *repeat*. That's the shortest one that runs through the whole list and is there at least twice in full. So `1 2 1 2 1` goes on with `2 1 2`. Colors do the same when `threading` or `treadling` enlarges the cloth.
+
+If no repeat is there twice in full, the whole list repeats. So `1 2 3 4 1 2` goes on with `1 2 3`, and even plain weave of three threads, `1 2 1`, goes on with `1 2 1`. Cut such a cloth down to one whole repeat before you enlarge it.
+
+## Colors
+Each thread and row has a color, which is one letter from `a` to `z`. It starts as `n`, for natural.
+
+    new cuadros 4 4 7 2
+    warp 3r w
+    weft b w
+
+A *stripe* is a letter, with an optional count of 1 to 1000 before it. If any yarn isn't `n`, the screen also has the stripes, the *face* (the color on top at each crossing) and the yarn to prepare:
+
+    draft cuadros
+    loom 4 4
+    threading 1 2 1 2 1 2 1
+    tie 1 1
+    tie 2 2
+    treadling 1 2
+    warp 3r w 3r
+    weft b w
+         1
+       1 #.#.#.#
+       2 .#.#.#.
+    face
+         1
+       1 rbrbrbr
+       2 wrwwwrw
+    yarn b threads 0 rows 1
+    yarn r threads 6 rows 0
+    yarn w threads 1 rows 1
+    loose 0 (limit 5)
+    rethread 7 (at 1-7)
+    end
+
+When the number of threads or rows changes, their colors are continued or cut. `mirror` reverses them, and `copy` keeps them.
+
+In a `paint` pattern, a letter puts the yarn of that color on top, and recolors nothing. If both yarns have it, the crossing stays as it was. If neither has, the painting gets `ERR color`, which ranks after `outside` and before `too_small`.
+
+## Undo
+`undo` puts the open draft's loom size, threading, ties, treadling and colors back as they were before its latest edit, whoever made it. The edits are the commands from `threading` to `undo` in the table of commands. So there's just one step, and a second `undo` brings the edit back.
+
+Other commands don't count, and nor does an edit that was refused or changed nothing. Each draft has its own step, which survives a restart. A new draft or a copy has none until it's edited, and gets `ERR no_undo`.
+
+Like any edit, `undo` can't alter a threaded loom's threading or its warp's colors. So after `thread 1 3` and `threaded`, it gets `ERR threaded`.
+
+## Names
 In a name, `'`, `ʼ` (U+02BC) and `’` (U+2019) are the same letter, and a new name is kept with `'`. Drafts that were saved under an earlier build keep their names, even two that differ only in apostrophes. Type the apostrophes as `list` shows them to get that draft. Any others get the first such draft in the list.
 
 `new` and `copy` refuse a name with any of the invisible letters U+115F, U+1160, U+3164 and U+FFA0, as they do any other bad name. A draft that was saved under such a name is still listed, and can be opened, edited, copied and deleted by that name.
@@ -145,10 +171,15 @@ These hold for every loom and cloth that the server takes. They are about the co
 - The cloth has warp on top exactly where the row's pedal lifts the thread's shaft.
 - No setup uses a shaft or a pedal that its loom lacks.
 - The mirrored setup weaves exactly the mirrored cloth. A mirror is always accepted unless the draft is marked as threaded.
-- `threading`, `thread`, `treadling`, `press`, `tie` and `size` do what the table says, and leave the rest of the setup alone. The *setup* is the loom's size, the threading, the ties and the treadling.
+- `threading`, `thread`, `treadling`, `press`, `tie` and `size` do what the table says, and leave the rest of the setup alone.
 - Enlarging with `size` keeps every thread and row, and breaks no repeat that was in the threading or the treadling twice in full. With no such repeat, the whole list repeats.
 - An accepted painting gives a setup that weaves just what was painted, and the old cloth around it. After `loom`, the cloth is as it was.
 - An edit changes only the draft that was opened, and not a later one of the same name. This relies on the store never giving out the same id twice.
+
+**The mark**
+- Once a loom is marked as threaded, no command alters its threading or its warp's colors, removes the mark or deletes the draft. This is also checked before every save.
+- `threaded` is refused, with nothing changed, just when you have no checked threading, or else when the draft's threading or warp colors aren't your checked ones.
+- Your accepted `undo` leaves you with no checked threading, and no edit gives you one again. Your other edits update it just when the draft still had it. Dropping it after a refused edit, taking it from the right screen, and keeping it between commands are only tested.
 
 **Colors**
 - The face has the color of the yarn on top at every crossing.
@@ -179,8 +210,6 @@ These hold for every loom and cloth that the server takes. They are about the co
   5. The loom is threaded, and the edit can't be made with that threading.
   6. The loom is threaded, and the edit would change the warp's colors. The true number of threads to replace is given.
 - When the loom is too small, the number needed is true. For `paint` and `loom`, it's the fewest shafts and pedals that any setup could use, so a threaded loom may need more. For other edits, it's the highest shaft or pedal named.
-- `threaded` is refused, with nothing changed, just when you have no checked threading, or else when the draft's threading or warp colors aren't your checked ones. Your accepted `undo` leaves you with none, and no edit gives you one again. Your other edits update them just when the draft still had them. Dropping them after a refused edit, taking them from the right screen, and keeping them between commands, are only tested.
-- Once a loom is marked as threaded, no command alters its threading or its warp's colors, removes the mark or deletes the draft. This is also checked before every save.
 
 **What weavers are told**
 - The search for loose threads finds each row and thread that has an overlong stretch, once, and no other. It gives the longest stretch, and whether warp or weft is on top there. A stretch ends at the cloth's edge, even if the next repeat would continue it. Giving the search the draft's cloth and limit is only tested.
@@ -195,9 +224,10 @@ Choosing *which* shaft or pedal weaves what is left to a library's solver, which
 - A threaded loom takes every painting, mirror and change of loom that its threading and pedals can weave, apart from a mirror that would change the warp's colors. When it's the threading that can't, the refusal gives the least rethreading that would do.
 
 ## What's only tested
-- Reading commands, starting a draft in plain weave, setting the limit and wording replies. Generated commands from two weavers are compared with a plain model, on looms of up to 4 shafts and pedals.
-- Drawing the screen. Screens up to the largest are read back, to check that the printed setup weaves the printed cloth, and that the face, marks, counts and lists of threads belong to it.
-- Keeping everyone's screen current, telling them of a deletion, closing the draft after a refused `new`, `open` or `copy`, simultaneous edits, and the limits on drafts, lines and silence.
-- Recovery from crashes and disk faults, including a draft's colors, limit and step to undo, and a copy's memory of the loom.
-- Opening drafts that earlier builds saved, and that those and new drafts have no step to undo.
-- The last tiebreaks between setups, such as leaving the pedals alone when rethreading is enough, and taking a free pedal before one that's tied, and that a copy's `mirror threads` breaks them as a painting does.
+`stet prove --thorough` proves the rules above, and `stet test --thorough --scripts` runs the tests. The rest of the server has tests but no proofs:
+- Generated commands from two weavers are compared with a plain model, on looms of up to 4 shafts and pedals. That tests reading commands, starting a draft in plain weave, setting the limit and wording replies.
+- Screens up to the largest are read back, to check that the printed setup weaves the printed cloth, and that the face, marks, counts and lists of threads belong to it.
+- Tests with several weavers check that everyone's screen stays current, that they're told of a deletion, that simultaneous edits are all kept, and that a refused `new`, `open` or `copy` closes the draft. Others try the limits on drafts, lines and silence.
+- Simulated crashes and disk faults check that a draft is recovered, with its colors, its limit, its step to undo and a copy's memory of the loom.
+- Drafts are saved as earlier builds saved them, to check that they open, and that they have no step to undo, just as a new draft has none.
+- The last tiebreaks between setups are tried on small looms. If a painting can be woven by the least rethreading alone, the ties and the treadling are left as they are. A new row takes a free pedal before one that's tied. A copy's `mirror threads` makes these choices as a painting does.
